@@ -1,0 +1,124 @@
+// The river's branches, and how long water takes to travel along them. Branches may join and split.
+// Here a gauge is just its position in a list.
+
+pub data Reach { from: Size, to: Size, time: Duration }
+
+pub type River { pub readonly gauge_count: Size, pub readonly reaches: List<Reach> }
+  claim every reach in @reaches { reach.from < @gauge_count and reach.to < @gauge_count }
+  claim is_in_flow_order(@reaches)
+
+// All the reaches into a gauge come before any out of it. So there's no loop, and one pass over the
+// reaches follows the water all the way down.
+spec fn is_in_flow_order(reaches: [Reach]) -> Bool {
+  every later in 0..reaches.size {
+    every earlier in 0..=later { reaches[later].to != reaches[earlier].from }
+  }
+}
+
+// Returns none if water would flow in a loop.
+pub fn River.of(gauge_count: Size, reaches: [Reach]) -> River? {
+  ordered = sort_by_flow(gauge_count, reaches)
+  if ordered.size < reaches.size { return none }
+  if not check_flow_order(gauge_count, ordered) { panic("the reaches were sorted wrongly") }
+  River { gauge_count, reaches: ordered }
+}
+
+// A topological sort, which leaves out every reach that's in a loop or below one.
+fn sort_by_flow(gauge_count: Size, reaches: [Reach]) -> List<Reach> {
+  var inflows = List.filled(gauge_count, 0), outflows = List.filled(gauge_count, List<Reach>())
+  for reach in reaches {
+    inflows[reach.to] += 1
+    outflows[reach.from].push(reach)
+  }
+
+  var ready = List<Size>(), ordered = List<Reach>()
+  for gauge, count in inflows {
+    if count == 0 { ready.push(gauge) }
+  }
+
+  while ready.pop() is some(gauge) {
+    for reach in outflows[gauge] {
+      ordered.push(reach)
+      inflows[reach.to] -= 1
+      if inflows[reach.to] == 0 { ready.push(reach.to) }
+    }
+  }
+
+  ordered
+}
+
+fn check_flow_order(gauge_count: Size, reaches: [Reach]) -> Bool {
+  claim if result { is_in_flow_order(reaches) }
+  claim if result {
+    every reach in reaches { reach.from < gauge_count and reach.to < gauge_count }
+  }
+
+  var has_left = List.filled(gauge_count, false)
+  for done, reach in reaches {
+    invariant every i in 0..done {
+      reaches[i].from < gauge_count and reaches[i].to < gauge_count and has_left[reaches[i].from]
+    }
+
+    invariant is_in_flow_order(reaches[..done])
+
+    if reach.from >= gauge_count or reach.to >= gauge_count { return false }
+    has_left[reach.from] = true
+    if has_left[reach.to] { return false }
+  }
+
+  true
+}
+
+// The two differ where the river splits and joins again.
+pub data Travel { fastest: Duration, slowest: Duration }
+
+// Whether some of these reaches join end to end, and lead from `source` to `gauge`.
+pub spec fn leads(reaches: [Reach], source: Int, gauge: Int) -> Bool {
+  last = reaches.last() else return gauge == source
+  others = reaches[..reaches.size - 1]
+  leads(others, source, gauge) or (last.to == gauge and leads(others, source, last.from))
+}
+
+// If water gets to the top of the reach, it gets to the bottom, within the times given for there.
+spec fn carries_on(travel: [Travel?], reach: Reach) -> Bool {
+  if travel.get(reach.from) is some(some(above)) {
+    travel.get(reach.to) is some(some(below))
+      and below.fastest <= above.fastest + reach.time
+      and below.slowest >= above.slowest + reach.time
+  } else {
+    true
+  }
+}
+
+// Returns how long water takes from `source` to each gauge, or none where it never gets there.
+pub fn River.travel_from(self, source: Size) -> List<Travel?> {
+  require source < @gauge_count
+  claim result.size == @gauge_count
+  claim every gauge in 0..result.size {
+    (result[gauge] is not none) == leads(@reaches, source, gauge)
+  }
+
+  claim every reach in @reaches { carries_on(result, reach) }
+
+  var travel = List<Travel?>.filled(@gauge_count, none)
+  travel[source] = Travel { fastest: 0s, slowest: 0s }
+  for done, reach in @reaches {
+    invariant travel.size == @gauge_count
+    invariant every gauge in 0..travel.size {
+      (travel[gauge] is not none) == leads(@reaches[..done], source, gauge)
+    }
+
+    invariant every i in 0..done { carries_on(travel, @reaches[i]) }
+
+    above = travel[reach.from] else continue
+    var below = Travel { fastest: above.fastest + reach.time, slowest: above.slowest + reach.time }
+    if travel[reach.to] is some(other_way) {
+      below.fastest = min(below.fastest, other_way.fastest)
+      below.slowest = max(below.slowest, other_way.slowest)
+    }
+
+    travel[reach.to] = below
+  }
+
+  travel
+}
