@@ -8,10 +8,12 @@ import server/http
 import server/saved_state
 import ./access
 import ./routes/gauges
+import ./routes/reaches
 import ./state { database }
 
 fn add_routes(edit router: http.Router<Text>) {
   gauges.add_routes(edit router)
+  reaches.add_routes(edit router)
   router.health("/healthz", () => true)
 }
 
@@ -20,7 +22,7 @@ fn main() {
   host = settings.host("HOST") else "127.0.0.1"
   port = settings.port("PORT") else 8080
   people = access.people_from_env()
-  http_config = http.Config { max_body: 65_536, logged_params: ["name"] }
+  http_config = http.Config { max_body: 65_536, logged_params: ["name", "from", "to"] }
 
   // Check the settings first, since opening the data may upgrade it, and that can't be undone.
   http_config.validate(host)
