@@ -1,4 +1,6 @@
 // A place on the river where the water is measured.
+import ./channel { Slot }
+import ./schedule { Schedule }
 
 const name_characters = ascii_set_where(c => c is 'a'..='z' | '0'..='9' | '-')
 
@@ -13,4 +15,12 @@ pub type RiseSize = Int where 1 <= it <= 100_000
 // What counts as a rise at one gauge.
 pub data Thresholds { rise_mm: RiseSize, flood_level_mm: Level? }
 
-pub data Gauge { thresholds: Thresholds }
+// A gauge's transmitter. It signs in by its own id and not by the gauge's name, so that nothing
+// that was sent to or from one radio counts for the radio that replaces it.
+pub data Radio { id: Text, token_hash: Text, schedule: Schedule, installed_at: Moment }
+
+pub data Gauge { thresholds: Thresholds, radio: Radio? = none }
+
+pub fn Gauge.held_slots(self) -> [Slot] {
+  if @radio is some(radio) { radio.schedule.held[..] } else { [] }
+}

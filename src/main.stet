@@ -8,12 +8,14 @@ import server/http
 import server/saved_state
 import ./access
 import ./routes/gauges
+import ./routes/radios
 import ./routes/reaches
 import ./state { database }
 
 fn add_routes(edit router: http.Router<Text>) {
   gauges.add_routes(edit router)
   reaches.add_routes(edit router)
+  radios.add_routes(edit router)
   router.health("/healthz", () => true)
 }
 

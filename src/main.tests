@@ -1,7 +1,7 @@
 // These tests run the real server on a simulated network, disk and clock.
 import json
 import tasks
-import server/scenarios { TestClient, anonymous, as_user, kill, start }
+import server/scenarios { Reply, TestClient, anonymous, as_user, kill, start }
 
 with scenarios
 
@@ -78,6 +78,51 @@ test "two reaches that are added at once can't make a loop" {
     names = ["a", "b"]
     add_gauges(names)
     statuses = simulate(only: [], () => tasks.map_index(2, i => link(names[i], names[1 - i], 60)))
+    expect statuses.sorted() == [201, 409]
+  })
+}
+
+fn set_channel(slot_count: Int, slot_seconds: Int) -> Int {
+  body = json.object().put("slot_count", slot_count).put("slot_seconds", slot_seconds).finish()
+  hydrologist().put("/channel", body).status()
+}
+
+fn install(name: Str) -> Reply { hydrologist().post("/gauges/{name}/radio", "") }
+
+fn switch_off(name: Str) -> Int {
+  hydrologist().delete("/gauges/{name}/radio?is_off=true").status()
+}
+
+test "a radio's slot is reused only once someone confirms that it's off" {
+  with_server(() => {
+    expect set_channel(2, 60) == 200
+    add_gauges(["a", "b", "c"])
+    expect install("a").json_at("slots") == "[0]" and install("b").json_at("slots") == "[1]"
+    expect install("a").text_at("error") == "has_radio" and install("nowhere").status() == 404
+
+    expect hydrologist().delete("/gauges/a/radio").text_at("error") == "unconfirmed"
+    expect install("c").text_at("error") == "channel_full"
+    expect switch_off("a") == 204 and switch_off("a") == 404
+    expect install("c").json_at("slots") == "[0]"
+  })
+}
+
+test "the channel can't be changed under a radio" {
+  with_server(() => {
+    add_gauges(["a"])
+    expect install("a").int_at("frame_seconds") == 3600
+    expect forecaster().get("/channel").int_at("free_slots") == 719
+    expect set_channel(720, 6) == 409 and set_channel(720, 5) == 200
+    expect switch_off("a") == 204 and set_channel(720, 6) == 200
+  })
+}
+
+test "when two radios want the last slot at once, only one gets it" {
+  with_server(() => {
+    names = ["a", "b"]
+    expect set_channel(1, 60) == 200
+    add_gauges(names)
+    statuses = simulate(only: [], () => tasks.map_index(2, i => install(names[i]).status()))
     expect statuses.sorted() == [201, 409]
   })
 }

@@ -1,7 +1,10 @@
 // The stored data, and the rules that every change to it has to follow.
+import error
 import server/saved_state { Tx }
 import server/store
+import ./channel { Channel, Slot }
 import ./gauge { Gauge, Name }
+import ./schedule { Schedule }
 import ./river { Reach, River }
 
 const max_gauges = 1_000
@@ -10,13 +13,39 @@ const max_reaches = 2_000
 pub type TravelMinutes = Int where 1 <= it <= 43_200  // 30 days
 
 pub type State {
-  pub gauges: store.Table<Name, Gauge> = store.Table(),
+  pub channel: Channel = Channel { slot_count: 720, slot_seconds: 5 },
+  pub gauges: store.Table<Name, Gauge, store.InMemory, GaugeIndexes> = store.Table(),
   pub reaches: store.Table<(Name, Name), TravelMinutes> = store.Table(),  // by upper and lower end
 }
 
 pub State is store.Tables
 
 pub const database = saved_state.Database<State>.new()
+
+pub data GaugeIndexes {
+  radio: store.Index<Text>,
+  token_hash: store.Index<Text>,
+  slot: store.Index<Int>,
+}
+
+GaugeIndexes is store.Indexes<Name, Gauge> {
+  fn add_keys(edit self, _name: Name, gauge: Gauge) {
+    radio = gauge.radio else return
+    @radio.add_unique(radio.id)
+    @token_hash.add_unique(radio.token_hash)
+
+    // The store refuses any change that would give one slot to two gauges.
+    for slot in radio.schedule.held { @slot.add_unique(slot) }
+  }
+}
+
+pub fn State.held_slots(self) -> Set<Slot> {
+  var held = Set<Slot>()
+  for row in @gauges.all() { held.extend(row.value().held_slots()) }
+  held
+}
+
+pub fn State.free_slots(self) -> List<Slot> { @channel.slots_except(@held_slots()) }
 
 // The river, with its gauges numbered in the order of their names. It's none if there's a loop.
 pub fn State.river(self) -> River? {
@@ -35,11 +64,41 @@ pub fn State.river(self) -> River? {
   River.of(@gauges.size(), reaches)
 }
 
+// Whether a radio still holds every slot that it may be using.
+fn releases_are_confirmed(before: Schedule, after: Schedule) -> Bool {
+  in_use = if after.confirmed == before.issued { before.slots() } else { before.held[..] }
+  in_use.all(slot => after.held.has(slot))
+}
+
 pub State is saved_state.Stored {
+  // A radio may be removed while its call is on the way.
+  fn check_caller(self, user: saved_state.AppUser, _now: Moment) {
+    hash = user.key_hash else return
+    if @gauges.find(it => it.token_hash, hash) is none {
+      fail error.new(401, code: "radio_removed")
+    }
+  }
+
   // A request may break a rule that has a message, and then gets 409. Only a bug breaks the others.
   fn rules(before: State, after: State, edit tx: Tx) {
     // A new table won't compile until it's listed here. Give it a rule, or write `name: _`.
-    State { gauges, reaches } = after
+    State { channel, gauges, reaches } = after
+
+    // A radio that's removed is left out, since a hydrologist has confirmed that it's off.
+    only_confirmed = gauges.all_changes(before.gauges, (_, old_gauge, new_gauge) => {
+      old_radio = old_gauge?.radio else return true
+      new_radio = new_gauge?.radio else return true
+      releases_are_confirmed(old_radio.schedule, new_radio.schedule)
+    })
+
+    tx.guard_rule("a slot is held until its release is confirmed", only_confirmed)
+
+    // Radios that hadn't heard of a new frame would call in each other's slots.
+    tx.guard_rule(
+      "the channel doesn't change under a radio",
+      channel == before.channel or before.held_slots().is_empty(),
+      message: "The channel can't be changed while it has radios.",
+    )
 
     tx.guard_rule(
       "the river is within its quotas",

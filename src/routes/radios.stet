@@ -1,0 +1,72 @@
+// The routes that size the channel, and put radios on it or take them off.
+import codec
+import error
+import json { Json }
+import server/auth
+import server/http { Request, Response }
+import server/verbs { Verbs }
+import /src/access { Forecaster, Hydrologist }
+import /src/channel { Channel, SlotCount, SlotSeconds }
+import /src/gauge { Name }
+import /src/pacing
+import /src/state { database, State }
+
+pub fn add_routes(edit router: http.Router<Text>) {
+  router.read("GET /channel", show_channel)
+  router.write("PUT /channel", put_channel)
+  router.write("POST /gauges/:name/radio", install)
+  router.write("DELETE /gauges/:name/radio", remove)
+}
+
+data ChannelView is Json { slot_count: Int, slot_seconds: Int, frame_seconds: Int, free_slots: Int }
+
+fn channel_view(state: State) -> ChannelView {
+  ChannelView {
+    slot_count: state.channel.slot_count,
+    slot_seconds: state.channel.slot_seconds,
+    frame_seconds: state.channel.frame().seconds(),
+    free_slots: state.free_slots().size,
+  }
+}
+
+fn show_channel(_: Forecaster, request: Request) -> ChannelView {
+  database.read(request, channel_view)
+}
+
+data NewChannel is Json { slot_count: SlotCount, slot_seconds: SlotSeconds }
+
+fn put_channel(by: Hydrologist, request: Request, sent: NewChannel) -> Response {
+  database.write(request, by.caller, (state, _) => {
+    state.channel = Channel { slot_count: sent.slot_count, slot_seconds: sent.slot_seconds }
+    http.json_of(200, channel_view(state))
+  })
+}
+
+fn install(by: Hydrologist, request: Request, name: Name) -> Response {
+  token = auth.new_token()
+  response = database.write(request, by.caller, (state, tx) => {
+    http.json_of(
+      201,
+      pacing.install_radio(edit state, name, tx.new_id(), codec.hex(token.hash), tx.now),
+    )
+  })
+
+  if response.status == 201 { response.with_token("token", token) } else { response }
+}
+
+data Removal is http.Query { is_off: Bool = false }
+
+// A radio that's off can't confirm that it has released its slots, so the hydrologist has to.
+fn remove(by: Hydrologist, request: Request, name: Name, removal: Removal) -> Response {
+  if not removal.is_off {
+    fail error.bad_request("Confirm that the radio is off, with ?is_off=true.", code: "unconfirmed")
+  }
+
+  database.write(request, by.caller, (state, _) => {
+    var gauge = error.found(state.gauges.get(name))
+    if gauge.radio is none { fail error.not_found() }
+    gauge.radio = none
+    state.gauges.put(name, gauge)
+    http.empty(204)
+  })
+}

@@ -1,0 +1,39 @@
+// These break on purpose the rules that no request can, so that it's noticed if one is weakened.
+import ./gauge { Radio, Thresholds }
+
+fn gauge_with(id: Str, schedule: Schedule) -> Gauge {
+  Gauge {
+    thresholds: Thresholds { rise_mm: 1, flood_level_mm: none },
+    radio: Radio { id, token_hash: id, schedule, installed_at: Moment.epoch() },
+  }
+}
+
+// It holds slots 0 and 5, and has been told to release 5.
+fn releasing() -> Schedule {
+  var schedule = Schedule(0)
+  for pace in [2, 1] { schedule.set_pace(pace, State {}.channel, [5]) }
+  schedule
+}
+
+fn may_change(from: Schedule, to: Schedule) -> Bool {
+  var before = State {}
+  before.gauges.put("a", gauge_with("a", from))
+  var after = copy before, tx = saved_state.fake_tx("", Moment.epoch())
+  after.gauges.put("a", gauge_with("a", to))
+  saved_state.run_rules(before, after, edit tx)
+  tx.broken_rule is none
+}
+
+test "a slot is held until its release is confirmed" {
+  var confirmed = releasing()
+  confirmed.confirm(3)
+  expect may_change(releasing(), confirmed)
+  expect not may_change(releasing(), Schedule(0))
+}
+
+test "a slot that's being released can't be saved for another gauge" {
+  var state = State {}
+  state.gauges.put("a", gauge_with("a", releasing()))
+  expect state.gauges.has_conflict("b", gauge_with("b", Schedule(5)))
+  expect not state.gauges.has_conflict("b", gauge_with("b", Schedule(6)))
+}
