@@ -1,4 +1,5 @@
 // A place on the river where the water is measured.
+import json { Json }
 import ./channel { Slot }
 import ./schedule { Schedule }
 
@@ -11,13 +12,22 @@ pub type Name = Text
 // Millimeters above the gauge's own zero, which may be sea level.
 pub type Level = Int where -1_000_000 <= it <= 10_000_000
 pub type RiseSize = Int where 1 <= it <= 100_000
+pub type Percent = Int where 0 <= it <= 100
+
+pub data Reading is Json { at: Moment, level_mm: Level, battery_percent: Percent }
 
 // What counts as a rise at one gauge.
 pub data Thresholds { rise_mm: RiseSize, flood_level_mm: Level? }
 
 // A gauge's transmitter. It signs in by its own id and not by the gauge's name, so that nothing
 // that was sent to or from one radio counts for the radio that replaces it.
-pub data Radio { id: Text, token_hash: Text, schedule: Schedule, installed_at: Moment }
+pub data Radio {
+  id: Text,
+  token_hash: Text,
+  schedule: Schedule,
+  installed_at: Moment,
+  latest: Reading? = none,
+}
 
 pub data Gauge { thresholds: Thresholds, radio: Radio? = none }
 

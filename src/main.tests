@@ -1,7 +1,8 @@
 // These tests run the real server on a simulated network, disk and clock.
 import json
 import tasks
-import server/scenarios { Reply, TestClient, anonymous, as_user, kill, start }
+import server/scenarios { Reply, TestClient, anonymous, as_user, kill, power_loss, start, wait }
+import ./pacing { Instruction }
 
 with scenarios
 
@@ -124,5 +125,83 @@ test "when two radios want the last slot at once, only one gets it" {
     add_gauges(names)
     statuses = simulate(only: [], () => tasks.map_index(2, i => install(names[i]).status()))
     expect statuses.sorted() == [201, 409]
+  })
+}
+
+// A radio in the field, which knows only what it has been told.
+type FieldRadio {
+  client: TestClient,
+  instruction: Instruction,
+  level_mm: Int = 1_000,
+  battery_percent: Int = 90,
+}
+
+fn FieldRadio.new(name: Str) -> FieldRadio {
+  reply = install(name)
+  FieldRadio {
+    client: with_token(name, reply.text_at("token")),
+    instruction: json.decode<Instruction>(reply.body),
+  }
+}
+
+// Checks in without hearing the reply.
+fn FieldRadio.send(self) -> Reply {
+  body = json.object()
+    .put("level_mm", @level_mm)
+    .put("battery_percent", @battery_percent)
+    .put("following", @instruction.number)
+
+  @client.post("/check-ins", body.finish())
+}
+
+// Checks in and follows the reply. Returns how many calls that asks for in each frame.
+fn FieldRadio.call(edit self) -> Int {
+  @instruction = json.decode<Instruction>(@send().body)
+  @instruction.slots.size
+}
+
+test "readings outlast a power failure, and are listed newest first" {
+  with_server(() => {
+    add_gauges(["a", "ab"])
+    var a = FieldRadio("a")
+    for level in [-5, 0, 5] {
+      a.level_mm = level
+      expect a.call() == 1
+      wait(1h)
+    }
+
+    expect FieldRadio("ab").send().status() == 200
+    power_loss()
+    start([])
+    first = forecaster().get("/gauges/a/readings?limit=2")
+    expect first.int_at("readings.0.level_mm") == 5 and first.int_at("readings.1.level_mm") == 0
+    second = forecaster().get("/gauges/a/readings?from={first.text_at("next")}")
+    expect second.int_at("readings.size") == 1 and second.int_at("readings.0.battery_percent") == 90
+    expect forecaster().get("/gauges/nowhere/readings").status() == 404
+  })
+}
+
+test "only a gauge's present radio can check in" {
+  with_server(() => {
+    add_gauges(["a"])
+    replaced = FieldRadio("a")
+    expect switch_off("a") == 204
+    present = FieldRadio("a")
+    expect replaced.send().status() == 401 and present.send().status() == 200
+    expect FieldRadio { ..present, client: hydrologist() }.send().status() == 403
+  })
+}
+
+test "a radio that has gone wrong is refused" {
+  with_server(() => {
+    add_gauges(["a"])
+    var a = FieldRadio("a")
+    expect FieldRadio { ..a, battery_percent: 101 }.send().status() == 400
+    for _ in 0..120 { expect a.send().status() == 200 }
+    expect a.send().status() == 429
+
+    wait(2m)
+    a.instruction.number = 2
+    expect a.send().text_at("error") == "unknown_instruction"
   })
 }

@@ -2,7 +2,7 @@
 import error
 import json { Json }
 import ./channel { Channel, Slot }
-import ./gauge { Name, Radio }
+import ./gauge { Name, Radio, Reading }
 import ./schedule { Schedule }
 import ./state { State }
 
@@ -39,4 +39,19 @@ pub fn install_radio(
   gauge.radio = Radio { id, token_hash, schedule, installed_at: now }
   state.gauges.put(name, gauge)
   Instruction.of(schedule, state.channel)
+}
+
+// Takes in a radio's call, and returns the reply.
+pub fn check_in(edit state: State, name: Name, reading: Reading, following: Int) -> Instruction {
+  var gauge = state.gauges.get(name) else panic("the caller's gauge exists")
+  var radio = gauge.radio else panic("the caller is the gauge's radio")
+  if following > radio.schedule.issued {
+    fail error.conflict("That instruction was never issued.", code: "unknown_instruction")
+  }
+
+  radio.schedule.confirm(following)
+  radio.latest = reading
+  gauge.radio = radio
+  state.gauges.put(name, gauge)
+  Instruction.of(radio.schedule, state.channel)
 }

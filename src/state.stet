@@ -3,7 +3,7 @@ import error
 import server/saved_state { Tx }
 import server/store
 import ./channel { Channel, Slot }
-import ./gauge { Gauge, Name }
+import ./gauge { Gauge, Name, Reading }
 import ./schedule { Schedule }
 import ./river { Reach, River }
 
@@ -16,6 +16,7 @@ pub type State {
   pub channel: Channel = Channel { slot_count: 720, slot_seconds: 5 },
   pub gauges: store.Table<Name, Gauge, store.InMemory, GaugeIndexes> = store.Table(),
   pub reaches: store.Table<(Name, Name), TravelMinutes> = store.Table(),  // by upper and lower end
+  pub readings: store.Table<(Name, Moment, Text), Reading, store.OnDisk> = store.Table(),
 }
 
 pub State is store.Tables
@@ -82,7 +83,7 @@ pub State is saved_state.Stored {
   // A request may break a rule that has a message, and then gets 409. Only a bug breaks the others.
   fn rules(before: State, after: State, edit tx: Tx) {
     // A new table won't compile until it's listed here. Give it a rule, or write `name: _`.
-    State { channel, gauges, reaches } = after
+    State { channel, gauges, reaches, readings: _ } = after
 
     // A radio that's removed is left out, since a hydrologist has confirmed that it's off.
     only_confirmed = gauges.all_changes(before.gauges, (_, old_gauge, new_gauge) => {

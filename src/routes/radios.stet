@@ -45,10 +45,9 @@ fn put_channel(by: Hydrologist, request: Request, sent: NewChannel) -> Response 
 fn install(by: Hydrologist, request: Request, name: Name) -> Response {
   token = auth.new_token()
   response = database.write(request, by.caller, (state, tx) => {
-    http.json_of(
-      201,
-      pacing.install_radio(edit state, name, tx.new_id(), codec.hex(token.hash), tx.now),
-    )
+    id = "radio:{tx.new_id()}"  // The prefix keeps it apart from people's names.
+    instruction = pacing.install_radio(edit state, name, id, codec.hex(token.hash), tx.now)
+    http.json_of(201, instruction)
   })
 
   if response.status == 201 { response.with_token("token", token) } else { response }

@@ -1,0 +1,48 @@
+// The route by which gauges report, and the one that lists what they've reported.
+import error
+import json { Json }
+import server/http { Request, Response }
+import server/rate
+import server/verbs { Verbs }
+import /src/access { Forecaster, RadioCaller }
+import /src/gauge { Level, Name, Percent, Reading }
+import /src/pacing
+import /src/state { database }
+
+pub fn add_routes(edit router: http.Router<Text>) {
+  // A radio may hang up when its slot ends, and its reading still counts.
+  router.with(http.Options { slow: :finish }, group => group.write("POST /check-ins", check_in))
+  router.read("GET /gauges/:name/readings", list)
+}
+
+// `following` is the number of the instruction that the radio is using.
+data CheckIn is Json { level_mm: Level, battery_percent: Percent, following: Size }
+
+// This is twice what the shortest slots allow, so it only stops a radio that has gone wrong.
+const call_rate = rate.Rate { name: "check-ins", n: 120, per: 1m }
+
+fn check_in(by: RadioCaller, request: Request, sent: CheckIn) -> Response {
+  rate.enforce(call_rate, by.caller.id)
+  database.write(request, by.caller, (state, tx) => {
+    name = by.gauge_name(state)
+    reading = Reading { at: tx.now, level_mm: sent.level_mm, battery_percent: sent.battery_percent }
+    instruction = pacing.check_in(edit state, name, reading, sent.following)
+    state.readings.insert((name, tx.now, tx.new_id()), reading)
+    http.json_of(200, instruction)
+  })
+}
+
+type PageSize = Int where 1 <= it <= 1_000
+data Wanted is http.Query { from: Text = "", limit: PageSize = 100 }
+
+data Readings { readings: List<Reading>, next: Text? }
+Readings is Json { writes_null = true }
+
+fn list(_: Forecaster, request: Request, name: Name, wanted: Wanted) -> Readings {
+  database.read(request, state => {
+    if not state.gauges.has(name) { fail error.not_found() }
+    newest_first = state.readings.all().under(name).reversed()
+    page = newest_first.page(wanted.from, wanted.limit, (_, reading) => some(reading))
+    Readings { readings: page.items, next: page.next }
+  })
+}
