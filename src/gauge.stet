@@ -1,6 +1,7 @@
 // A place on the river where the water is measured.
 import json { Json }
 import ./channel { Slot }
+import ./forecast { Rise }
 import ./schedule { Schedule }
 
 const name_characters = ascii_set_where(c => c is 'a'..='z' | '0'..='9' | '-')
@@ -19,6 +20,12 @@ pub data Reading is Json { at: Moment, level_mm: Level, battery_percent: Percent
 // What counts as a rise at one gauge.
 pub data Thresholds { rise_mm: RiseSize, flood_level_mm: Level? }
 
+// High water counts even once it has stopped rising, since a crest can last for days.
+pub fn Thresholds.is_rise(self, level: Level, recent: [Reading]) -> Bool {
+  if @flood_level_mm is some(flood_level) and level >= flood_level { return true }
+  recent.any(earlier => level - earlier.level_mm >= @rise_mm)
+}
+
 // A gauge's transmitter. It signs in by its own id and not by the gauge's name, so that nothing
 // that was sent to or from one radio counts for the radio that replaces it.
 pub data Radio {
@@ -29,7 +36,7 @@ pub data Radio {
   latest: Reading? = none,
 }
 
-pub data Gauge { thresholds: Thresholds, radio: Radio? = none }
+pub data Gauge { thresholds: Thresholds, radio: Radio? = none, rises: List<Rise> = [] }
 
 pub fn Gauge.held_slots(self) -> [Slot] {
   if @radio is some(radio) { radio.schedule.held[..] } else { [] }

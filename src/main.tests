@@ -205,3 +205,62 @@ test "a radio that has gone wrong is refused" {
     expect a.send().text_at("error") == "unknown_instruction"
   })
 }
+
+fn shown(name: Str) -> Reply { forecaster().get("/gauges/{name}") }
+fn is_in_flood_path(name: Str) -> Bool { shown(name).json_at("flood") != "null" }
+
+// Whether a gauge sees a rise in the last of these levels, and in none before it.
+fn ends_in_rise(name: Str, levels: [Int], apart: Duration) -> Bool {
+  expect hydrologist().put("/gauges/{name}", `{"flood_level_mm":5000}`).status() == 201
+  var radio = FieldRadio(name)
+  for level in levels {
+    expect not is_in_flood_path(name)
+    wait(apart)
+    radio.level_mm = level
+    _ = radio.call()
+  }
+
+  is_in_flood_path(name)
+}
+
+test "a rise is 300 mm in three hours or since the last reading, or else high water" {
+  with_server(() => {
+    expect ends_in_rise("sudden", [1_000, 1_300], 1h)
+    expect not ends_in_rise("slight", [1_000, 1_299], 1h)
+    expect ends_in_rise("steady", [1_000, 1_100, 1_200, 1_300], 55m)
+    expect not ends_in_rise("slow", [1_000, 1_100, 1_200, 1_300], 65m)
+    expect ends_in_rise("after-silence", [1_000, 1_300], 10h)
+    expect not ends_in_rise("falling", [4_999, 1_000], 1h)
+    expect ends_in_rise("high", [5_000], 1h)
+  })
+}
+
+test "a forecast follows the river as it's redrawn, and outlasts the radio that saw the rise" {
+  with_server(() => {
+    add_gauges(["above", "below"])
+    expect ends_in_rise("mill", [1_000, 2_000], 1h)
+    expect switch_off("mill") == 204
+    expect link("above", "mill", 60) == 201 and link("mill", "below", 600) == 201
+    expect not is_in_flood_path("above") and shown("below").text_at("flood.source") == "mill"
+
+    // The rise may have begun just after the first reading, at 10:00.
+    expect shown("below").text_at("flood.arrives").starts_with("2027-03-01T20:00")
+    expect shown("below").text_at("flood.clears").starts_with("2027-03-02T03:00")
+    wait(16h)
+    expect not is_in_flood_path("below")
+  })
+}
+
+test "only a gauge that isn't in use can be removed" {
+  with_server(() => {
+    add_gauges(["typo", "upper", "lower", "fitted", "retired"])
+    expect link("upper", "lower", 60) == 201 and install("fitted").status() == 201
+    expect FieldRadio("retired").send().status() == 200 and switch_off("retired") == 204
+    for name in ["upper", "lower", "fitted", "retired"] {
+      expect hydrologist().delete("/gauges/{name}").text_at("error") == "in_use"
+    }
+
+    expect hydrologist().delete("/gauges/typo").status() == 204 and shown("typo").status() == 404
+    expect forecaster().get("/gauges").int_at("gauges.size") == 4
+  })
+}

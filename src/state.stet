@@ -48,6 +48,8 @@ pub fn State.held_slots(self) -> Set<Slot> {
 
 pub fn State.free_slots(self) -> List<Slot> { @channel.slots_except(@held_slots()) }
 
+pub fn State.position_of(self, name: Name) -> Size { @gauges.all().before(name).count() }
+
 // The river, with its gauges numbered in the order of their names. It's none if there's a loop.
 pub fn State.river(self) -> River? {
   var positions = Map<Text, Size>()

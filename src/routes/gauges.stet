@@ -1,12 +1,81 @@
-// The routes by which hydrologists say where the river is measured.
+// The routes that say where the river is measured, and show how things stand there.
+import error
 import json { Json }
 import server/http { Request, Response }
 import server/verbs { Verbs }
-import /src/access { Hydrologist }
-import /src/gauge { Gauge, Level, Name, RiseSize, Thresholds }
-import /src/state { database }
+import /src/access { Forecaster, Hydrologist }
+import /src/channel { Slot }
+import /src/gauge { Gauge, Level, Name, Reading, RiseSize, Thresholds }
+import /src/outlook { survey }
+import /src/state { database, State }
 
-pub fn add_routes(edit router: http.Router<Text>) { router.write("PUT /gauges/:name", put) }
+pub fn add_routes(edit router: http.Router<Text>) {
+  router.read("GET /gauges", list)
+  router.read("GET /gauges/:name", show)
+  router.write("PUT /gauges/:name", put)
+  router.write("DELETE /gauges/:name", remove)
+}
+
+data FloodView { source: Name, arrives: Moment, clears: Moment }
+
+data RadioView {
+  latest: Reading?,
+  instruction: Int,
+  is_confirmed: Bool,
+  slots: List<Slot>,
+  releasing: List<Slot>,
+  next_call: Moment,
+}
+
+data GaugeView {
+  name: Name,
+  rise_mm: RiseSize,
+  flood_level_mm: Level?,
+  flood: FloodView?,
+  radio: RadioView?,
+}
+
+GaugeView is Json { writes_null = true }
+RadioView is Json { writes_null = true }
+
+fn views(state: State, now: Moment) -> List<GaugeView> {
+  outlooks = survey(state, now)
+  outlooks.map(here => GaugeView {
+    name: here.name,
+    rise_mm: here.gauge.thresholds.rise_mm,
+    flood_level_mm: here.gauge.thresholds.flood_level_mm,
+    flood: here.flood.map(flood => {
+      FloodView {
+        source: outlooks[flood.source].name,
+        arrives: flood.arrives,
+        clears: flood.clears,
+      }
+    }),
+    radio: here.gauge.radio.map(radio => RadioView {
+      latest: radio.latest,
+      instruction: radio.schedule.issued,
+      is_confirmed: radio.schedule.confirmed == radio.schedule.issued,
+      slots: radio.schedule.slots().sorted(),
+      releasing: radio.schedule.releasing().sorted(),
+      next_call: state.channel.next_start(radio.schedule.sure_slots(), now),
+    }),
+  })
+}
+
+data Gauges is Json { gauges: List<GaugeView> }
+
+fn list(_: Forecaster, request: Request) -> Gauges {
+  now = Clock.now()
+  Gauges { gauges: database.read(request, state => views(state, now)) }
+}
+
+fn show(_: Forecaster, request: Request, name: Name) -> GaugeView {
+  now = Clock.now()
+  database.read(request, state => {
+    if not state.gauges.has(name) { fail error.not_found() }
+    views(state, now)[state.position_of(name)]
+  })
+}
 
 data Description is Json { rise_mm: RiseSize = 300, flood_level_mm: Level? = none }
 
@@ -16,5 +85,22 @@ fn put(by: Hydrologist, request: Request, name: Name, sent: Description) -> Resp
     existed = state.gauges.update(name, gauge => { gauge.thresholds = thresholds })
     if not existed { state.gauges.insert(name, Gauge { thresholds }) }
     http.json_of(if existed { 200 } else { 201 }, sent)
+  })
+}
+
+// This is for a gauge that was added by mistake. One that has reported stays, with its readings.
+fn remove(by: Hydrologist, request: Request, name: Name) -> Response {
+  database.write(request, by.caller, (state, _) => {
+    gauge = error.found(state.gauges.get(name))
+    is_in_use = gauge.radio is not none
+      or state.reaches.all().keys().any(((from, to)) => from == name or to == name)
+      or state.readings.all().under(name).limit(1).count() > 0
+
+    if is_in_use {
+      fail error.conflict("The gauge has a radio, reaches or readings.", code: "in_use")
+    }
+
+    state.gauges.remove(name)
+    http.empty(204)
   })
 }

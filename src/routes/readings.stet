@@ -6,6 +6,7 @@ import server/rate
 import server/verbs { Verbs }
 import /src/access { Forecaster, RadioCaller }
 import /src/gauge { Level, Name, Percent, Reading }
+import /src/levels
 import /src/pacing
 import /src/state { database }
 
@@ -26,9 +27,8 @@ fn check_in(by: RadioCaller, request: Request, sent: CheckIn) -> Response {
   database.write(request, by.caller, (state, tx) => {
     name = by.gauge_name(state)
     reading = Reading { at: tx.now, level_mm: sent.level_mm, battery_percent: sent.battery_percent }
-    instruction = pacing.check_in(edit state, name, reading, sent.following)
-    state.readings.insert((name, tx.now, tx.new_id()), reading)
-    http.json_of(200, instruction)
+    levels.record(edit state, name, reading, tx.new_id())
+    http.json_of(200, pacing.check_in(edit state, name, reading, sent.following))
   })
 }
 

@@ -1,0 +1,29 @@
+// Saves readings, and notices when they show a rise.
+import ./forecast { Rise }
+import ./gauge { Name, Reading }
+import ./state { State }
+
+const rise_window = 3h
+
+// `id` keeps apart two readings that have the same time.
+pub fn record(edit state: State, name: Name, reading: Reading, id: Str) {
+  recent = recent_readings(state, name, reading.at)
+  state.readings.insert((name, reading.at, id), reading)
+
+  var gauge = state.gauges.get(name) else panic("the caller's gauge exists")
+  if not gauge.thresholds.is_rise(reading.level_mm, recent) { return }
+
+  // The water rose at some time since the last reading, and a warning is better early than late.
+  rise = Rise { began: recent.last()?.at else reading.at, last_seen: reading.at }
+  river = state.river() else panic("the saved river has no loop")
+  forecast.add_rise(edit gauge.rises, rise, river.travel_from(state.position_of(name)))
+  state.gauges.put(name, gauge)
+}
+
+// The readings that a new one is compared with, oldest first. If the window has none, that's the
+// last one before it.
+fn recent_readings(state: State, name: Name, now: Moment) -> List<Reading> {
+  in_window = state.readings.all().from((name, now - rise_window)).through((name, now)).values()
+  if not in_window.is_empty() { return in_window }
+  state.readings.all().under(name).through((name, now)).reversed().limit(1).values()
+}
