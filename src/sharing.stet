@@ -1,0 +1,90 @@
+// Shares the channel among the radios. Each keeps one slot. The rest go to the most urgent first,
+// and evenly among equals. Only the radio that's calling can be told anything, so this decides for
+// one at a time, and leaves room for what the others will be told when they call.
+import json { Json }
+import ./schedule { Pace }
+
+// A gauge is in a flood's path unless it's calm.
+pub table Urgency | rank: Int {
+  calm            | 0
+  watch           | 1
+  flood           | 2
+}
+
+pub Urgency is Json
+
+// `pace` is what the radio was last told, and `held` also counts the slots that it's releasing.
+pub data Demand { urgency: Urgency, wanted: Pace, pace: Pace, held: Pace, is_silent: Bool }
+
+// While it's in a flood's path, a gauge goes on asking for all that it has.
+fn Demand.asked(self) -> Pace {
+  if @urgency is :calm { @wanted } else { max(@wanted, @held) }
+}
+
+// How many slots this radio has to get before another, with this urgency, may have `pace` of them.
+fn Demand.comes_before(self, urgency: Urgency, pace: Pace) -> Int {
+  if @is_silent { return @held }  // It can't hear of more slots, or give any up.
+  if @urgency.rank > urgency.rank { return @asked() }
+  if @urgency.rank < urgency.rank { return 1 }
+
+  // When the slots don't divide evenly, those who have the odd ones keep them.
+  min(@asked(), if @pace >= pace { pace } else { pace - 1 })
+}
+
+// How many free slots are kept for this radio's next call, from a radio with this urgency.
+fn Demand.reserved_from(self, urgency: Urgency) -> Int {
+  if @is_silent or @urgency.rank <= urgency.rank { 0 } else { @asked() - @held }
+}
+
+// How many free slots a radio with this urgency may take now, given how many are free.
+pub fn spare_slots(urgency: Urgency, others: [Demand], free: Size) -> Int {
+  max(free - others.sum(other => other.reserved_from(urgency)), 0)
+}
+
+// Returns the pace to tell the caller.
+pub fn pace_for(caller: Demand, others: [Demand], free: Size) -> Pace {
+  spec total = free + caller.held + others.sum(other => Int(other.held))
+  spec for_floods = others.sum(other => with_floods_served(other))
+
+  claim result <= caller.held + free
+  claim result <= max(caller.wanted, caller.held)
+
+  // A gauge in a flood's path is slowed only if the others in one would go short otherwise, even
+  // with every calm gauge that can hear down to one slot.
+  claim if caller.urgency is not :calm and result < caller.held { result + 1 + for_floods > total }
+
+  // A calm gauge has more than one slot only if that leaves enough for every gauge in a flood's
+  // path, and it takes no free slot that one of them is waiting for.
+  claim if caller.urgency is :calm and result > 1 { result + for_floods <= total }
+  claim if caller.urgency is :calm and result > caller.held {
+    result - caller.held + others.sum(other => lacked_in_flood(other)) <= free
+  }
+
+  // When there's room for everyone, a gauge gets what it wants.
+  claim if caller.wanted - caller.held + others.sum(other => max(other.wanted - other.held, 0))
+      <= free {
+    result >= caller.wanted
+  }
+
+  slot_count = free + caller.held + others.sum(other => Int(other.held))
+  most = min(caller.asked(), caller.held + spare_slots(caller.urgency, others, free))
+  var pace: Pace = 1
+  while pace < most {
+    ahead = others.sum(other => other.comes_before(caller.urgency, pace + 1))
+    if ahead + pace + 1 > slot_count { break }
+    pace += 1
+  }
+
+  pace
+}
+
+// A radio's slots if every gauge in a flood's path had all it wants, and the calm ones had one
+// each.
+spec fn with_floods_served(demand: Demand) -> Int {
+  if demand.is_silent { return demand.held }
+  if demand.urgency is :calm { 1 } else { max(demand.wanted, demand.held) }
+}
+
+spec fn lacked_in_flood(demand: Demand) -> Int {
+  if demand.is_silent or demand.urgency is :calm { 0 } else { max(demand.wanted - demand.held, 0) }
+}
