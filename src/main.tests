@@ -264,3 +264,76 @@ test "only a gauge that isn't in use can be removed" {
     expect forecaster().get("/gauges").int_at("gauges.size") == 4
   })
 }
+
+// Reports a rise of a meter, and returns the pace that the radio is then told.
+fn FieldRadio.see_rise(edit self) -> Int {
+  _ = @call()
+  @level_mm += 1_000
+  @call()
+}
+
+test "gauges below a rise speed up while they can still miss a call, and slow down after it" {
+  with_server(() => {
+    add_gauges(["above", "mill", "town"])
+    expect link("above", "mill", 60) == 201 and link("mill", "town", 600) == 201
+    var above = FieldRadio("above"), mill = FieldRadio("mill"), town = FieldRadio("town")
+    expect mill.see_rise() == 8
+
+    // The rise is last seen at 2.5 hours, so it's due at the town from 10 hours to 18.5.
+    wait(30m)
+    var at_mill = "", at_town = ""
+    for _ in 0..20 {
+      expect above.call() == 1
+      at_mill += "{mill.call()}"
+      at_town += "{town.call()}"
+      wait(1h + 1s)
+    }
+
+    expect at_mill == "88888888111111111111"
+    expect at_town == "22222228888888888811"
+  })
+}
+
+test "a gauge that won't hear before the flood arrives is shown as late" {
+  with_server(() => {
+    add_gauges(["mill", "near", "far"])
+    expect link("mill", "near", 10) == 201 and link("near", "far", 60) == 201
+    var mill = FieldRadio("mill"), near = FieldRadio("near")
+    expect install("far").status() == 201 and mill.see_rise() == 8
+
+    // Nothing is issued until a gauge calls.
+    expect shown("near").json_at("radio.slots") == "[360]"
+    expect shown("near").text_at("radio.next_call").starts_with("2027-03-01T09:30:00")
+    expect shown("near").json_at("radio.is_late") == "true"
+    expect shown("far").json_at("radio.is_late") == "false"
+    expect near.call() == 8 and shown("near").json_at("radio.is_late") == "false"
+  })
+}
+
+test "slots pass from one flooded gauge to another only once their release is confirmed" {
+  with_server(() => {
+    expect set_channel(10, 360) == 200
+    add_gauges(["a", "b"])
+    var a = FieldRadio("a"), b = FieldRadio("b")
+    expect a.see_rise() == 8 and b.see_rise() == 2
+
+    // The first reply is lost, and hearing the second isn't yet confirming it.
+    expect a.send().int_at("slots.size") == 5 and b.call() == 2
+    expect a.call() == 5 and b.call() == 2
+    expect shown("a").int_at("radio.releasing.size") == 3
+    expect a.call() == 5 and b.call() == 5
+    expect Set.of(a.instruction.slots + b.instruction.slots).size == 10
+  })
+}
+
+test "a new radio at a calm gauge can't take a slot that a flood needs" {
+  with_server(() => {
+    expect set_channel(16, 225) == 200
+    add_gauges(["a", "b", "c", "calm"])
+    expect link("a", "b", 60) == 201 and link("b", "c", 60) == 201
+    var a = FieldRadio("a")
+    expect install("b").status() == 201 and a.see_rise() == 8
+    expect forecaster().get("/channel").int_at("free_slots") == 7
+    expect install("calm").text_at("error") == "channel_full" and install("c").status() == 201
+  })
+}

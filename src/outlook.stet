@@ -1,10 +1,47 @@
-// How things stand at every gauge, at one moment. This is worked out afresh each time, so it
-// follows the clock and any change to the river.
+// How things stand at every gauge at one moment, and how often that means it should report. This is
+// worked out afresh each time, so it follows the clock and any change to the river.
 import ./forecast { Flood }
 import ./gauge { Gauge, Name }
+import ./schedule { max_pace, Pace }
+import ./sharing { Demand, Urgency }
 import ./state { State }
 
-pub data Outlook { name: Name, gauge: Gauge, flood: Flood? }
+// Forecasters get frequent readings for at least this long before a flood arrives.
+const lead_time = 1h
+
+// A gauge hears nothing until its next call. That's at most a frame away, or two if a call is lost.
+// So it's sped up now unless that later call would still be in time.
+fn urgency_of(flood: Flood?, frame: Duration, now: Moment) -> Urgency {
+  claim (result is :calm) == (flood is none)
+  claim if flood is some(coming) and result is not :flood {
+    every later_call: Moment {
+      if later_call <= now + frame * 2 { later_call + 1h < coming.arrives }
+    }
+  }
+
+  arrives = flood?.arrives else return :calm
+  if arrives <= now + frame * 2 + lead_time { :flood } else { :watch }
+}
+
+table wanted_pace(urgency: Urgency) -> Pace {
+  :flood => max_pace
+  :watch => 2
+  :calm  => 1
+}
+
+pub data Outlook { name: Name, gauge: Gauge, flood: Flood?, urgency: Urgency }
+
+// Returns none if the gauge has no radio.
+pub fn Outlook.demand(self) -> Demand? {
+  radio = try @gauge.radio
+  Demand {
+    urgency: @urgency,
+    wanted: wanted_pace(@urgency),
+    pace: radio.schedule.pace,
+    held: radio.schedule.held.size,
+    is_silent: false,
+  }
+}
 
 // The result is in the order of the gauges' names, as the river's positions are.
 pub fn survey(state: State, now: Moment) -> List<Outlook> {
@@ -14,7 +51,9 @@ pub fn survey(state: State, now: Moment) -> List<Outlook> {
 
   var outlooks = List<Outlook>()
   for position, (name, gauge) in take rows {
-    outlooks.push(Outlook { name, gauge, flood: floods[position] })
+    flood = floods[position]
+    urgency = urgency_of(flood, state.channel.frame(), now)
+    outlooks.push(Outlook { name, gauge, flood, urgency })
   }
 
   outlooks

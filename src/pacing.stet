@@ -3,7 +3,9 @@ import error
 import json { Json }
 import ./channel { Channel, Slot }
 import ./gauge { Name, Radio, Reading }
+import ./outlook { Outlook, survey }
 import ./schedule { Schedule }
+import ./sharing { Demand }
 import ./state { State }
 
 // What a radio is told.
@@ -19,6 +21,13 @@ fn Instruction.of(schedule: Schedule, channel: Channel) -> Instruction {
   }
 }
 
+// Returns one gauge's outlook, and what every other radio asks for.
+fn survey_from(state: State, name: Name, now: Moment) -> (Outlook, List<Demand>) {
+  var outlooks = survey(state, now)
+  here = outlooks.remove(state.position_of(name))
+  (here, outlooks.filter_map(other => other.demand()))
+}
+
 pub fn install_radio(
   edit state: State,
   name: Name,
@@ -31,10 +40,16 @@ pub fn install_radio(
     fail error.conflict("The gauge already has a radio.", code: "has_radio")
   }
 
-  // First slots are spread out, so that every part of the frame has free ones for a flood.
-  slot = state.channel.farthest_from(state.held_slots().keys(), state.free_slots())
-    else fail error.conflict("There's no slot to spare.", code: "channel_full")
+  // A radio never gives up its first slot. If a calm gauge took one that a flood needs, some gauge
+  // in the flood's path would be slowed to make up for it.
+  (here, others) = survey_from(state, name, now)
+  free = state.free_slots()
+  if sharing.spare_slots(here.urgency, others, free.size) == 0 {
+    fail error.conflict("There's no slot to spare.", code: "channel_full")
+  }
 
+  // First slots are spread out, so that every part of the frame has free ones for a flood.
+  slot = state.channel.farthest_from(state.held_slots().keys(), free) else panic("a slot is free")
   schedule = Schedule(slot)
   gauge.radio = Radio { id, token_hash, schedule, installed_at: now }
   state.gauges.put(name, gauge)
@@ -49,8 +64,16 @@ pub fn check_in(edit state: State, name: Name, reading: Reading, following: Int)
     fail error.conflict("That instruction was never issued.", code: "unknown_instruction")
   }
 
+  // Save the call first, so that the survey sees it and the slots that it releases are free.
   radio.schedule.confirm(following)
   radio.latest = reading
+  gauge.radio = radio
+  state.gauges.put(name, gauge)
+
+  (here, others) = survey_from(state, name, reading.at)
+  free = state.free_slots()
+  demand = here.demand() else panic("the gauge has a radio")
+  radio.schedule.set_pace(sharing.pace_for(demand, others, free.size), state.channel, free)
   gauge.radio = radio
   state.gauges.put(name, gauge)
   Instruction.of(radio.schedule, state.channel)

@@ -4,9 +4,10 @@ import json { Json }
 import server/http { Request, Response }
 import server/verbs { Verbs }
 import /src/access { Forecaster, Hydrologist }
-import /src/channel { Slot }
+import /src/channel { Channel, Slot }
 import /src/gauge { Gauge, Level, Name, Reading, RiseSize, Thresholds }
-import /src/outlook { survey }
+import /src/outlook { Outlook, survey }
+import /src/sharing { Urgency }
 import /src/state { database, State }
 
 pub fn add_routes(edit router: http.Router<Text>) {
@@ -20,23 +21,45 @@ data FloodView { source: Name, arrives: Moment, clears: Moment }
 
 data RadioView {
   latest: Reading?,
+  wanted_pace: Int,
   instruction: Int,
   is_confirmed: Bool,
   slots: List<Slot>,
   releasing: List<Slot>,
   next_call: Moment,
+  is_late: Bool,
+}
+
+RadioView is Json { writes_null = true }
+
+fn radio_view(here: Outlook, channel: Channel, now: Moment) -> RadioView? {
+  radio = try here.gauge.radio
+  demand = try here.demand()
+  next_call = channel.next_start(radio.schedule.sure_slots(), now)
+  RadioView {
+    latest: radio.latest,
+    wanted_pace: demand.wanted,
+    instruction: radio.schedule.issued,
+    is_confirmed: radio.schedule.confirmed == radio.schedule.issued,
+    slots: radio.schedule.slots().sorted(),
+    releasing: radio.schedule.releasing().sorted(),
+    next_call,
+    is_late: demand.pace < demand.wanted
+      and here.flood is some(flood)
+      and flood.arrives < next_call,
+  }
 }
 
 data GaugeView {
   name: Name,
   rise_mm: RiseSize,
   flood_level_mm: Level?,
+  urgency: Urgency,
   flood: FloodView?,
   radio: RadioView?,
 }
 
 GaugeView is Json { writes_null = true }
-RadioView is Json { writes_null = true }
 
 fn views(state: State, now: Moment) -> List<GaugeView> {
   outlooks = survey(state, now)
@@ -44,21 +67,13 @@ fn views(state: State, now: Moment) -> List<GaugeView> {
     name: here.name,
     rise_mm: here.gauge.thresholds.rise_mm,
     flood_level_mm: here.gauge.thresholds.flood_level_mm,
-    flood: here.flood.map(flood => {
-      FloodView {
-        source: outlooks[flood.source].name,
-        arrives: flood.arrives,
-        clears: flood.clears,
-      }
+    urgency: here.urgency,
+    flood: here.flood.map(flood => FloodView {
+      source: outlooks[flood.source].name,
+      arrives: flood.arrives,
+      clears: flood.clears,
     }),
-    radio: here.gauge.radio.map(radio => RadioView {
-      latest: radio.latest,
-      instruction: radio.schedule.issued,
-      is_confirmed: radio.schedule.confirmed == radio.schedule.issued,
-      slots: radio.schedule.slots().sorted(),
-      releasing: radio.schedule.releasing().sorted(),
-      next_call: state.channel.next_start(radio.schedule.sure_slots(), now),
-    }),
+    radio: radio_view(here, state.channel, now),
   })
 }
 
