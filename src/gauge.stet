@@ -1,6 +1,6 @@
 // A place on the river where the water is measured.
 import json { Json }
-import ./channel { Slot }
+import ./channel { Channel, Slot }
 import ./forecast { Rise }
 import ./schedule { Schedule }
 
@@ -34,6 +34,17 @@ pub data Radio {
   schedule: Schedule,
   installed_at: Moment,
   latest: Reading? = none,
+}
+
+// A radio is silent once it has surely missed two calls. That goes by the slots that it's known to
+// use, since it may never have heard that it was sped up.
+pub fn Radio.is_silent(self, channel: Channel, now: Moment) -> Bool {
+  last_heard = @latest?.at else @installed_at
+  now - last_heard > channel.longest_gap(@schedule.sure_slots()) * 5 / 2
+}
+
+pub fn Radio.has_low_battery(self) -> Bool {
+  @latest is some(reading) and reading.battery_percent < 20
 }
 
 pub data Gauge { thresholds: Thresholds, radio: Radio? = none, rises: List<Rise> = [] }

@@ -274,23 +274,18 @@ fn FieldRadio.see_rise(edit self) -> Int {
 
 test "gauges below a rise speed up while they can still miss a call, and slow down after it" {
   with_server(() => {
-    add_gauges(["above", "mill", "town"])
-    expect link("above", "mill", 60) == 201 and link("mill", "town", 600) == 201
-    var above = FieldRadio("above"), mill = FieldRadio("mill"), town = FieldRadio("town")
-    expect mill.see_rise() == 8
+    var radios = chain(["above", "mill", "town"], 600)
+    expect radios[1].see_rise() == 8
 
-    // The rise is last seen at 2.5 hours, so it's due at the town from 10 hours to 18.5.
-    wait(30m)
-    var at_mill = "", at_town = ""
+    // The rise shows for just under 3 hours, so it's due at the town from 10 hours to nearly 19.
+    var paces: List<Text> = ["", "", ""]
     for _ in 0..20 {
-      expect above.call() == 1
-      at_mill += "{mill.call()}"
-      at_town += "{town.call()}"
-      wait(1h + 1s)
+      for i, pace in next_hour(edit radios, [0, 1, 2]) { paces[i] += "{pace}" }
     }
 
-    expect at_mill == "88888888111111111111"
-    expect at_town == "22222228888888888811"
+    expect paces[0] == "11111111111111111111"
+    expect paces[1] == "88888888111111111111"
+    expect paces[2] == "22222228888888888811"
   })
 }
 
@@ -335,5 +330,84 @@ test "a new radio at a calm gauge can't take a slot that a flood needs" {
     expect install("b").status() == 201 and a.see_rise() == 8
     expect forecaster().get("/channel").int_at("free_slots") == 7
     expect install("calm").text_at("error") == "channel_full" and install("c").status() == 201
+  })
+}
+
+// Adds gauges down one river, and returns their radios.
+fn chain(names: [Str], minutes_apart: Int) -> List<FieldRadio> {
+  add_gauges(names)
+  for i in 1..names.size { expect link(names[i - 1], names[i], minutes_apart) == 201 }
+  names.map(name => FieldRadio(name))
+}
+
+fn FieldRadio.next_call(self) -> Moment {
+  Instruction { slots, slot_seconds, frame_seconds, .. } = @instruction
+  soonest = Clock.now().seconds() + 2  // A wait may end just short of its second.
+  delays = slots.map(slot => (slot * slot_seconds - soonest).floor_mod(frame_seconds))
+  Moment.from_seconds(soonest + (delays.min() else panic("a radio has a slot")))
+}
+
+// An hour passes, in which these radios call in their slots. Returns their paces at the end.
+fn next_hour(edit radios: List<FieldRadio>, callers: [Size]) -> List<Int> {
+  end = Clock.now() + 1h
+  while callers.min_by(i => radios[i].next_call()) is some(next)
+      and radios[next].next_call() <= end {
+    wait(radios[next].next_call() - Clock.now())
+    _ = radios[next].call()
+  }
+
+  wait(end - Clock.now())
+  callers.map(i => radios[i].instruction.slots.size)
+}
+
+test "a silent gauge's neighbors cover for it until it's back, and less so on a low battery" {
+  with_server(() => {
+    var radios = chain(["a", "b", "c", "d"], 60)
+    for _ in 0..2 { expect next_hour(edit radios, [0, 2, 3]) == [1, 1, 1] }
+
+    // b is silent from half past, and c only calls at a quarter past.
+    expect next_hour(edit radios, [0, 2, 3]) == [4, 1, 1]
+    expect next_hour(edit radios, [0, 2, 3]) == [4, 4, 1]
+    expect shown("b").json_at("radio.is_silent") == "true"
+
+    radios[0].battery_percent = 19
+    radios[2].battery_percent = 20
+    expect next_hour(edit radios, [0, 2, 3]) == [2, 4, 1]
+    expect next_hour(edit radios, [0, 1, 2, 3]) == [1, 1, 1, 1]
+    expect radios[0].see_rise() == 8
+  })
+}
+
+test "silence goes by the pace that a gauge has confirmed, and never frees its slots" {
+  with_server(() => {
+    add_gauges(["a"])
+    var a = FieldRadio("a")
+    expect a.see_rise() == 8
+    wait(2h)
+    expect shown("a").json_at("radio.is_silent") == "false"
+
+    expect a.call() == 8
+    wait(20m)
+    expect shown("a").json_at("radio.is_silent") == "true"
+    wait(72h)
+    expect forecaster().get("/channel").int_at("free_slots") == 712
+  })
+}
+
+test "a covering gauge gives way to a flood, and a flooded one never gives way to it" {
+  with_server(() => {
+    expect set_channel(10, 360) == 200
+    var radios = chain(["silent", "covering"], 60) + chain(["flooded"], 60)
+    for _ in 0..3 { expect next_hour(edit radios, [1, 2]) == [1, 1] }
+    expect next_hour(edit radios, [1, 2]) == [4, 1]
+
+    expect radios[2].see_rise() == 5
+    expect radios[1].call() == 1 and radios[2].call() == 5
+    expect radios[1].call() == 1 and radios[2].call() == 8
+    for _ in 0..8 { expect next_hour(edit radios, [1, 2]) == [1, 8] }
+
+    // The flood clears at the end of this hour.
+    expect next_hour(edit radios, [1, 2]) == [1, 1]
+    expect next_hour(edit radios, [1, 2]) == [4, 1]
   })
 }

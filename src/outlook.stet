@@ -23,23 +23,34 @@ fn urgency_of(flood: Flood?, frame: Duration, now: Moment) -> Urgency {
   if arrives <= now + frame * 2 + lead_time { :flood } else { :watch }
 }
 
-table wanted_pace(urgency: Urgency) -> Pace {
-  :flood => max_pace
-  :watch => 2
-  :calm  => 1
+// A low battery limits what a gauge does for a neighbor, but never what it does in a flood.
+table wanted_pace(urgency: Urgency, is_covering: Bool, has_low_battery: Bool) -> Pace {
+  :flood | _     | _     => max_pace
+  _      | true  | false => 4
+  :watch | true  | true  => 3
+  :watch | false | _     => 2
+  :calm  | true  | true  => 2
+  :calm  | false | _     => 1
 }
 
-pub data Outlook { name: Name, gauge: Gauge, flood: Flood?, urgency: Urgency }
+pub data Outlook {
+  name: Name,
+  gauge: Gauge,
+  flood: Flood?,
+  urgency: Urgency,
+  is_silent: Bool,
+  is_covering: Bool,  // for a silent neighbor
+}
 
 // Returns none if the gauge has no radio.
 pub fn Outlook.demand(self) -> Demand? {
   radio = try @gauge.radio
   Demand {
     urgency: @urgency,
-    wanted: wanted_pace(@urgency),
+    wanted: wanted_pace(@urgency, @is_covering, radio.has_low_battery()),
     pace: radio.schedule.pace,
     held: radio.schedule.held.size,
-    is_silent: false,
+    is_silent: @is_silent,
   }
 }
 
@@ -48,12 +59,20 @@ pub fn survey(state: State, now: Moment) -> List<Outlook> {
   river = state.river() else panic("the saved river has no loop")
   rows = state.gauges.all().to_list()
   floods = forecast.next_floods(river, rows.map(((_, gauge)) => gauge.rises), now)
+  silent =
+    rows.map(((_, gauge)) => gauge.radio is some(radio) and radio.is_silent(state.channel, now))
+  covering = river.neighbors_of(silent, rows.map(((_, gauge)) => gauge.radio is none))
 
   var outlooks = List<Outlook>()
   for position, (name, gauge) in take rows {
-    flood = floods[position]
-    urgency = urgency_of(flood, state.channel.frame(), now)
-    outlooks.push(Outlook { name, gauge, flood, urgency })
+    outlooks.push(Outlook {
+      name,
+      gauge,
+      flood: floods[position],
+      urgency: urgency_of(floods[position], state.channel.frame(), now),
+      is_silent: silent[position],
+      is_covering: covering[position],
+    })
   }
 
   outlooks

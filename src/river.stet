@@ -122,3 +122,21 @@ pub fn River.travel_from(self, source: Size) -> List<Travel?> {
 
   travel
 }
+
+// Returns whether each gauge has a marked one just above or below it. Gauges that are `skipped`
+// don't count as being in between.
+pub fn River.neighbors_of(self, marked: [Bool], skipped: [Bool]) -> List<Bool> {
+  require marked.size == @gauge_count and skipped.size == @gauge_count
+
+  var is_below_one = List.filled(@gauge_count, false)
+  var is_above_one = List.filled(@gauge_count, false)
+  for Reach { from, to, .. } in @reaches {
+    if marked[from] or (skipped[from] and is_below_one[from]) { is_below_one[to] = true }
+  }
+
+  for Reach { from, to, .. } in reverse @reaches {
+    if marked[to] or (skipped[to] and is_above_one[to]) { is_above_one[from] = true }
+  }
+
+  List.filled_by(@gauge_count, gauge => is_below_one[gauge] or is_above_one[gauge])
+}

@@ -49,3 +49,15 @@ test "a river agrees with trying every way along it" (links: List<(Spot, Spot, u
     }
   }
 }
+
+test "a gauge's neighbors are the nearest above and below it that aren't skipped" {
+  // The river runs from 0 to 5, and a tributary from 6 joins it at 3.
+  reaches = reaches_of([(0, 1, 1h), (1, 2, 1h), (2, 3, 1h), (3, 4, 1h), (4, 5, 1h), (6, 3, 1h)])
+  river = River.of(7, reaches) else panic("there's no loop")
+  expect river.neighbors_of(just([2]), just([])) == just([1, 3])
+  expect river.neighbors_of(just([3]), just([])) == just([2, 4, 6])
+  expect river.neighbors_of(just([2]), just([3])) == just([1, 3, 4])
+  expect river.neighbors_of(just([4]), just([3])) == just([2, 3, 5, 6])
+}
+
+fn just(gauges: [Int]) -> List<Bool> { List.filled_by(7, gauge => gauges.has(gauge)) }

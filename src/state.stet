@@ -4,8 +4,8 @@ import server/saved_state { Tx }
 import server/store
 import ./channel { Channel, Slot }
 import ./gauge { Gauge, Name, Reading }
-import ./schedule { Schedule }
 import ./river { Reach, River }
+import ./schedule { Schedule }
 
 const max_gauges = 1_000
 const max_reaches = 2_000

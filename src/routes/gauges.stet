@@ -21,6 +21,8 @@ data FloodView { source: Name, arrives: Moment, clears: Moment }
 
 data RadioView {
   latest: Reading?,
+  is_silent: Bool,
+  is_covering: Bool,
   wanted_pace: Int,
   instruction: Int,
   is_confirmed: Bool,
@@ -38,6 +40,8 @@ fn radio_view(here: Outlook, channel: Channel, now: Moment) -> RadioView? {
   next_call = channel.next_start(radio.schedule.sure_slots(), now)
   RadioView {
     latest: radio.latest,
+    is_silent: here.is_silent,
+    is_covering: here.is_covering,
     wanted_pace: demand.wanted,
     instruction: radio.schedule.issued,
     is_confirmed: radio.schedule.confirmed == radio.schedule.issued,
