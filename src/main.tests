@@ -1,6 +1,8 @@
 // These tests run the real server on a simulated network, disk and clock.
 import json
 import tasks
+import server/access_test { Customer }
+import server/request_search
 import server/scenarios { Reply, TestClient, anonymous, as_user, kill, power_loss, start, wait }
 import ./pacing { Instruction }
 
@@ -128,6 +130,10 @@ test "when two radios want the last slot at once, only one gets it" {
   })
 }
 
+fn instruction_in(reply: Reply) -> Instruction {
+  json.try_decode<Instruction>(reply.body) else panic("the reply isn't an instruction")
+}
+
 // A radio in the field, which knows only what it has been told.
 type FieldRadio {
   client: TestClient,
@@ -140,7 +146,7 @@ fn FieldRadio.new(name: Str) -> FieldRadio {
   reply = install(name)
   FieldRadio {
     client: with_token(name, reply.text_at("token")),
-    instruction: json.decode<Instruction>(reply.body),
+    instruction: instruction_in(reply),
   }
 }
 
@@ -156,7 +162,7 @@ fn FieldRadio.send(self) -> Reply {
 
 // Checks in and follows the reply. Returns how many calls that asks for in each frame.
 fn FieldRadio.call(edit self) -> Int {
-  @instruction = json.decode<Instruction>(@send().body)
+  @instruction = instruction_in(@send())
   @instruction.slots.size
 }
 
@@ -410,4 +416,60 @@ test "a covering gauge gives way to a flood, and a flooded one never gives way t
     expect next_hour(edit radios, [1, 2]) == [1, 1]
     expect next_hour(edit radios, [1, 2]) == [4, 1]
   })
+}
+
+// This runs many times, with a crash, a power failure or a bad disk at each write in turn.
+test "whatever fails, radios that call at once never hear of the same slot" {
+  with_server(() => {
+    expect set_channel(12, 300) == 200
+    names = ["a", "b", "c"]
+    var radios = chain(names, 30)
+    for edit radio in radios {
+      _ = radio.call()
+      radio.level_mm += 1_000
+    }
+
+    replies = simulate(() => tasks.map(radios, radio => radio.send()))
+    for i, reply in replies {
+      if reply.end is not :status(200) { continue }
+      radios[i].instruction = instruction_in(reply)
+      expect shown(names[i]).json_at("radio.slots") == reply.json_at("slots")
+    }
+
+    // If c's rise came in first, it got more than its share, and takes a few calls to hand that
+    // over.
+    for turn in 0..9 {
+      in_use = radios.flat_map(radio => radio.instruction.slots)
+      expect Set.of(in_use).size == in_use.size
+      _ = radios[turn % 3].call()
+    }
+
+    expect radios.all(radio => radio.instruction.slots.size == 4)
+  })
+}
+
+// Everyone shares one river, so these "customers" are just two stretches of it.
+fn set_up_stretch(name: Str) -> Customer {
+  (upper, lower, spare) = ("{name}-upper", "{name}-lower", "{name}-spare")
+  var radios = chain([upper, lower], 60)
+  add_gauges([spare])
+  expect install(spare).status() == 201 and switch_off(spare) == 204
+  _ = radios[0].see_rise()
+  Customer {
+    people: [hydrologist(), forecaster(), radios[0].client],
+    refused: [
+      (hydrologist(), "POST /check-ins"),
+      (forecaster(), "POST PUT PATCH DELETE /*"),
+      (radios[0].client, "/* except /check-ins /healthz"),
+    ],
+  }
+}
+
+test "each route refuses the roles that it isn't for" {
+  set_time_limit(5m)
+  access_test.run(with_server, set_up_stretch, [:shared("/*")])
+}
+
+test "no sequence of requests breaks a rule or panics" (seed: request_search.Seed) {
+  request_search.run(with_server, seed, set_up_stretch)
 }
