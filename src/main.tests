@@ -451,9 +451,11 @@ test "whatever fails, radios that call at once never hear of the same slot" {
 // Everyone shares one river, so these "customers" are just two stretches of it.
 fn set_up_stretch(name: Str) -> Customer {
   (upper, lower, spare) = ("{name}-upper", "{name}-lower", "{name}-spare")
+  expect set_channel(40, 90) == 200
   var radios = chain([upper, lower], 60)
   add_gauges([spare])
   expect install(spare).status() == 201 and switch_off(spare) == 204
+  expect install(spare).status() == 201
   _ = radios[0].see_rise()
   Customer {
     people: [hydrologist(), forecaster(), radios[0].client],

@@ -35,6 +35,11 @@ pub fn install_radio(
   token_hash: Str,
   now: Moment,
 ) -> Instruction {
+  claim if (old state).shares_no_slot() { state.shares_no_slot() }
+  claim if succeeds {
+    every slot in result.slots { state.holds(name, slot) }
+  }
+
   var gauge = error.found(state.gauges.get(name))
   if gauge.radio is not none {
     fail error.conflict("The gauge already has a radio.", code: "has_radio")
@@ -58,6 +63,21 @@ pub fn install_radio(
 
 // Takes in a radio's call, and returns the reply.
 pub fn check_in(edit state: State, name: Name, reading: Reading, following: Int) -> Instruction {
+  claim if (old state).shares_no_slot() { state.shares_no_slot() }
+  claim if succeeds {
+    result.slots.size >= 1 and every slot in result.slots { state.holds(name, slot) }
+  }
+
+  // A slot is let go only if the radio says that it's following the latest instruction, and that
+  // leaves the slot out.
+  claim every slot: Slot {
+    if (old state).holds(name, slot) and not state.holds(name, slot) {
+      (old state).gauges.row(name)?.radio is some(was)
+        and following == was.schedule.issued
+        and not was.schedule.slots().has(slot)
+    }
+  }
+
   var gauge = state.gauges.get(name) else panic("the caller's gauge exists")
   var radio = gauge.radio else panic("the caller is the gauge's radio")
   if following > radio.schedule.issued {

@@ -40,9 +40,32 @@ GaugeIndexes is store.Indexes<Name, Gauge> {
   }
 }
 
+// Whether the gauge's radio has been given the slot, and hasn't confirmed its release.
+pub spec fn State.holds(self, name: Name, slot: Slot) -> Bool {
+  @gauges.row(name) is some(gauge) and gauge.radio is some(radio) and radio.schedule.held.has(slot)
+}
+
+pub spec fn State.shares_no_slot(self) -> Bool {
+  every one: Name {
+    every other: Name {
+      every slot: Slot {
+        if @holds(one, slot) and @holds(other, slot) { one == other }
+      }
+    }
+  }
+}
+
+pub proof fn new_state_shares_no_slot() { claim State {}.shares_no_slot() }
+
 pub fn State.held_slots(self) -> Set<Slot> {
+  claim every name: Name {
+    every slot: Slot {
+      if @holds(name, slot) { result.has(slot) }
+    }
+  }
+
   var held = Set<Slot>()
-  for row in @gauges.all() { held.extend(row.value().held_slots()) }
+  for gauge in @gauges.all().values() { held.extend(gauge.held_slots()) }
   held
 }
 
@@ -94,7 +117,12 @@ pub State is saved_state.Stored {
       releases_are_confirmed(old_radio.schedule, new_radio.schedule)
     })
 
-    tx.guard_rule("a slot is held until its release is confirmed", only_confirmed)
+    kept_slots = tx.keeps_rule("a slot is held until its release is confirmed", only_confirmed)
+    proved require kept_slots
+
+    if not tx.skips_proof {
+      proved require if before.shares_no_slot() { after.shares_no_slot() }
+    }
 
     // Radios that hadn't heard of a new frame would call in each other's slots.
     tx.guard_rule(

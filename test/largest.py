@@ -1,0 +1,74 @@
+#!/usr/bin/env python3
+"""Floods the largest river that the built server allows, kills the server, and checks what it kept."""
+import json
+import os
+import subprocess
+import time
+from concurrent.futures import ThreadPoolExecutor
+from http.client import HTTPConnection
+
+TOKEN = "hana-0123456789abcdef"
+GAUGES, REACHES, SLOTS = 1000, 2000, 3600
+NAMES = [f"{number:064}" for number in range(GAUGES)]
+
+
+def start():
+    settings = {**os.environ, "HYDROLOGIST_TOKENS": f"hana:{TOKEN}"}
+    server = subprocess.Popen([os.environ["PROGRAM"]], env=settings, stdout=subprocess.PIPE)
+    assert server.stdout.readline(), "the server didn't start"
+    return server
+
+
+def call(method, path, body=None, token=TOKEN, status=200):
+    connection = HTTPConnection("127.0.0.1", int(os.environ["PORT"]), timeout=60)
+    headers = {"Authorization": f"Bearer {token}", "Content-Type": "application/json"}
+    connection.request(method, path, None if body is None else json.dumps(body), headers)
+    response = connection.getresponse()
+    text = response.read()
+    connection.close()
+    assert response.status == status, (method, path, response.status, text)
+    return json.loads(text) if text else None
+
+
+def describe_river():
+    call("PUT", "/channel", {"slot_count": SLOTS, "slot_seconds": 1})
+    for name in NAMES:
+        call("PUT", f"/gauges/{name}", {"flood_level_mm": 5000}, status=201)
+    call("PUT", "/gauges/one-too-many", {}, status=409)
+
+    # Every gauge is downstream of all those before it, which is the most work for a forecast.
+    paths = [f"/reaches/{a}/{b}" for step in (1, 2, 3) for a, b in zip(NAMES, NAMES[step:])]
+    for path in paths[:REACHES]:
+        call("PUT", path, {"travel_minutes": 43200}, status=201)
+    call("PUT", paths[REACHES], {"travel_minutes": 1}, status=409)
+    assert len(call("GET", "/reaches")["reaches"]) == REACHES
+
+
+def report_flood(radio):
+    reading = {"level_mm": 10_000_000, "battery_percent": 100, "following": radio["number"]}
+    return call("POST", "/check-ins", reading, radio["token"])["slots"]
+
+
+server = start()
+try:
+    describe_river()
+    radios = [call("POST", f"/gauges/{name}/radio", status=201) for name in NAMES]
+
+    began = time.monotonic()
+    with ThreadPoolExecutor(4) as pool:
+        told = list(pool.map(report_flood, radios))
+    print(f"{GAUGES} check-ins took {time.monotonic() - began:.1f} s")
+
+    # Every slot is in use, and none twice.
+    assert sorted(slot for slots in told for slot in slots) == list(range(SLOTS))
+
+    server.kill()
+    server.wait()
+    server = start()
+    assert [gauge["radio"]["slots"] for gauge in call("GET", "/gauges")["gauges"]] == told
+    assert len(call("GET", f"/gauges/{NAMES[-1]}/readings?limit=1000")["readings"]) == 1
+
+    server.terminate()
+    assert server.wait(20) == 0, "the server didn't stop cleanly"
+finally:
+    server.kill()
