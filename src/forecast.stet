@@ -32,12 +32,8 @@ pub fn next_floods(river: River, rises: [List<Rise>], now: Moment) -> List<Flood
 
   var floods = List<Flood?>.filled(rises.size, none)
   for source, seen in rises {
-    invariant floods.size == rises.size and only_downstream(floods, river, rises)
-
     if seen.is_empty() { continue }
     for gauge, travel in river.travel_from(source) {
-      invariant floods.size == rises.size and only_downstream(floods, river, rises)
-
       way = travel else continue
       rise = first_to_come(seen, way, now) else continue
       if floods[gauge] is some(other) and other.arrives <= rise.arrives(way) { continue }

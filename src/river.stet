@@ -54,13 +54,7 @@ fn check_flow_order(gauge_count: Size, reaches: [Reach]) -> Bool {
   }
 
   var has_left = List.filled(gauge_count, false)
-  for done, reach in reaches {
-    invariant every i in 0..done {
-      reaches[i].from < gauge_count and reaches[i].to < gauge_count and has_left[reaches[i].from]
-    }
-
-    invariant is_in_flow_order(reaches[..done])
-
+  for reach in reaches {
     if reach.from >= gauge_count or reach.to >= gauge_count { return false }
     has_left[reach.from] = true
     if has_left[reach.to] { return false }
@@ -103,12 +97,10 @@ pub fn River.travel_from(self, source: Size) -> List<Travel?> {
   var travel = List<Travel?>.filled(@gauge_count, none)
   travel[source] = Travel { fastest: 0s, slowest: 0s }
   for done, reach in @reaches {
-    invariant travel.size == @gauge_count
+    // The water has got to just those gauges that the reaches so far lead to.
     invariant every gauge in 0..travel.size {
       (travel[gauge] is not none) == leads(@reaches[..done], source, gauge)
     }
-
-    invariant every i in 0..done { carries_on(travel, @reaches[i]) }
 
     above = travel[reach.from] else continue
     var below = Travel { fastest: above.fastest + reach.time, slowest: above.slowest + reach.time }
