@@ -1,2 +1,65 @@
 # Flood gauges
-An HTTP service that tells river gauges how often to report. See SPEC.md and NOTES.md.
+An HTTP service that tells river gauges how often to report over a narrow radio channel. It projects each rise downstream, and speeds up the gauges there before the water arrives. When a gauge falls silent, its neighbors report more often.
+
+## Running it
+    stet build
+    export TOKEN=$(openssl rand -hex 16)
+    HYDROLOGIST_TOKENS=hana:$TOKEN tmp/main &
+
+`HYDROLOGIST_TOKENS` and the optional `FORECASTER_TOKENS` are `name:token` pairs, with commas between them. `HOST` and `PORT` default to 127.0.0.1 and 8080, and the data is saved in the folder `DATA`, or else in data/.
+
+Describe a river, give a gauge a radio, and have that report high water. The town is then on watch:
+
+    api() { curl -s -X "$2" "127.0.0.1:8080$3" -H "Authorization: Bearer $1" ${4:+--json "$4"}; }
+    api $TOKEN PUT /gauges/mill '{"flood_level_mm": 2500}'
+    api $TOKEN PUT /gauges/town '{}'
+    api $TOKEN PUT /reaches/mill/town '{"travel_minutes": 300}'
+    MILL=$(api $TOKEN POST /gauges/mill/radio | sed 's/.*"token":"\([^"]*\)".*/\1/')
+    api $MILL POST /check-ins '{"level_mm": 2600, "battery_percent": 80, "following": 1}'
+    api $TOKEN GET /gauges/town
+
+## Routes
+Hydrologists may use every route but `POST /check-ins`, which is the only one for radios. Forecasters may use those that `GET`.
+
+| Route | What it does |
+|-|-|
+| `PUT /gauges/:name` | Adds a gauge, or replaces its thresholds: `rise_mm` (300 by default) and an optional `flood_level_mm` |
+| `GET /gauges`, `GET /gauges/:name` | Shows the next flood there, the latest reading, the slots and the next call |
+| `DELETE /gauges/:name` | Removes a gauge that has no radio, reaches or readings |
+| `GET /gauges/:name/readings` | Lists up to `limit` readings, newest first. For more, pass the reply's `next` as `from` |
+| `PUT /reaches/:from/:to` | Says that water flows from one gauge to another in `travel_minutes`. Branches may join and split, but not loop |
+| `GET /reaches`, `DELETE /reaches/:from/:to` | Lists the reaches, or removes one |
+| `GET /channel`, `PUT /channel` | Shows the channel, or sets `slot_count` and `slot_seconds` while it has no radios |
+| `POST /gauges/:name/radio` | Returns a `token`, shown only once, and a first instruction. Load both into the radio |
+| `DELETE /gauges/:name/radio?is_off=true` | Confirms that a radio is off for good, which frees its slots and revokes its token |
+| `POST /check-ins` | Takes `level_mm`, `battery_percent` and `following`, and returns an instruction |
+
+## What a radio has to do
+Time is cut into frames, counted from the start of 1970 in UTC, and each frame into slots, counted from 0. By default a frame is an hour, in 720 slots of 5 seconds. A radio checks in once in each slot of its instruction:
+
+    {"number": 2, "slots": [0, 360], "slot_seconds": 5, "frame_seconds": 3600}
+
+When it hears an instruction with a higher number, it switches at once, and never goes back, even after a restart. It sends that number as `following`, which confirms that it has released any slots that it had before.
+
+## How the pace is set
+A gauge sees a rise when the water is `rise_mm` above any reading of the last 3 hours, or is at or above `flood_level_mm`. That puts it, and every gauge downstream, in the flood's path until 6 hours after the last of that water is due there.
+
+| Urgency | When | Calls in a frame | Beside a silent gauge | The same, with under 20% battery |
+|-|-|-|-|-|
+| `flood` | A flood is here, or is due within two frames and an hour | 8 | 8 | 8 |
+| `watch` | A flood is due later | 2 | 4 | 3 |
+| `calm` | No flood is due | 1 | 4 | 2 |
+
+A gauge only hears when it calls, so the two frames let it lose one call and still be sped up an hour ahead. If there aren't enough slots, each radio keeps one, and the rest go to the table's rows in order, evenly within a row.
+
+## What's proved, and what's tested
+These are proved, taking the store's library on trust:
+- Whatever requests are made, no two gauges hold the same slot. An instruction names only slots that its gauge holds, and a check-in's names at least one.
+- A radio that stays installed lets go of a slot only when it says that it's following the latest instruction, and that leaves the slot out. A hydrologist's word that a radio is off is taken on trust.
+- A gauge in a flood's path is slowed only if the slots would run short even with every calm gauge that isn't silent down to one. A calm gauge is told to use more than one only if that leaves enough for all those in a flood's path that aren't silent. With enough free slots for everyone, a gauge gets at least the pace that it wants. These are about the function that shares out slots. That it's given the right facts about each gauge, and that its answer is the one sent, is only tested.
+- A predicted flood comes from a rise at that gauge, or at one from which the reaches lead there. Building the river from the saved reaches, and matching each prediction to its gauge's name, are only tested.
+- A gauge with a predicted flood is left on `watch` only if a call two frames later would still be an hour ahead of that prediction.
+
+These are checked on every change: the river has no loop, and the channel isn't changed under a radio.
+
+The rest is only tested. That includes noticing a rise, the predicted times, that every gauge downstream is warned, silence and covering, the spacing of slots, that a new radio at a calm gauge doesn't take a flood's slot, who may call each route, and what survives a crash. test/largest.py floods a river of 1,000 gauges on the built server.
