@@ -4,6 +4,8 @@
 - **Who confirms a release for a radio that will never call again?** A hydrologist does, by stating that the radio is off. That frees its slots at once. Silence alone never frees a slot, however long it lasts.
 - **May one gauge in a flood's path be slowed for another?** Yes, but only when there aren't enough slots for both. Otherwise the first to call would keep all that it had, and those farther down would get nothing.
 - **Is a gauge that covers for a silent neighbor "calm"?** Yes, unless a flood is headed for it too. So it only gets slots that no gauge in a flood's path needs.
+- **How far ahead does rule 3 look?** As far as the radios that are in a flood's predicted path now. A new radio at a calm gauge has to leave 8 slots for each of them, even one that's silent or only on watch. Nothing is left for a flood that hasn't been seen, or for a gauge that has no radio. So calm radios that were accepted earlier can still be why two flooded gauges have to share.
+- **May a covering gauge borrow slots that a silent or watching gauge in a flood's path isn't using?** Yes, since it's told to give them back when they're wanted. If it has fallen silent by then, rule 2 keeps them held, and the flooded gauges share what's left until it calls or is switched off.
 
 ## Rules that must always hold
 1. No two gauges are given the same transmission slot.
@@ -23,9 +25,9 @@
 - While a gauge is in a flood's path, it keeps any faster pace that it already has, unless another gauge in one needs the slots.
 - When slots don't divide evenly, the first gauges to call get the odd ones, and keep them.
 - A new slot is the free one farthest from the gauge's others. Slots aren't moved later, so on a crowded channel they may be unevenly spaced.
-- A radio is silent after two and a half times the longest gap between the slots that it's known to use. It keeps its slots, and no more are set aside for it. After a long outage of the server, every radio is silent until it calls.
+- A radio is silent after two and a half times the longest gap between the slots that it's known to use. It keeps its slots, and other radios may borrow any more that it would want. After a long outage of the server, every radio is silent until it calls.
 - A gauge's neighbors are the nearest with a radio, upstream and downstream, on each branch. Nobody covers for a gauge that has no radio.
-- A new radio gets 409 `channel_full` if no slot is free, or if more urgent gauges need those that are.
+- A new radio gets 409 `channel_full` if no slot is free, or if more urgent gauges are waiting for those that are. At a calm gauge, it's also refused unless enough stay free for every radio in a flood's path to have 8.
 - `is_late` means that a gauge hasn't been given the pace that it wants, and the flood is due before its next call.
 - A check-in that follows an instruction which was never issued gets 409 `unknown_instruction`, and saves nothing. A backup doesn't know of later instructions, so after restoring one, switch off and reinstall each radio whose instruction had changed since.
 - A name is 1 to 64 lower-case letters, digits or hyphens. There may be 1,000 gauges, 2,000 reaches of up to 30 days each, and 3,600 slots of up to an hour each. A radio may check in 120 times a minute.

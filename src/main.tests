@@ -339,6 +339,45 @@ test "a new radio at a calm gauge can't take a slot that a flood needs" {
   })
 }
 
+// Tries to install a radio at each of seven calm gauges, and returns how many were accepted.
+fn install_seven_calm_radios() -> Int {
+  var accepted = 0
+  for number in 0..7 {
+    add_gauges(["calm-{number}"])
+    reply = install("calm-{number}")
+    if reply.status() == 201 {
+      accepted += 1
+    } else {
+      expect reply.text_at("error") == "channel_full"
+    }
+  }
+
+  accepted
+}
+
+test "calm radios can't take the slots that a silent gauge in a flood's path will want back" {
+  with_server(() => {
+    extra = each(0, 2)
+    expect set_channel(16 + extra, 225) == 200
+    var radios = chain(["a", "b"], 10)
+    wait(3h)
+    expect radios[0].see_rise() == 8 and shown("b").json_at("radio.is_silent") == "true"
+    expect install_seven_calm_radios() == extra
+    for _ in 0..3 { expect radios[1].call() == 8 and radios[0].call() == 8 }
+  })
+}
+
+test "calm radios can't take the slots that a gauge on watch will want when the flood is near" {
+  with_server(() => {
+    expect set_channel(16, 225) == 200
+    var radios = chain(["a", "b"], 270)
+    expect radios[0].see_rise() == 8 and radios[1].call() == 2
+    expect install_seven_calm_radios() == 0
+    expect next_hour(edit radios, [0, 1]) == [8, 2]
+    for _ in 0..3 { expect next_hour(edit radios, [0, 1]) == [8, 8] }
+  })
+}
+
 // Adds gauges down one river, and returns their radios.
 fn chain(names: [Str], minutes_apart: Int) -> List<FieldRadio> {
   add_gauges(names)

@@ -45,11 +45,9 @@ pub fn install_radio(
     fail error.conflict("The gauge already has a radio.", code: "has_radio")
   }
 
-  // A radio never gives up its first slot. If a calm gauge took one that a flood needs, some gauge
-  // in the flood's path would be slowed to make up for it.
   (here, others) = survey_from(state, name, now)
   free = state.free_slots()
-  if sharing.spare_slots(here.urgency, others, free.size) == 0 {
+  if not sharing.has_room_for_radio(here.urgency, others, free.size) {
     fail error.conflict("There's no slot to spare.", code: "channel_full")
   }
 

@@ -2,7 +2,7 @@
 // and evenly among equals. Only the radio that's calling can be told anything, so this decides for
 // one at a time, and leaves room for what the others will be told when they call.
 import json { Json }
-import ./schedule { Pace }
+import ./schedule { max_pace, Pace }
 
 // A gauge is in a flood's path unless it's calm.
 pub table Urgency | rank: Int {
@@ -37,8 +37,32 @@ fn Demand.reserved_from(self, urgency: Urgency) -> Int {
 }
 
 // How many free slots a radio with this urgency may take now, given how many are free.
-pub fn spare_slots(urgency: Urgency, others: [Demand], free: Size) -> Int {
+fn spare_slots(urgency: Urgency, others: [Demand], free: Size) -> Int {
+  claim 0 <= result <= free
+  claim if urgency is :flood { result == free }
+  claim if urgency is :calm {
+    result == max(free - others.sum(other => lacked_in_flood(other)), 0)
+  }
+
   max(free - others.sum(other => other.reserved_from(urgency)), 0)
+}
+
+// Whether a gauge with this urgency may have a new radio. A radio never gives up its first slot, so
+// one at a calm gauge has to leave all that those in a flood's path may yet want: a silent one may
+// come back, and one on watch will want its full pace when the flood is near.
+pub fn has_room_for_radio(urgency: Urgency, others: [Demand], free: Size) -> Bool {
+  spec total = free + others.sum(other => Int(other.held))
+
+  claim if result { free >= 1 }
+  claim if urgency is :flood { result == (free >= 1) }
+  claim if urgency is :calm {
+    result == (1 + others.sum(other => at_crest(other)) <= total)
+  }
+
+  claim if 1 + others.sum(other => at_crest(other)) <= total { result }
+
+  if urgency is not :calm { return spare_slots(urgency, others, free) > 0 }
+  free > others.sum(other => if other.urgency is :calm { 0 } else { max_pace - other.held })
 }
 
 // Returns the pace to tell the caller.
@@ -87,4 +111,37 @@ spec fn with_floods_served(demand: Demand) -> Int {
 
 spec fn lacked_in_flood(demand: Demand) -> Int {
   if demand.is_silent or demand.urgency is :calm { 0 } else { max(demand.wanted - demand.held, 0) }
+}
+
+// A radio's slots if every gauge in a flood's path went at full pace, and no calm one gave any up.
+spec fn at_crest(demand: Demand) -> Int {
+  if demand.urgency is :calm { demand.held } else { 8 }
+}
+
+// Whether a radio's demand has changed in anything but the two ways that no one could allow for: a
+// new flood is headed for it, or it has fallen silent with more slots than it had.
+spec fn is_foreseen(was: Demand, now: Demand) -> Bool {
+  was.urgency is not :calm or (now.urgency is :calm and (not now.is_silent or now.held <= was.held))
+}
+
+// Once a calm gauge has been given a new radio, no gauge in a flood's path is slowed, at any later
+// call. `then` is the radios just after that, with the new one last, and `later` is the same radios
+// at that call, whichever have come back, fallen silent or come nearer to the flood in between.
+pub proof fn calm_radio_slows_nobody(
+  then: [Demand],
+  free_before: Size,
+  later: [Demand],
+  free_later: Size,
+  caller: Size,
+) {
+  require then.last() is some(new) and new.urgency is :calm and new.held == 1
+  require has_room_for_radio(:calm, then[..then.size - 1], free_before)
+  require later.size == then.size and caller < later.size
+  require every i in 0..then.size { is_foreseen(then[i], later[i]) }
+  require free_later + later.sum(radio => Int(radio.held))
+    == free_before - 1 + then.sum(radio => Int(radio.held))
+
+  claim if later[caller].urgency is not :calm {
+    pace_for(later[caller], later.without(caller), free_later) >= later[caller].held
+  }
 }

@@ -27,6 +27,12 @@ test "a silent gauge's slots aren't counted on, and none are kept for it" {
   expect pace_for(demand(:calm, 4, 1), [drowned], 3) == 4
 }
 
+test "a new radio at a gauge on watch only has to leave what flooded gauges are waiting for" {
+  others = [demand(:flood, 8, 5), demand(:watch, 2, 1), demand(:calm, 4, 1)]
+  expect not has_room_for_radio(:watch, others, 3) and has_room_for_radio(:watch, others, 4)
+  expect not has_room_for_radio(:calm, others, 10) and has_room_for_radio(:calm, others, 11)
+}
+
 // Each radio that can calls in turn, and confirms its last instruction. Returns whether anything
 // changed.
 fn call_round(edit radios: List<Demand>, slot_count: Int) -> Bool {
