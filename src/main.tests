@@ -215,6 +215,31 @@ test "a radio that has gone wrong is refused" {
 fn shown(name: Str) -> Reply { forecaster().get("/gauges/{name}") }
 fn is_in_flood_path(name: Str) -> Bool { shown(name).json_at("flood") != "null" }
 
+test "a check-in that follows an instruction which was never issued saves nothing" {
+  with_server(() => {
+    var radios = chain(["a", "b"], 10)
+    expect radios[0].call() == 1
+    wait(3h)  // Both are silent by now, so it would show if the call counted as hearing from one.
+    paths = ["/gauges", "/gauges/a/readings", "/channel"]
+    before = paths.map(path => forecaster().get(path).body)
+
+    var mistaken = FieldRadio { ..radios[0], level_mm: 2_000 }
+    mistaken.instruction.number = each(0, 2, 1 << 56)
+    refusal = mistaken.send()
+    expect refusal.status() == 409 and refusal.text_at("error") == "unknown_instruction"
+    expect paths.map(path => forecaster().get(path).body) == before
+
+    kill()
+    start([])
+    expect paths.map(path => forecaster().get(path).body) == before
+
+    // The same reading does start a flood when it's accepted.
+    radios[0].level_mm = 2_000
+    expect radios[0].call() == 8 and is_in_flood_path("b")
+    expect forecaster().get("/gauges/a/readings").int_at("readings.size") == 2
+  })
+}
+
 // Whether a gauge sees a rise in the last of these levels, and in none before it.
 fn ends_in_rise(name: Str, levels: [Int], apart: Duration) -> Bool {
   expect hydrologist().put("/gauges/{name}", `{"flood_level_mm":5000}`).status() == 201

@@ -66,6 +66,11 @@ pub fn check_in(edit state: State, name: Name, reading: Reading, following: Int)
     result.slots.size >= 1 and every slot in result.slots { state.holds(name, slot) }
   }
 
+  // A call is refused only for an instruction that was never issued.
+  claim if (old state).gauges.row(name)?.radio is some(was) {
+    succeeds == (1 <= following <= was.schedule.issued)
+  }
+
   // A slot is let go only if the radio says that it's following the latest instruction, and that
   // leaves the slot out.
   claim every slot: Slot {
@@ -78,7 +83,7 @@ pub fn check_in(edit state: State, name: Name, reading: Reading, following: Int)
 
   var gauge = state.gauges.get(name) else panic("the caller's gauge exists")
   var radio = gauge.radio else panic("the caller is the gauge's radio")
-  if following > radio.schedule.issued {
+  if not (1 <= following <= radio.schedule.issued) {
     fail error.conflict("That instruction was never issued.", code: "unknown_instruction")
   }
 
