@@ -1,5 +1,5 @@
 // Projects the rises that gauges have seen down the river.
-import ./river { leads, River, Travel }
+import ./river { leads, River, Travel, travel_between }
 
 // How long a flood is taken to last after the water was last seen rising.
 const aftermath = 6h
@@ -13,12 +13,34 @@ fn Rise.clears(self, travel: Travel) -> Moment { @last_seen + travel.slowest + a
 // Adds a rise to a gauge's list, and forgets those that have left the river. `travel` is from that
 // gauge.
 pub fn add_rise(edit rises: List<Rise>, new: Rise, travel: [Travel?]) {
+  claim any kept in rises { spans(kept, new) }
+
+  // A rise is forgotten only once it has cleared every gauge that it gets to.
+  claim every rise in old rises {
+    if any each in travel {
+      each is some(way) and new.last_seen < rise.last_seen + way.slowest + 6h
+    } {
+      any kept in rises { spans(kept, rise) }
+    }
+  }
+
+  // No time is made up.
+  claim every kept in rises {
+    (kept.began == new.began or any rise in old rises { kept.began == rise.began })
+      and (kept.last_seen == new.last_seen
+        or any rise in old rises { kept.last_seen == rise.last_seen })
+  }
+
   rises.retain(rise => travel.any(each => each is some(way) and new.last_seen < rise.clears(way)))
   if rises.last() is some(last) and last.began <= new.began <= last.last_seen + aftermath {
     rises[rises.size - 1].last_seen = max(last.last_seen, new.last_seen)
   } else {
     rises.push(new)
   }
+}
+
+spec fn spans(outer: Rise, inner: Rise) -> Bool {
+  outer.began <= inner.began and inner.last_seen <= outer.last_seen
 }
 
 // A rise as it's predicted at one gauge. `source` is the gauge that saw it.
@@ -29,6 +51,8 @@ pub fn next_floods(river: River, rises: [List<Rise>], now: Moment) -> List<Flood
   require rises.size == river.gauge_count
   claim result.size == rises.size
   claim only_downstream(result, river, rises)
+  claim every gauge in 0..result.size { is_warned(gauge, result[gauge], river, rises, now) }
+  claim every gauge in 0..result.size { is_founded(gauge, result[gauge], river, rises, now) }
 
   var floods = List<Flood?>.filled(rises.size, none)
   for source, seen in rises {
@@ -45,6 +69,11 @@ pub fn next_floods(river: River, rises: [List<Rise>], now: Moment) -> List<Flood
 }
 
 fn first_to_come(rises: [Rise], travel: Travel, now: Moment) -> Rise? {
+  claim if result is some(first) { rises.has(first) and now < first.clears(travel) }
+  claim every rise in rises {
+    if now < rise.clears(travel) { result is some(first) and first.began <= rise.began }
+  }
+
   var first: Rise? = none
   for rise in rises {
     if first is some(other) and other.began <= rise.began { continue }
@@ -62,5 +91,41 @@ spec fn only_downstream(floods: [Flood?], river: River, rises: [List<Rise>]) -> 
         and seen.size > 0
         and leads(river.reaches, flood.source, gauge)
     }
+  }
+}
+
+// If any rise at this gauge or upstream has yet to clear it, it has a flood, which is due no later
+// than that water could get there.
+pub spec fn is_warned(
+  gauge: Int,
+  predicted: Flood?,
+  river: River,
+  rises: [List<Rise>],
+  now: Moment,
+) -> Bool {
+  every source, seen in rises {
+    if travel_between(river.reaches, source, gauge) is some(way) {
+      every rise in seen {
+        if now < rise.last_seen + way.slowest + 6h {
+          predicted is some(flood) and flood.arrives <= rise.began + way.fastest
+        }
+      }
+    }
+  }
+}
+
+// If the gauge has a flood, that has yet to clear, and its times are those of a rise at its source.
+pub spec fn is_founded(
+  gauge: Int,
+  predicted: Flood?,
+  river: River,
+  rises: [List<Rise>],
+  now: Moment,
+) -> Bool {
+  flood = predicted else return true
+  seen = rises.get(flood.source) else return false
+  way = travel_between(river.reaches, flood.source, gauge) else return false
+  now < flood.clears and any rise in seen {
+    flood.arrives == rise.began + way.fastest and flood.clears == rise.last_seen + way.slowest + 6h
   }
 }

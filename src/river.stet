@@ -73,6 +73,24 @@ pub spec fn leads(reaches: [Reach], source: Int, gauge: Int) -> Bool {
   leads(others, source, gauge) or (last.to == gauge and leads(others, source, last.from))
 }
 
+// The least and the most time, of all the ways that these reaches lead from `source` to `gauge`.
+// Each way either ends with the last reach, or does without it.
+pub spec fn travel_between(reaches: [Reach], source: Int, gauge: Int) -> Travel? {
+  claim (result is not none) == leads(reaches, source, gauge)
+
+  last = reaches.last() else {
+    return if gauge == source { Travel { fastest: 0s, slowest: 0s } } else { none }
+  }
+
+  others = reaches[..reaches.size - 1]
+  without = travel_between(others, source, gauge)
+  if last.to != gauge { return without }
+  above = travel_between(others, source, last.from) else return without
+  (fastest, slowest) = (above.fastest + last.time, above.slowest + last.time)
+  other = without else return Travel { fastest, slowest }
+  Travel { fastest: min(fastest, other.fastest), slowest: max(slowest, other.slowest) }
+}
+
 // If water gets to the top of the reach, it gets to the bottom, within the times given for there.
 spec fn carries_on(travel: [Travel?], reach: Reach) -> Bool {
   if travel.get(reach.from) is some(some(above)) {
@@ -92,14 +110,15 @@ pub fn River.travel_from(self, source: Size) -> List<Travel?> {
     (result[gauge] is not none) == leads(@reaches, source, gauge)
   }
 
+  claim every gauge in 0..result.size { result[gauge] == travel_between(@reaches, source, gauge) }
   claim every reach in @reaches { carries_on(result, reach) }
 
   var travel = List<Travel?>.filled(@gauge_count, none)
   travel[source] = Travel { fastest: 0s, slowest: 0s }
   for done, reach in @reaches {
-    // The water has got to just those gauges that the reaches so far lead to.
+    // The water has gone every way that the reaches so far lead.
     invariant every gauge in 0..travel.size {
-      (travel[gauge] is not none) == leads(@reaches[..done], source, gauge)
+      travel[gauge] == travel_between(@reaches[..done], source, gauge)
     }
 
     above = travel[reach.from] else continue
