@@ -17,16 +17,30 @@ spec fn is_in_flow_order(reaches: [Reach]) -> Bool {
 
 // Returns none if water would flow in a loop.
 pub fn River.of(gauge_count: Size, reaches: [Reach]) -> River? {
-  ordered = sort_by_flow(gauge_count, reaches)
-  if ordered.size < reaches.size { return none }
+  claim if result is some(river) {
+    river.gauge_count == gauge_count and are_the_same(river.reaches, reaches)
+  }
+
+  ordered = try sort_by_flow(gauge_count, reaches)
   if not check_flow_order(gauge_count, ordered) { panic("the reaches were sorted wrongly") }
   River { gauge_count, reaches: ordered }
 }
 
-// A topological sort, which leaves out every reach that's in a loop or below one.
-fn sort_by_flow(gauge_count: Size, reaches: [Reach]) -> List<Reach> {
+spec fn are_the_same(these: [Reach], those: [Reach]) -> Bool {
+  every reach in these { those.has(reach) } and every reach in those { these.has(reach) }
+}
+
+// A topological sort. It never gets to a reach that's in a loop, and then returns none.
+fn sort_by_flow(gauge_count: Size, reaches: [Reach]) -> List<Reach>? {
+  claim if result is some(sorted) { are_the_same(sorted, reaches) }
+
   var inflows = List.filled(gauge_count, 0), outflows = List.filled(gauge_count, List<Reach>())
-  for reach in reaches {
+  for done, reach in reaches {
+    invariant are_waiting(outflows, reaches)
+    invariant every i in 0..done {
+      outflows.get(reaches[i].from) is some(left) and left.has(reaches[i])
+    }
+
     inflows[reach.to] += 1
     outflows[reach.from].push(reach)
   }
@@ -37,14 +51,27 @@ fn sort_by_flow(gauge_count: Size, reaches: [Reach]) -> List<Reach> {
   }
 
   while ready.pop() is some(gauge) {
-    for reach in outflows[gauge] {
-      ordered.push(reach)
+    invariant are_waiting(outflows, reaches)
+    invariant every reach in ordered { reaches.has(reach) }
+    invariant every reach in reaches {
+      ordered.has(reach) or (outflows.get(reach.from) is some(left) and left.has(reach))
+    }
+
+    leaving = replace(edit outflows[gauge], [])
+    ordered.extend(leaving)
+    for reach in leaving {
       inflows[reach.to] -= 1
       if inflows[reach.to] == 0 { ready.push(reach.to) }
     }
   }
 
-  ordered
+  if outflows.all(left => left.is_empty()) { ordered } else { none }
+}
+
+spec fn are_waiting(outflows: [List<Reach>], reaches: [Reach]) -> Bool {
+  every left in outflows {
+    every reach in left { reaches.has(reach) }
+  }
 }
 
 fn check_flow_order(gauge_count: Size, reaches: [Reach]) -> Bool {

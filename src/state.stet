@@ -71,15 +71,50 @@ pub fn State.held_slots(self) -> Set<Slot> {
 
 pub fn State.free_slots(self) -> List<Slot> { @channel.slots_except(@held_slots()) }
 
-pub fn State.position_of(self, name: Name) -> Size { @gauges.all().before(name).count() }
+pub fn State.position_of(self, name: Name) -> Size {
+  claim @is_at(name, result)
+
+  @gauges.all().keys().find(name) else panic("the gauge exists")
+}
+
+// Whether this is the gauge's position in the order of the names.
+pub spec fn State.is_at(self, name: Str, position: Int) -> Bool {
+  @gauges.entries().get(position) is some((found, _)) and found == name
+}
+
+// Whether the river has every reach that hydrologists have described, and no others.
+pub spec fn State.describes(self, river: River) -> Bool {
+  river.gauge_count == @gauges.entries().size
+    and every row in @reaches.entries() {
+      any reach in river.reaches { @is_saved_as(reach, row) }
+    }
+    and every reach in river.reaches {
+      any row in @reaches.entries() { @is_saved_as(reach, row) }
+    }
+}
+
+spec fn State.is_saved_as(self, reach: Reach, row: ((Name, Name), TravelMinutes)) -> Bool {
+  ((from, to), minutes) = row
+  @is_at(from, reach.from) and @is_at(to, reach.to) and reach.time == 1m * minutes
+}
 
 // The river, with its gauges numbered in the order of their names. It's none if there's a loop.
 pub fn State.river(self) -> River? {
+  claim if result is some(river) { @describes(river) }
+
   var positions = Map<Text, Size>()
-  for position, name in @gauges.all().keys() { positions[name] = position }
+  for position, name in @gauges.all().keys() {
+    invariant every known, at in positions { @is_at(known, at) }
+
+    positions[name] = position
+  }
 
   var reaches = List<Reach>()
-  for ((from, to), minutes) in @reaches.all().to_list() {
+  spec saved = @reaches.entries()
+  for done, ((from, to), minutes) in @reaches.all().to_list() {
+    invariant reaches.size == done
+    invariant every i in 0..done { @is_saved_as(reaches[i], saved[i]) }
+
     reaches.push(Reach {
       from: positions.get(from) else panic("a reach starts at a gauge"),
       to: positions.get(to) else panic("a reach ends at a gauge"),
