@@ -1,6 +1,7 @@
 // How things stand at every gauge at one moment, and how often that means it should report. This is
 // worked out afresh each time, so it follows the clock and any change to the river.
-import ./forecast { Flood }
+import ./forecast { Flood, is_founded, is_warned }
+import ./river { is_above, is_below }
 import ./gauge { Gauge, Name }
 import ./schedule { max_pace, Pace }
 import ./sharing { Demand, Urgency }
@@ -19,6 +20,9 @@ fn urgency_of(flood: Flood?, frame: Duration, now: Moment) -> Urgency {
     }
   }
 
+  // Nor does it take a flood's share of the slots any sooner than that.
+  claim if flood is some(coming) and result is :flood { coming.arrives <= now + frame * 2 + 1h }
+
   arrives = flood?.arrives else return :calm
   if arrives <= now + frame * 2 + lead_time { :flood } else { :watch }
 }
@@ -31,6 +35,17 @@ table wanted_pace(urgency: Urgency, is_covering: Bool, has_low_battery: Bool) ->
   :watch | false | _     => 2
   :calm  | true  | true  => 2
   :calm  | false | _     => 1
+}
+
+// A gauge that covers for a neighbor wants more calls than it otherwise would, unless it's already
+// at full pace for a flood. Only a calm gauge with nobody to cover for is left at one.
+claim every urgency: Urgency {
+  every is_low: Bool {
+    spec alone = wanted_pace(urgency, false, is_low)
+    spec covering = wanted_pace(urgency, true, is_low)
+    (alone == 1) == (urgency is :calm)
+      and if urgency is :flood { alone == 8 and covering == 8 } else { covering > alone }
+  }
 }
 
 pub data Outlook {
@@ -56,6 +71,32 @@ pub fn Outlook.demand(self) -> Demand? {
 
 // The result is in the order of the gauges' names, as the river's positions are.
 pub fn survey(state: State, now: Moment) -> List<Outlook> {
+  spec saved = state.gauges.entries()
+  spec saved_rises = saved.map(((_, gauge)) => gauge.rises)
+  spec are_silent =
+    saved.map(((_, gauge)) => gauge.radio is some(radio) and radio.is_silent(state.channel, now))
+  spec have_no_radio = saved.map(((_, gauge)) => gauge.radio is none)
+
+  // Each outlook is about the gauge that it names.
+  claim result.size == saved.size
+  claim every position, here in result {
+    here.name == saved[position].0
+      and here.gauge == saved[position].1
+      and here.is_silent == are_silent[position]
+      and here.urgency == urgency_of(here.flood, state.channel.frame(), now)
+  }
+
+  // Its flood and its neighbors are those on the river that hydrologists have described.
+  claim state.river() is some(described)
+    and state.describes(described)
+    and every position, here in result {
+      is_warned(position, here.flood, described, saved_rises, now)
+        and is_founded(position, here.flood, described, saved_rises, now)
+        and here.is_covering
+          == (is_below(described.reaches, are_silent, have_no_radio, position)
+            or is_above(described.reaches, are_silent, have_no_radio, position))
+    }
+
   river = state.river() else panic("the saved river has no loop")
   rows = state.gauges.all().to_list()
   floods = forecast.next_floods(river, rows.map(((_, gauge)) => gauge.rises), now)

@@ -1,5 +1,6 @@
 // The river's branches, and how long water takes to travel along them. Branches may join and split.
 // Here a gauge is just its position in a list.
+part proofs/river
 
 pub data Reach { from: Size, to: Size, time: Duration }
 
@@ -161,18 +162,54 @@ pub fn River.travel_from(self, source: Size) -> List<Travel?> {
   travel
 }
 
+// Whether some of these reaches lead from `upper` to `lower`, past only gauges that are `skipped`.
+pub spec fn adjoins(reaches: [Reach], skipped: [Bool], upper: Int, lower: Int) -> Bool {
+  claim if any reach in reaches { reach.from == upper and reach.to == lower } { result }
+
+  last = reaches.last() else return false
+  others = reaches[..reaches.size - 1]
+  if adjoins(others, skipped, upper, lower) { return true }
+  last.to == lower
+    and (last.from == upper
+      or (skipped.get(last.from) == true and adjoins(others, skipped, upper, last.from)))
+}
+
+pub spec fn is_below(reaches: [Reach], marked: [Bool], skipped: [Bool], gauge: Int) -> Bool {
+  any other in 0..marked.size { marked[other] and adjoins(reaches, skipped, other, gauge) }
+}
+
+pub spec fn is_above(reaches: [Reach], marked: [Bool], skipped: [Bool], gauge: Int) -> Bool {
+  any other in 0..marked.size { marked[other] and adjoins(reaches, skipped, gauge, other) }
+}
+
 // Returns whether each gauge has a marked one just above or below it. Gauges that are `skipped`
 // don't count as being in between.
 pub fn River.neighbors_of(self, marked: [Bool], skipped: [Bool]) -> List<Bool> {
   require marked.size == @gauge_count and skipped.size == @gauge_count
+  claim result.size == @gauge_count
+  claim every gauge in 0..result.size {
+    result[gauge]
+      == (is_below(@reaches, marked, skipped, gauge) or is_above(@reaches, marked, skipped, gauge))
+  }
 
   var is_below_one = List.filled(@gauge_count, false)
   var is_above_one = List.filled(@gauge_count, false)
-  for Reach { from, to, .. } in @reaches {
+  for done, Reach { from, to, .. } in @reaches {
+    invariant every gauge in 0..@gauge_count {
+      is_below_one[gauge] == is_below(@reaches[..done], marked, skipped, gauge)
+    }
+
     if marked[from] or (skipped[from] and is_below_one[from]) { is_below_one[to] = true }
   }
 
-  for Reach { from, to, .. } in reverse @reaches {
+  for at, Reach { from, to, .. } in reverse @reaches {
+    invariant every gauge in 0..@gauge_count {
+      is_above_one[gauge] == is_above(@reaches[at..], marked, skipped, gauge)
+    }
+
+    proof above_from_top(@reaches[at..], marked, skipped)
+    prove @reaches[at..][1..] == @reaches[at + 1..]
+
     if marked[to] or (skipped[to] and is_above_one[to]) { is_above_one[from] = true }
   }
 
