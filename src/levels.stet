@@ -7,6 +7,13 @@ const rise_window = 3h
 
 // `id` keeps apart two readings that have the same time.
 pub fn record(edit state: State, name: Name, reading: Reading, id: Str) {
+  // High water is always saved as a rise, whatever the readings before it were.
+  claim if (old state).gauges.row(name)?.thresholds.flood_level_mm is some(level)
+      and reading.level_mm >= level {
+    state.gauges.row(name) is some(saved)
+      and any rise in saved.rises { rise.last_seen >= reading.at }
+  }
+
   recent = recent_readings(state, name, reading.at)
   state.readings.insert((name, reading.at, id), reading)
 

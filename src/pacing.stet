@@ -66,6 +66,13 @@ pub fn check_in(edit state: State, name: Name, reading: Reading, following: Int)
     result.slots.size >= 1 and every slot in result.slots { state.holds(name, slot) }
   }
 
+  // The reply is the instruction that was saved, so its number means the same at both ends.
+  claim if succeeds {
+    state.gauges.row(name)?.radio is some(saved)
+      and result.number == saved.schedule.issued
+      and is_permutation(result.slots, saved.schedule.slots())
+  }
+
   // A call is refused only for an instruction that was never issued.
   claim if (old state).gauges.row(name)?.radio is some(was) {
     succeeds == (1 <= following <= was.schedule.issued)

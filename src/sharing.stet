@@ -90,6 +90,18 @@ pub fn pace_for(caller: Demand, others: [Demand], free: Size) -> Pace {
     result >= caller.wanted
   }
 
+  // Radios that are silent or less urgent never keep it from the free slots.
+  claim if caller.wanted - caller.held + others.sum(other => lacked_by_rival(other, caller))
+      <= free {
+    result >= caller.wanted
+  }
+
+  // If the channel can serve every gauge in a flood's path, one that's about to flood takes all the
+  // free slots that it wants, even while it waits for others to be released.
+  claim if caller.urgency is :flood and max(caller.wanted, caller.held) + for_floods <= total {
+    result >= min(caller.wanted, caller.held + free)
+  }
+
   slot_count = free + caller.held + others.sum(other => Int(other.held))
   most = min(caller.asked(), caller.held + spare_slots(caller.urgency, others, free))
   var pace: Pace = 1
@@ -111,6 +123,13 @@ spec fn with_floods_served(demand: Demand) -> Int {
 
 spec fn lacked_in_flood(demand: Demand) -> Int {
   if demand.is_silent or demand.urgency is :calm { 0 } else { max(demand.wanted - demand.held, 0) }
+}
+
+// How many more slots a radio wants, if it can hear of them and is at least as urgent as the
+// caller.
+spec fn lacked_by_rival(demand: Demand, caller: Demand) -> Int {
+  is_rival = not demand.is_silent and demand.urgency.rank >= caller.urgency.rank
+  if is_rival { max(demand.wanted - demand.held, 0) } else { 0 }
 }
 
 // A radio's slots if every gauge in a flood's path went at full pace, and no calm one gave any up.
