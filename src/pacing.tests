@@ -1,26 +1,41 @@
 // This runs a small river on a crowded channel, and checks the rules from the field's side. It
 // keeps its own account of which gauges a flood is headed for, and of the slots that each radio is
 // using.
+import ./field { Field, FieldRadio, flood_level_mm, Link, rise_mm, Site, site_count, Spot }
 import ./gauge { Gauge, Thresholds }
 import ./levels
 
-// Gauges 0 and 1 are on two branches that join at 2. Gauges 3 and 4 are on another river.
-type Spot = Int where 0 <= it < 5
-const travel_hours: List<(Int, Int, Int)> = [(0, 2, 1), (1, 2, 8), (3, 4, 5)]
+// Gauges 0 and 1 are on two branches that join at 2, which flows on to 6 and then 5. Gauges 3 and 4
+// are on another river.
+const usual_reaches: List<(Spot, Spot, Int)> = [
+  (0, 2, 60),
+  (1, 2, 480),
+  (2, 6, 20),
+  (6, 5, 200),
+  (3, 4, 300),
+]
 
-type FieldRadio { heard: Instruction, last_sent: Instruction }
-type Site { radio: FieldRadio? = none, clears: Moment = Moment.epoch() }
-type World { state: State, sites: List<Site>, now: Moment }
+// These may join the two rivers, make an island or shorten a reach.
+type MoreReaches = List<(Spot, Spot, u8)> where it.size <= 3
 
-fn World.new(slot_count: Int) -> World {
+type World { state: State, field: Field, calls: Int = 0 }
+
+fn World.new(slot_count: Int, more_reaches: MoreReaches) -> World {
   var state = State { channel: Channel { slot_count, slot_seconds: 240 } }
-  thresholds = Thresholds { rise_mm: 300, flood_level_mm: 1 }
-  for spot in 0..5 { state.gauges.put("{spot}", Gauge { thresholds }) }
-  for (from, to, hours) in travel_hours { state.reaches.put(("{from}", "{to}"), hours * 60) }
-  World { state, sites: List.filled(5, Site {}), now: Moment.epoch() }
-}
+  var field = Field { links: [], sites: List.filled(site_count, Site {}), now: Moment.epoch() }
+  thresholds = Thresholds { rise_mm, flood_level_mm }
+  for spot in 0..site_count { state.gauges.put("{spot}", Gauge { thresholds }) }
 
-fn World.is_in_path(self, spot: Int) -> Bool { @now < @sites[spot].clears }
+  more = more_reaches.map(((from, to, minutes)) => (from, to, Int(minutes) + 1))
+  for (from, to, minutes) in usual_reaches + more {
+    if not field.ways(to, from).is_empty() { continue }  // A loop would be refused.
+    field.links.retain(link => (link.from, link.to) != (from, to))
+    field.links.push(Link { from, to, minutes })
+    state.reaches.put(("{from}", "{to}"), minutes)
+  }
+
+  World { state, field }
+}
 
 fn World.install(edit self, spot: Spot) {
   first = install_radio(
@@ -28,52 +43,52 @@ fn World.install(edit self, spot: Spot) {
     "{spot}",
     "{spot}",
     "{spot}",
-    @now,
+    @field.now,
   ) catch error.Error { status: 409, .. } {
     return
   }
 
-  @sites[spot].radio = FieldRadio { heard: first, last_sent: first }
+  @field.sites[spot].radio = FieldRadio { heard: first, last_sent: first }
 }
 
 fn World.switch_off(edit self, spot: Spot) {
   expect @state.gauges.update("{spot}", gauge => { gauge.radio = none })
-  @sites[spot].radio = none
+  @field.sites[spot].radio = none
 }
 
-fn World.expect_flood(edit self, spot: Int, hours_away: Int) {
-  @sites[spot].clears = max(@sites[spot].clears, @now + 1h * hours_away + 6h)
+// Some steps between these are just too small for a rise, and some are just enough.
+table Water | level_mm: Int {
+  low       | 0
+  raised    | 299
+  swollen   | 300
+  brimming  | 999
+  high      | 1_000
 }
 
-fn World.call(edit self, spot: Spot, is_high: Bool, hears_reply: Bool, id: Str) {
-  radio = @sites[spot].radio else return
-  if is_high {
-    @expect_flood(spot, 0)
-    for (from, to, hours) in travel_hours {
-      if from == spot { @expect_flood(to, hours) }
-    }
-  }
+fn World.call(edit self, spot: Spot, water: Water, hears_reply: Bool) {
+  radio = @field.sites[spot].radio else return
+  @field.measure(spot, water.level_mm)
+  @calls += 1
 
-  reading = Reading { at: @now, level_mm: if is_high { 1 } else { 0 }, battery_percent: 90 }
-  levels.record(edit @state, "{spot}", reading, id)
+  reading = Reading { at: @field.now, level_mm: water.level_mm, battery_percent: 90 }
+  levels.record(edit @state, "{spot}", reading, @calls.zero_pad(9))
   reply = check_in(edit @state, "{spot}", reading, radio.heard.number)
-  @sites[spot].radio = FieldRadio {
+  @field.sites[spot].radio = FieldRadio {
     heard: if hears_reply { reply } else { radio.heard },
     last_sent: reply,
   }
 
   expect not reply.slots.is_empty()
   if reply.number == radio.last_sent.number { expect reply == radio.last_sent }
-  if not @is_in_path(spot) { return }
+  if not @field.is_in_path(spot) { return }
 
   // If the gauges in a flood's path could all go at full pace, this one has no reason to be slow.
   var for_floods = 0
-  for other, site in @sites {
-    if site.radio is none { continue }
-    outlook = survey(@state, @now)[other]
+  for other, outlook in survey(@state, @field.now) {
+    if @field.sites[other].radio is none { continue }
     for_floods += if outlook.is_silent {
       outlook.gauge.held_slots().size
-    } else if @is_in_path(other) {
+    } else if @field.is_in_path(other) {
       8
     } else {
       1
@@ -85,11 +100,12 @@ fn World.call(edit self, spot: Spot, is_high: Bool, hears_reply: Bool, id: Str) 
 
 fn World.check_rules(self) {
   var in_use = Set<Slot>()
-  for spot, site in @sites {
-    expect (survey(@state, @now)[spot].urgency is not :calm) == @is_in_path(spot)
+  for spot, outlook in survey(@state, @field.now) {
+    expect (outlook.urgency is not :calm) == @field.is_in_path(spot)
+    expect outlook.flood.map(flood => max(flood.arrives, @field.now)) == @field.flood_due(spot)
 
     // A reply that seemed lost may yet arrive.
-    radio = site.radio else continue
+    radio = @field.sites[spot].radio else continue
     slots = Set.of(radio.heard.slots + radio.last_sent.slots)
     expect not in_use.has_any(slots) and slots.all(slot => slot < @state.channel.slot_count)
     in_use.add_all(slots)
@@ -97,7 +113,7 @@ fn World.check_rules(self) {
 }
 
 type Step =
-  | call(spot: Spot, is_high: Bool, hears_reply: Bool)
+  | call(spot: Spot, water: Water, hears_reply: Bool)
   | all_call_but(Spot)
   | pass_minutes(u8)
   | install(Spot)
@@ -107,17 +123,18 @@ type FewSlots = Int where 4 <= it <= 24
 
 test "the rules hold through floods, silences and lost replies" (
   slot_count: FewSlots,
+  more_reaches: MoreReaches,
   steps: List<Step>,
 ) {
-  var world = World(slot_count)
-  for spot in 0..4 { world.install(spot) }
-  for number, step in steps {
+  var world = World(slot_count, more_reaches)
+  for spot in [0, 1, 2, 3, 5] { world.install(spot) }
+  for step in steps {
     match step {
-      :call(spot, is_high, hears_reply) => world.call(spot, is_high, hears_reply, "{number}")
-      :all_call_but(quiet) => for spot in 0..5 {
-        if spot != quiet { world.call(spot, false, true, "{number}") }
+      :call(spot, water, hears_reply) => world.call(spot, water, hears_reply)
+      :all_call_but(quiet) => for spot in 0..site_count {
+        if spot != quiet { world.call(spot, :low, true) }
       }
-      :pass_minutes(minutes) => world.now += 1m * Int(minutes)
+      :pass_minutes(minutes) => world.field.now += 1m * Int(minutes)
       :install(spot) => world.install(spot)
       :switch_off(spot) => world.switch_off(spot)
     }
