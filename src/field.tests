@@ -1,6 +1,7 @@
 // A slow, plain account of a river, for pacing.tests to compare the service with. It follows the
 // words of README.md and NOTES.md, and calls none of the service's code.
 import ./pacing { Instruction }
+import ./sharing { Urgency }
 
 pub const site_count = 7
 pub type Spot = Int where 0 <= it < site_count
@@ -9,7 +10,48 @@ pub const rise_mm = 300
 pub const flood_level_mm = 1_000
 
 pub data Link { from: Spot, to: Spot, minutes: Int }
-pub data FieldRadio { heard: Instruction, last_sent: Instruction }
+
+pub data FieldRadio {
+  heard: Instruction,
+  unconfirmed: List<Instruction>,  // the last that it confirmed, and all that were sent since
+  last_call: Moment,
+  battery_percent: Int = 90,
+}
+
+pub fn FieldRadio.new(first: Instruction, now: Moment) -> FieldRadio {
+  FieldRadio { heard: first, unconfirmed: [first], last_call: now }
+}
+
+pub fn FieldRadio.last_sent(self) -> Instruction { @unconfirmed[@unconfirmed.size - 1] }
+
+// The slots that it may be using, since a reply that seemed lost may yet arrive.
+pub fn FieldRadio.held(self) -> Set<Int> {
+  Set.of(@unconfirmed.flat_map(sent => sent.slots.map(slot => Int(slot))))
+}
+
+// What the service learns from a call, before it replies.
+pub fn FieldRadio.report(edit self, now: Moment, battery_percent: Int) {
+  @last_call = now
+  @battery_percent = battery_percent
+  if @heard.number == @last_sent().number { @unconfirmed = [@heard] }
+}
+
+pub fn FieldRadio.reply(edit self, reply: Instruction, is_heard: Bool) {
+  if reply != @last_sent() { @unconfirmed.push(reply) }
+  if is_heard { @heard = reply }
+}
+
+fn FieldRadio.is_silent(self, now: Moment) -> Bool {
+  sure = @heard.slots.filter(slot => @unconfirmed.all(sent => sent.slots.has(slot)))
+  slot_count = @heard.frame_seconds / @heard.slot_seconds
+  gaps = sure.map(slot => {
+    var gap = 1
+    while not sure.has((slot + gap) % slot_count) { gap += 1 }
+    gap
+  })
+
+  gaps.all(gap => (now - @last_call) * 2 > 1s * @heard.slot_seconds * gap * 5)
+}
 
 // Each reading that shows a rise is kept apart, and for good.
 pub data Sighting { began: Moment, seen: Moment }
@@ -20,7 +62,13 @@ pub data Site {
   sightings: List<Sighting> = [],
 }
 
-pub data Field { links: List<Link>, sites: List<Site>, now: Moment }
+pub data Field {
+  slot_count: Int,
+  frame: Duration,
+  links: List<Link>,
+  sites: List<Site>,
+  now: Moment,
+}
 
 // The minutes along each way that water can go from one site to another.
 pub fn Field.ways(self, from: Spot, to: Spot) -> List<Int> {
@@ -72,4 +120,65 @@ pub fn Field.flood_due(self, spot: Spot) -> Moment? {
   @surges(spot).map(surge => max(surge.arrives, @now)).min()
 }
 
-pub fn Field.is_in_path(self, spot: Spot) -> Bool { @flood_due(spot) is not none }
+pub fn Field.urgency(self, spot: Spot) -> Urgency {
+  due = @flood_due(spot) else return :calm
+  if due - @now <= @frame * 2 + 1h { :flood } else { :watch }
+}
+
+pub fn Field.is_silent(self, spot: Spot) -> Bool {
+  @sites[spot].radio is some(radio) and radio.is_silent(@now)
+}
+
+// Whether `lower` is the first site with a radio, on some way down from `upper`.
+fn Field.is_next_below(self, upper: Spot, lower: Spot) -> Bool {
+  @links.any(
+    link => link.from == upper
+      and (link.to == lower or (@sites[link.to].radio is none and @is_next_below(link.to, lower)))
+  )
+}
+
+pub fn Field.has_silent_neighbor(self, spot: Spot) -> Bool {
+  for other in 0..site_count {
+    if (@is_next_below(spot, other) or @is_next_below(other, spot)) and @is_silent(other) {
+      return true
+    }
+  }
+
+  false
+}
+
+// How things stand with one radio.
+pub data Standing { spot: Spot, urgency: Urgency, wanted: Int, held: Int, is_silent: Bool }
+
+pub fn Field.standings(self) -> List<Standing> {
+  var standings = List<Standing>()
+  for spot, site in @sites {
+    radio = site.radio else continue
+    urgency = @urgency(spot)
+
+    // These are the columns of README.md's table.
+    (usual, covering, on_low_battery) = match urgency {
+      :flood => (8, 8, 8)
+      :watch => (2, 4, 3)
+      :calm => (1, 4, 2)
+    }
+
+    wanted = if not @has_silent_neighbor(spot) {
+      usual
+    } else if radio.battery_percent < 20 {
+      on_low_battery
+    } else {
+      covering
+    }
+
+    standings.push(Standing {
+      spot,
+      urgency,
+      wanted,
+      held: radio.held().size,
+      is_silent: @is_silent(spot),
+    })
+  }
+
+  standings
+}

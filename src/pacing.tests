@@ -1,7 +1,9 @@
 // This runs a small river on a crowded channel, and checks the rules from the field's side. It
-// keeps its own account of which gauges a flood is headed for, and of the slots that each radio is
+// keeps its own account, in field.tests, of floods, of silence and of the slots that each radio is
 // using.
-import ./field { Field, FieldRadio, flood_level_mm, Link, rise_mm, Site, site_count, Spot }
+import ./field {
+  Field, FieldRadio, flood_level_mm, Link, rise_mm, Site, site_count, Spot, Standing,
+}
 import ./gauge { Gauge, Thresholds }
 import ./levels
 
@@ -18,11 +20,20 @@ const usual_reaches: List<(Spot, Spot, Int)> = [
 // These may join the two rivers, make an island or shorten a reach.
 type MoreReaches = List<(Spot, Spot, u8)> where it.size <= 3
 
+const slot_time = 4m
+
 type World { state: State, field: Field, calls: Int = 0 }
 
 fn World.new(slot_count: Int, more_reaches: MoreReaches) -> World {
-  var state = State { channel: Channel { slot_count, slot_seconds: 240 } }
-  var field = Field { links: [], sites: List.filled(site_count, Site {}), now: Moment.epoch() }
+  var state = State { channel: Channel { slot_count, slot_seconds: slot_time.seconds() } }
+  var field = Field {
+    slot_count,
+    frame: slot_time * slot_count,
+    links: [],
+    sites: List.filled(site_count, Site {}),
+    now: Moment.epoch(),
+  }
+
   thresholds = Thresholds { rise_mm, flood_level_mm }
   for spot in 0..site_count { state.gauges.put("{spot}", Gauge { thresholds }) }
 
@@ -38,6 +49,11 @@ fn World.new(slot_count: Int, more_reaches: MoreReaches) -> World {
 }
 
 fn World.install(edit self, spot: Spot) {
+  others = @field.standings()
+  free = @field.slot_count - others.sum(other => other.held)
+  for_floods = others.sum(other => if other.urgency is :calm { 0 } else { 8 - other.held })
+  has_radio = @field.sites[spot].radio is not none
+
   first = install_radio(
     edit @state,
     "{spot}",
@@ -45,10 +61,12 @@ fn World.install(edit self, spot: Spot) {
     "{spot}",
     @field.now,
   ) catch error.Error { status: 409, .. } {
+    expect has_radio or free == 0 or (@field.urgency(spot) is not :flood and free <= for_floods)
     return
   }
 
-  @field.sites[spot].radio = FieldRadio { heard: first, last_sent: first }
+  expect not has_radio and (@field.urgency(spot) is not :calm or free > for_floods)
+  @field.sites[spot].radio = FieldRadio(first, @field.now)
 }
 
 fn World.switch_off(edit self, spot: Spot) {
@@ -65,61 +83,79 @@ table Water | level_mm: Int {
   high      | 1_000
 }
 
-fn World.call(edit self, spot: Spot, water: Water, hears_reply: Bool) {
-  radio = @field.sites[spot].radio else return
+fn World.call(edit self, spot: Spot, water: Water, battery_percent: Int, hears_reply: Bool) {
+  var radio = @field.sites[spot].radio else return
   @field.measure(spot, water.level_mm)
+  radio.report(@field.now, battery_percent)
+  @field.sites[spot].radio = radio
   @calls += 1
 
-  reading = Reading { at: @field.now, level_mm: water.level_mm, battery_percent: 90 }
+  reading = Reading { at: @field.now, level_mm: water.level_mm, battery_percent }
   levels.record(edit @state, "{spot}", reading, @calls.zero_pad(9))
   reply = check_in(edit @state, "{spot}", reading, radio.heard.number)
-  @field.sites[spot].radio = FieldRadio {
-    heard: if hears_reply { reply } else { radio.heard },
-    last_sent: reply,
-  }
-
   expect not reply.slots.is_empty()
-  if reply.number == radio.last_sent.number { expect reply == radio.last_sent }
-  if not @field.is_in_path(spot) { return }
+  expect reply == radio.last_sent() or reply.number == radio.last_sent().number + 1
+  @check_pace(spot, reply.slots.size)
 
-  // If the gauges in a flood's path could all go at full pace, this one has no reason to be slow.
-  var for_floods = 0
-  for other, outlook in survey(@state, @field.now) {
-    if @field.sites[other].radio is none { continue }
-    for_floods += if outlook.is_silent {
-      outlook.gauge.held_slots().size
-    } else if @field.is_in_path(other) {
-      8
-    } else {
-      1
-    }
+  radio.reply(reply, hears_reply)
+  @field.sites[spot].radio = radio
+}
+
+fn World.check_pace(self, spot: Spot, pace: Int) {
+  all = @field.standings()
+  caller = all.first_where(each => each.spot == spot) else panic("the caller has a radio")
+  others = all.filter(each => each.spot != spot)
+  free = @field.slot_count - all.sum(each => each.held)
+
+  // Rules 5 and 6: it gets the pace that it wants, if there are slots for it.
+  rivals = others.filter(other => other.urgency.rank >= caller.urgency.rank and not other.is_silent)
+  if caller.wanted - caller.held + rivals.sum(rival => max(rival.wanted - rival.held, 0)) <= free {
+    expect pace >= caller.wanted
   }
 
-  if for_floods <= @state.channel.slot_count { expect reply.slots.size >= radio.heard.slots.size }
+  // Rule 3: a gauge in a flood's path is slowed only for others in one, and a calm gauge gets only
+  // what they don't need.
+  for_floods = others.sum(other => {
+    if other.is_silent { return other.held }
+    if other.urgency is :calm { 1 } else { max(other.wanted, other.held) }
+  })
+
+  if caller.urgency is :calm {
+    expect pace <= caller.wanted and (pace == 1 or pace + for_floods <= @field.slot_count)
+  } else {
+    expect pace <= max(caller.wanted, caller.held)
+    expect pace >= min(caller.held, @field.slot_count - for_floods)
+  }
 }
 
 fn World.check_rules(self) {
-  var in_use = Set<Slot>()
+  var in_use = Set<Int>()
   for spot, outlook in survey(@state, @field.now) {
-    expect (outlook.urgency is not :calm) == @field.is_in_path(spot)
     expect outlook.flood.map(flood => max(flood.arrives, @field.now)) == @field.flood_due(spot)
+    expect outlook.urgency == @field.urgency(spot)
+    expect outlook.is_silent == @field.is_silent(spot)
+    expect outlook.is_covering == @field.has_silent_neighbor(spot)
 
-    // A reply that seemed lost may yet arrive.
     radio = @field.sites[spot].radio else continue
-    slots = Set.of(radio.heard.slots + radio.last_sent.slots)
-    expect not in_use.has_any(slots) and slots.all(slot => slot < @state.channel.slot_count)
+    slots = radio.held()
+    expect not in_use.has_any(slots) and slots.all(slot => slot < @field.slot_count)
     in_use.add_all(slots)
   }
+
+  // What has been released is free again.
+  expect @state.free_slots().size == @field.slot_count - in_use.size
 }
 
+type Battery = Int where 19 <= it <= 20
+
 type Step =
-  | call(spot: Spot, water: Water, hears_reply: Bool)
+  | call(spot: Spot, water: Water, battery: Battery, hears_reply: Bool)
   | all_call_but(Spot)
   | pass_minutes(u8)
   | install(Spot)
   | switch_off(Spot)
 
-type FewSlots = Int where 4 <= it <= 24
+type FewSlots = Int where 4 <= it <= 32
 
 test "the rules hold through floods, silences and lost replies" (
   slot_count: FewSlots,
@@ -130,9 +166,9 @@ test "the rules hold through floods, silences and lost replies" (
   for spot in [0, 1, 2, 3, 5] { world.install(spot) }
   for step in steps {
     match step {
-      :call(spot, water, hears_reply) => world.call(spot, water, hears_reply)
+      :call(spot, water, battery, hears_reply) => world.call(spot, water, battery, hears_reply)
       :all_call_but(quiet) => for spot in 0..site_count {
-        if spot != quiet { world.call(spot, :low, true) }
+        if spot != quiet { world.call(spot, :low, 90, true) }
       }
       :pass_minutes(minutes) => world.field.now += 1m * Int(minutes)
       :install(spot) => world.install(spot)
