@@ -20,11 +20,9 @@ const usual_reaches: List<(Spot, Spot, Int)> = [
 // These may join the two rivers, make an island or shorten a reach.
 type MoreReaches = List<(Spot, Spot, u8)> where it.size <= 3
 
-const slot_time = 4m
-
 type World { state: State, field: Field, calls: Int = 0 }
 
-fn World.new(slot_count: Int, more_reaches: MoreReaches) -> World {
+fn World.new(slot_count: Int, slot_time: Duration, more_reaches: MoreReaches) -> World {
   var state = State { channel: Channel { slot_count, slot_seconds: slot_time.seconds() } }
   var field = Field {
     slot_count,
@@ -162,7 +160,7 @@ test "the rules hold through floods, silences and lost replies" (
   more_reaches: MoreReaches,
   steps: List<Step>,
 ) {
-  var world = World(slot_count, more_reaches)
+  var world = World(slot_count, 4m, more_reaches)
   for spot in [0, 1, 2, 3, 5] { world.install(spot) }
   for step in steps {
     match step {
@@ -177,4 +175,101 @@ test "the rules hold through floods, silences and lost replies" (
 
     world.check_rules()
   }
+}
+
+// From here on, radios call just in their own slots, on a channel that has room for all of them.
+// The checks are about what forecasters would miss, and don't go by the table of paces.
+
+// A lossy radio gets nothing through on every other call.
+type Health = sound | lossy | dead
+
+data Station {
+  water: Water = :low,
+  health: Health = :sound,
+  since: Moment,
+  lost_last: Bool = false,
+}
+
+const frame = 56m
+
+fn World.next_minute(edit self, edit stations: List<Station>) {
+  @field.now += 1m
+  slot = @field.now.seconds() / 60 % @field.slot_count
+  for spot, edit station in stations {
+    radio = @field.sites[spot].radio else panic("every gauge has a radio")
+    if station.health is :dead or not radio.heard.slots.has(slot) { continue }
+    station.lost_last = station.health is :lossy and not station.lost_last
+    if not station.lost_last { @call(spot, station.water, 90, true) }
+  }
+}
+
+fn World.check_forecasters_are_served(self, stations: [Station]) {
+  now = @field.now
+  for spot, station in stations {
+    if station.health is :dead or now < station.since + frame * 2 { continue }
+    radio = @field.sites[spot].radio else panic("every gauge has a radio")
+    expect not @field.is_silent(spot)
+
+    // Given two frames' notice, it's at full pace from an hour before the water until that clears.
+    if @field.surges(spot).any(surge => now >= max(surge.arrives - 1h, surge.seen + frame * 2)) {
+      expect radio.heard.slots.size == 8
+    }
+
+    // A dead radio is missed within two and a half frames, and its neighbors hear within two more.
+    for link in @field.links {
+      if link.from != spot and link.to != spot { continue }
+      neighbor = stations[if link.from == spot { link.to } else { link.from }]
+      if neighbor.health is :dead and now > neighbor.since + frame * 9 / 2 {
+        expect radio.heard.slots.size >= 4
+      }
+    }
+  }
+}
+
+type Event = water(Spot, Water) | health(Spot, Health)
+
+// Each event is followed by that many minutes, and the last by eight hours more.
+type Events = List<(Event, u8)> where it.size <= 6
+
+fn run_in_slots(more_reaches: MoreReaches, events: Events) -> World {
+  var world = World(56, 1m, more_reaches)
+  var stations = List.filled(site_count, Station { since: world.field.now })
+  for spot in 0..site_count { world.install(spot) }
+  world.run_for(60, edit stations)
+  for (event, minutes) in events {
+    match event {
+      :water(spot, water) => stations[spot].water = water
+      :health(spot, health) => {
+        stations[spot].health = health
+        stations[spot].since = world.field.now
+      }
+    }
+
+    world.run_for(Int(minutes), edit stations)
+  }
+
+  world.run_for(8 * 60, edit stations)
+  world
+}
+
+fn World.run_for(edit self, minutes: Int, edit stations: List<Station>) {
+  for _ in 0..minutes {
+    @next_minute(edit stations)
+    @check_forecasters_are_served(stations)
+  }
+
+  @check_rules()
+}
+
+test "gauges that call in their slots speed up ahead of the water, and cover for the dead" (
+  more_reaches: MoreReaches,
+  events: Events,
+) {
+  _ = run_in_slots(more_reaches, events)
+}
+
+test "a rise speeds up a lossy gauge three reaches down, past a dead one, and no other branch" {
+  events: Events = [(:health(5, :lossy), 0), (:health(2, :dead), 0), (:water(0, :swollen), 0)]
+  paces = run_in_slots([], events).field.sites.map(site => site.radio?.heard.slots.size)
+  expect paces == [8, 4, 1, 1, 1, 8, 8]
 }
