@@ -47,7 +47,12 @@ pub fn Radio.has_low_battery(self) -> Bool {
   @latest is some(reading) and reading.battery_percent < 20
 }
 
-pub data Gauge { thresholds: Thresholds, radio: Radio? = none, rises: List<Rise> = [] }
+pub data Gauge {
+  thresholds: Thresholds,
+  radio: Radio? = none,
+  rises: List<Rise> = [],
+  confirmed_off: Text? = none,  // the id of the last radio that a hydrologist said was off
+}
 
 pub fn Gauge.held_slots(self) -> [Slot] {
   if @radio is some(radio) { radio.schedule.held[..] } else { [] }

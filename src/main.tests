@@ -303,6 +303,20 @@ fn FieldRadio.see_rise(edit self) -> Int {
   @call()
 }
 
+test "new thresholds apply to later readings, and leave the radio and the flood as they were" {
+  with_server(() => {
+    var radios = chain(["mill", "town"], 60)
+    expect radios[0].see_rise() == 8
+    before = shown("mill")
+    expect hydrologist().put("/gauges/mill", `{"rise_mm":5000}`).status() == 200
+    for field in ["radio", "flood"] { expect shown("mill").json_at(field) == before.json_at(field) }
+
+    wait(8h)
+    expect radios[1].call() == 4  // for the mill, which has been silent
+    expect radios[0].see_rise() == 1 and not is_in_flood_path("town")
+  })
+}
+
 test "gauges below a rise speed up while they can still miss a call, and slow down after it" {
   with_server(() => {
     var radios = chain(["above", "mill", "town"], 600)

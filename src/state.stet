@@ -145,11 +145,12 @@ pub State is saved_state.Stored {
     // A new table won't compile until it's listed here. Give it a rule, or write `name: _`.
     State { channel, gauges, reaches, readings: _ } = after
 
-    // A radio that's removed is left out, since a hydrologist has confirmed that it's off.
+    // A radio that's gone can't confirm anything, so a hydrologist has to have said that it's off.
     only_confirmed = gauges.all_changes(before.gauges, (_, old_gauge, new_gauge) => {
       old_radio = old_gauge?.radio else return true
-      new_radio = new_gauge?.radio else return true
-      releases_are_confirmed(old_radio.schedule, new_radio.schedule)
+      new_radio = new_gauge?.radio else return new_gauge?.confirmed_off == old_radio.id
+      new_radio.id == old_radio.id
+        and releases_are_confirmed(old_radio.schedule, new_radio.schedule)
     })
 
     kept_slots = tx.keeps_rule("a slot is held until its release is confirmed", only_confirmed)

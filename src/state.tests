@@ -15,11 +15,12 @@ fn releasing() -> Schedule {
   schedule
 }
 
-fn may_change(from: Schedule, to: Schedule) -> Bool {
+// Whether a gauge whose radio is releasing a slot may be replaced by this one, or removed.
+fn may_become(gauge: Gauge?) -> Bool {
   var before = State {}
-  before.gauges.put("a", gauge_with("a", from))
+  before.gauges.put("a", gauge_with("a", releasing()))
   var after = copy before, tx = saved_state.fake_tx("", Moment.epoch())
-  after.gauges.put("a", gauge_with("a", to))
+  if gauge is some(new) { after.gauges.put("a", new) } else { after.gauges.remove("a") }
   saved_state.run_rules(before, after, edit tx)
   tx.broken_rule is none
 }
@@ -27,8 +28,15 @@ fn may_change(from: Schedule, to: Schedule) -> Bool {
 test "a slot is held until its release is confirmed" {
   var confirmed = releasing()
   confirmed.confirm(3)
-  expect may_change(releasing(), confirmed)
-  expect not may_change(releasing(), Schedule(0))
+  expect may_become(gauge_with("a", confirmed))
+  expect not may_become(gauge_with("a", Schedule(0)))
+}
+
+test "a radio is dropped only on a hydrologist's word that it's off" {
+  bare = Gauge { ..gauge_with("a", releasing()), radio: none }
+  expect may_become(Gauge { ..bare, confirmed_off: "a" })
+  expect not may_become(bare) and not may_become(Gauge { ..bare, confirmed_off: "earlier" })
+  expect not may_become(none) and not may_become(gauge_with("another", releasing()))
 }
 
 test "a slot that's being released can't be saved for another gauge" {

@@ -63,7 +63,7 @@ fn remove(by: Hydrologist, request: Request, name: Name, removal: Removal) -> Re
 
   database.write(request, by.caller, (state, _) => {
     var gauge = error.found(state.gauges.get(name))
-    if gauge.radio is none { fail error.not_found() }
+    gauge.confirmed_off = error.found(gauge.radio).id
     gauge.radio = none
     state.gauges.put(name, gauge)
     http.empty(204)
