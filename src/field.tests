@@ -97,7 +97,7 @@ pub fn Field.measure(edit self, spot: Spot, level: Int) {
   site.levels.push((now, level))
 }
 
-// Water that has yet to clear a site.
+// Water that has yet to clear a site. `seen` is when the gauge at its source reported it.
 pub data Surge { seen: Moment, arrives: Moment }
 
 pub fn Field.surges(self, spot: Spot) -> List<Surge> {
@@ -148,7 +148,14 @@ pub fn Field.has_silent_neighbor(self, spot: Spot) -> Bool {
 }
 
 // How things stand with one radio.
-pub data Standing { spot: Spot, urgency: Urgency, wanted: Int, held: Int, is_silent: Bool }
+pub data Standing {
+  spot: Spot,
+  urgency: Urgency,
+  wanted: Int,
+  pace: Int,
+  held: Int,
+  is_silent: Bool,
+}
 
 pub fn Field.standings(self) -> List<Standing> {
   var standings = List<Standing>()
@@ -175,6 +182,7 @@ pub fn Field.standings(self) -> List<Standing> {
       spot,
       urgency,
       wanted,
+      pace: radio.last_sent().slots.size,
       held: radio.held().size,
       is_silent: @is_silent(spot),
     })

@@ -261,6 +261,7 @@ test "a rise is 300 mm in three hours or since the last reading, or else high wa
     expect ends_in_rise("steady", [1_000, 1_100, 1_200, 1_300], 55m)
     expect not ends_in_rise("slow", [1_000, 1_100, 1_200, 1_300], 65m)
     expect ends_in_rise("after-silence", [1_000, 1_300], 10h)
+    expect ends_in_rise("after-dip", [2_000, 1_000, 1_300], 10h)
     expect not ends_in_rise("falling", [4_999, 1_000], 1h)
     expect ends_in_rise("high", [5_000], 1h)
   })
@@ -363,6 +364,31 @@ test "slots pass from one flooded gauge to another only once their release is co
     expect shown("a").int_at("radio.releasing.size") == 3
     expect a.call() == 5 and b.call() == 5
     expect Set.of(a.instruction.slots + b.instruction.slots).size == 10
+  })
+}
+
+test "a forecaster sees what a radio wants, what it was told and what it has confirmed" {
+  with_server(() => {
+    expect set_channel(10, 360) == 200
+    var radios = chain(["a", "b"], 600)
+    expect radios[0].see_rise() == 8
+    expect shown("a").text_at("urgency") == "flood" and shown("b").text_at("urgency") == "watch"
+    expect shown("b").int_at("radio.wanted_pace") == 2
+      and shown("b").json_at("radio.slots") == "[5]"
+
+    // Until a confirms, it can only be counted on to call in its first slot.
+    expect shown("a").json_at("radio.is_confirmed") == "false"
+    expect shown("a").text_at("radio.next_call").starts_with("2027-03-01T10:00:00")
+    expect radios[0].call() == 8 and shown("a").json_at("radio.is_confirmed") == "true"
+    expect shown("a").text_at("radio.next_call").starts_with("2027-03-01T09:06:00")
+
+    expect radios[1].see_rise() == 2 and radios[0].call() == 5
+    expect shown("a").int_at("radio.slots.size") == 5
+
+    // Only a has been calling often enough to be missed by now.
+    wait(1h)
+    expect shown("a").json_at("radio.is_covering") == "false"
+    expect shown("b").json_at("radio.is_covering") == "true"
   })
 }
 

@@ -1,6 +1,7 @@
 // This runs a small river on a crowded channel, and checks the rules from the field's side. It
 // keeps its own account, in field.tests, of floods, of silence and of the slots that each radio is
 // using.
+import random
 import ./field {
   Field, FieldRadio, flood_level_mm, Link, rise_mm, Site, site_count, Spot, Standing,
 }
@@ -50,8 +51,19 @@ fn World.install(edit self, spot: Spot) {
   others = @field.standings()
   free = @field.slot_count - others.sum(other => other.held)
   for_floods = others.sum(other => if other.urgency is :calm { 0 } else { 8 - other.held })
-  has_radio = @field.sites[spot].radio is not none
+  awaited = others.sum(other => if other.urgency is :flood and not other.is_silent {
+    8 - other.held
+  } else {
+    0
+  })
 
+  has_room = match @field.urgency(spot) {
+    :flood => free > 0
+    :watch => free > awaited
+    :calm => free > for_floods
+  }
+
+  is_allowed = has_room and @field.sites[spot].radio is none
   first = install_radio(
     edit @state,
     "{spot}",
@@ -59,11 +71,11 @@ fn World.install(edit self, spot: Spot) {
     "{spot}",
     @field.now,
   ) catch error.Error { status: 409, .. } {
-    expect has_radio or free == 0 or (@field.urgency(spot) is not :flood and free <= for_floods)
+    expect not is_allowed
     return
   }
 
-  expect not has_radio and (@field.urgency(spot) is not :calm or free > for_floods)
+  expect is_allowed
   @field.sites[spot].radio = FieldRadio(first, @field.now)
 }
 
@@ -140,6 +152,16 @@ fn World.check_rules(self) {
     in_use.add_all(slots)
   }
 
+  // The slots are shared out on the same facts that the field has.
+  demands = survey(@state, @field.now).filter_map(outlook => outlook.demand())
+  expect demands == @field.standings().map(each => Demand {
+    urgency: each.urgency,
+    wanted: each.wanted,
+    pace: each.pace,
+    held: each.held,
+    is_silent: each.is_silent,
+  })
+
   // What has been released is free again.
   expect @state.free_slots().size == @field.slot_count - in_use.size
 }
@@ -155,11 +177,7 @@ type Step =
 
 type FewSlots = Int where 4 <= it <= 32
 
-test "the rules hold through floods, silences and lost replies" (
-  slot_count: FewSlots,
-  more_reaches: MoreReaches,
-  steps: List<Step>,
-) {
+fn run_steps(slot_count: FewSlots, more_reaches: MoreReaches, steps: [Step]) {
   var world = World(slot_count, 4m, more_reaches)
   for spot in [0, 1, 2, 3, 5] { world.install(spot) }
   for step in steps {
@@ -175,6 +193,32 @@ test "the rules hold through floods, silences and lost replies" (
 
     world.check_rules()
   }
+}
+
+test "the rules hold through floods, silences and lost replies" (
+  slot_count: FewSlots,
+  more_reaches: MoreReaches,
+  steps: List<Step>,
+) {
+  run_steps(slot_count, more_reaches, steps)
+}
+
+// Generated lists are mostly too short for radios to run out of slots and hand them over.
+test "the rules hold through a long and busy day" (more_reaches: MoreReaches, seed: u64) {
+  var rng = random.new(seed), steps = List<Step>()
+  for _ in 0..150 {
+    spot = rng.below(site_count)
+    water = if rng.below(8) == 0 { Water.all[rng.below(Water.all.size)] } else { :low }
+    steps.push(match rng.below(20) {
+      0 => :switch_off(spot)
+      1..=3 => :install(spot)
+      4..=5 => :all_call_but(spot)
+      6..=8 => :pass_minutes(u8(rng.below(120)))
+      else => :call(spot, water, 19 + rng.below(2), rng.below(4) > 0)
+    })
+  }
+
+  run_steps(8 + rng.below(25), more_reaches, steps)
 }
 
 // From here on, radios call just in their own slots, on a channel that has room for all of them.
