@@ -522,6 +522,23 @@ test "a covering gauge gives way to a flood, and a flooded one never gives way t
   })
 }
 
+// NOTES.md asks the owner about this.
+test "flooded gauges share what's left while a silent calm one still holds slots that it borrowed" {
+  with_server(() => {
+    expect set_channel(18, 200) == 200
+    var radios = chain(["dead", "covering"], 60) + chain(["a", "b"], 10)
+    wait(3h)
+    expect radios[2].see_rise() == 8 and radios[1].call() == 4
+    wait(3h)
+    for _ in 0..3 { _ = [radios[3].call(), radios[2].call()] }
+    expect radios[2].call() == 7 and radios[3].call() == 6
+
+    // The calm gauge gains nothing by it, since its next call takes the slots back.
+    expect radios[1].call() == 1 and radios[1].call() == 1
+    expect radios[2].call() == 8 and radios[3].call() == 8
+  })
+}
+
 // This runs many times, with a crash, a power failure or a bad disk at each write in turn.
 test "whatever fails, radios that call at once never hear of the same slot" {
   with_server(() => {
