@@ -20,6 +20,7 @@
 - A reading is dated when it reaches the server, and is kept for good.
 - If a gauge has no reading from the last 3 hours, a new one is compared with its last, however old.
 - A rise is taken to have begun at the reading before it, so `arrives` is the earliest that it could. Where the river splits, a flood arrives by the fastest way and clears by the slowest.
+- Rises at one gauge that are within 6 hours of each other count as one. One that has cleared every gauge is forgotten at the next rise there, and no change to the reaches brings it back after that.
 - If several floods are headed for a gauge, it shows the first that has yet to clear.
 - A change to the reaches applies at once to the rises already seen. A change to a threshold applies only to later readings.
 - While a gauge is in a flood's path, it keeps any faster pace that it already has, unless another gauge in one needs the slots.
@@ -29,5 +30,5 @@
 - A gauge's neighbors are the nearest with a radio, upstream and downstream, on each branch. Nobody covers for a gauge that has no radio.
 - A new radio gets 409 `channel_full` if no slot is free, or if more urgent gauges are waiting for those that are. At a calm gauge, it's also refused unless enough stay free for every radio in a flood's path to have 8.
 - `is_late` means that a gauge hasn't been given the pace that it wants, and the flood is due before its next call.
-- A check-in that follows an instruction which was never issued gets 409 `unknown_instruction`, and saves nothing. A backup doesn't know of later instructions, so after restoring one, switch off and reinstall each radio whose instruction had changed since.
+- A check-in that follows an instruction which was never issued, such as 0, gets 409 `unknown_instruction`, and saves nothing. A backup doesn't know of later instructions, so after restoring one, switch off and reinstall each radio whose instruction had changed since.
 - A name is 1 to 64 lower-case letters, digits or hyphens. There may be 1,000 gauges, 2,000 reaches of up to 30 days each, and 3,600 slots of up to an hour each. A radio may check in 120 times a minute.

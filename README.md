@@ -53,13 +53,32 @@ A gauge sees a rise when the water is `rise_mm` above any reading of the last 3 
 A gauge only hears when it calls, so the two frames let it lose one call and still be sped up an hour ahead. If there aren't enough slots, each radio keeps one, and the rest go to the table's rows in order, evenly within a row.
 
 ## What's proved, and what's tested
-These are proved, taking the store's library on trust:
-- Whatever requests are made, no two gauges hold the same slot. An instruction names only slots that its gauge holds, and a check-in's names at least one.
-- A radio that stays installed lets go of a slot only when it says that it's following the latest instruction, and that leaves the slot out. A hydrologist's word that a radio is off is taken on trust.
-- A gauge in a flood's path is slowed only if the slots would run short even with every calm gauge that isn't silent down to one. A calm gauge is told to use more than one only if that leaves enough for all those in a flood's path that aren't silent. With enough free slots for everyone, a gauge gets at least the pace that it wants. These are about the function that shares out slots. That it's given the right facts about each gauge, and that its answer is the one sent, is only tested.
-- A predicted flood comes from a rise at that gauge, or at one from which the reaches lead there. Building the river from the saved reaches, and matching each prediction to its gauge's name, are only tested.
-- A gauge with a predicted flood is left on `watch` only if a call two frames later would still be an hour ahead of that prediction.
+The numbers are those of the rules in NOTES.md. The proofs take the store's library on trust, and say nothing of a request that panics, which saves nothing.
 
-These are checked on every change: the river has no loop, and the channel isn't changed under a radio.
+**Slots (1, 2 and 7).** These are proved:
+- Whatever requests are made, no two gauges hold the same slot. An instruction names only slots that its gauge holds. A check-in's names at least one, and is the instruction that was saved.
+- A radio that stays installed lets go of a slot only when it says that it's following the latest instruction, and that leaves the slot out.
+- No route removes or replaces a radio without recording that it was confirmed off. That only a hydrologist's `is_off=true` records this is only tested, and their word is taken on trust.
+- The function that takes in a call refuses it just when it follows an instruction that was never issued. That a refused call saves no reading and starts no flood is only tested.
 
-The rest is only tested. That includes noticing a rise, the predicted times, that every gauge downstream is warned, silence and covering, the spacing of slots, that a new radio at a calm gauge doesn't take a flood's slot, who may call each route, and what survives a crash. test/largest.py floods a river of 1,000 gauges on the built server.
+**Sharing (3, 5 and 6).** These are proved of the functions that share out slots:
+- A gauge in a flood's path is slowed only if the slots would run short even with every calm gauge that isn't silent down to one. A calm gauge is told to use more than one only if that leaves enough for all those in a flood's path that aren't silent.
+- A calm gauge may have a new radio just when that leaves 8 slots for every radio in a flood's path, silent or not. None of those is then slowed at any later call. That lasts until a radio is added or removed, a calm gauge comes into a flood's path, or a calm one falls silent with more slots than it had.
+- A gauge gets at least the pace that it wants, if the free slots are enough for it and for all that are as urgent or more, and aren't silent. A gauge beside a silent one wants more than it otherwise would, unless it already wants 8.
+
+That they're given the right facts about each radio, and that their answers are the ones acted on, is only tested. So is how evenly a crowded channel is shared.
+
+**Forecasts (4, 5 and 6).** These are proved of the survey that every check-in, new radio and forecast goes by:
+- The river has just the reaches that were saved. Their order is checked on every call.
+- A gauge has a predicted flood just when a saved rise, there or upstream, has yet to clear it. The flood has that rise's times, arriving by the fastest way and clearing by the slowest, and no other that has yet to clear is due sooner.
+- A gauge with a predicted flood is left on `watch` just when a call two frames later would still be over an hour ahead of it.
+- A gauge covers just when the nearest radio on some branch, above or below it, was found to be silent. Finding that a radio is silent is only tested.
+
+It's also proved that high water is always saved as a rise, and that the function which adds a rise drops no other that has yet to clear a gauge in the travel times that it's given. Noticing a rise by `rise_mm`, dating its start, and that no other change loses a rise are only tested.
+
+**Checked on every change:** the river has no loop and is within its quotas, and the channel isn't changed under a radio.
+
+**The rest is only tested.** That includes accepting every river that has no loop, the spacing of slots, what the routes show, who may call each one, and what survives a crash.
+- src/pacing.tests runs generated rivers, floods, silences and lost replies, without HTTP, and compares the service with a plain account in src/field.tests. On a channel with room for all, it also has radios call in their own slots. Given two frames' notice, each has to be at full pace an hour before the water, even if it loses every other call, and a dead radio's neighbors have to cover for it.
+- src/main.tests runs the real server on a simulated network and disk, with crashes and callers that overlap.
+- test/largest.py floods a river of 1,000 gauges on the built server.
