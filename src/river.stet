@@ -36,12 +36,7 @@ fn sort_by_flow(gauge_count: Size, reaches: [Reach]) -> List<Reach>? {
   claim if result is some(sorted) { are_the_same(sorted, reaches) }
 
   var inflows = List.filled(gauge_count, 0), outflows = List.filled(gauge_count, List<Reach>())
-  for done, reach in reaches {
-    invariant are_waiting(outflows, reaches)
-    invariant every i in 0..done {
-      outflows.get(reaches[i].from) is some(left) and left.has(reaches[i])
-    }
-
+  for reach in reaches {
     inflows[reach.to] += 1
     outflows[reach.from].push(reach)
   }
@@ -53,7 +48,6 @@ fn sort_by_flow(gauge_count: Size, reaches: [Reach]) -> List<Reach>? {
 
   while ready.pop() is some(gauge) {
     invariant are_waiting(outflows, reaches)
-    invariant every reach in ordered { reaches.has(reach) }
     invariant every reach in reaches {
       ordered.has(reach) or (outflows.get(reach.from) is some(left) and left.has(reach))
     }
@@ -208,7 +202,6 @@ pub fn River.neighbors_of(self, marked: [Bool], skipped: [Bool]) -> List<Bool> {
     }
 
     proof above_from_top(@reaches[at..], marked, skipped)
-    prove @reaches[at..][1..] == @reaches[at + 1..]
 
     if marked[to] or (skipped[to] and is_above_one[to]) { is_above_one[from] = true }
   }

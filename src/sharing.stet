@@ -163,4 +163,15 @@ pub proof fn calm_radio_slows_nobody(
   claim if later[caller].urgency is not :calm {
     pace_for(later[caller], later.without(caller), free_later) >= later[caller].held
   }
+
+  // Radio by radio, serving the floods later takes no more slots than were left for their crest.
+  prove every i in 0..later.size { with_floods_served(later[i]) <= at_crest(then[i]) }
+  prove later.sum(radio => with_floods_served(radio)) <= then.sum(radio => at_crest(radio))
+
+  // The new radio's slot came out of what was left over.
+  prove then.sum(radio => at_crest(radio)) <= free_later + later.sum(radio => Int(radio.held))
+
+  // The caller and the others are all of the radios.
+  sum_without(later, caller, radio => with_floods_served(radio))
+  sum_without(later, caller, radio => Int(radio.held))
 }

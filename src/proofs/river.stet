@@ -17,7 +17,6 @@ proof fn adjoins_from_top(reaches: [Reach], skipped: [Bool], upper: Int, lower: 
     others = reaches[..reaches.size - 1]
     adjoins_from_top(others, skipped, upper, lower)
     adjoins_from_top(others, skipped, upper, reaches[reaches.size - 1].from)
-    prove others[1..] == reaches[1..][..reaches.size - 2]
   }
 }
 
