@@ -92,9 +92,10 @@ fn set_channel(slot_count: Int, slot_seconds: Int) -> Int {
 
 fn install(name: Str) -> Reply { hydrologist().post("/gauges/{name}/radio", "") }
 
-fn switch_off(name: Str) -> Int {
-  hydrologist().delete("/gauges/{name}/radio?is_off=true").status()
-}
+// The request by which a hydrologist says that the gauge's present radio is off.
+fn word_that_radio_is_off(name: Str) -> Text { "/gauges/{name}/radio?is_off=true" }
+
+fn switch_off(name: Str) -> Int { hydrologist().delete(word_that_radio_is_off(name)).status() }
 
 test "a radio's slot is reused only once someone confirms that it's off" {
   with_server(() => {
@@ -195,6 +196,22 @@ test "only a gauge's present radio can check in" {
     present = FieldRadio("a")
     expect replaced.send().status() == 401 and present.send().status() == 200
     expect FieldRadio { ..present, client: hydrologist() }.send().status() == 403
+  })
+}
+
+test "word that a radio is off doesn't count for the one that replaced it" {
+  with_server(() => {
+    expect set_channel(1, 60) == 200
+    add_gauges(["a", "b"])
+    expect install("a").status() == 201
+    word = word_that_radio_is_off("a")
+    expect hydrologist().delete(word).status() == 204
+    replacement = FieldRadio("a")
+
+    // The word comes again, from a retry or from a colleague who saw the same dead radio.
+    repeat = hydrologist().delete(word)
+    expect install("b").status() == 409 and replacement.send().status() == 200
+    expect repeat.status() == 409 and repeat.text_at("error") == "other_radio"
   })
 }
 
