@@ -215,6 +215,52 @@ test "word that a radio is off doesn't count for the one that replaced it" {
   })
 }
 
+// A radio is unplugged in the field, and word of that may arrive at any later time, or many times.
+type Site = Int where 0 <= it < 3
+type Errand = install(Site) | unplug(Site) | deliver_word(age: u8)
+type Errands = List<Errand> where it.size <= 24
+
+data Word { request: Text, site: Site, has_arrived: Bool = false }
+
+test "however late or often word arrives, it frees the slot of just the radio that it's about" (
+  errands: Errands,
+) {
+  with_server(() => {
+    names = ["a", "b", "c"]
+    expect set_channel(2, 60) == 200
+    add_gauges(names)
+    var working: List<FieldRadio?> = [FieldRadio("a"), FieldRadio("b"), none], words = List<Word>()
+    for errand in errands {
+      match errand {
+        :install(site) => {
+          has_radio = List.filled_by(
+            3,
+            other => working[other] is not none
+              or words.any(word => word.site == other and not word.has_arrived),
+          )
+          if has_radio[site] or has_radio.count(has => has) == 2 {
+            expect install(names[site]).status() == 409
+          } else {
+            working[site] = FieldRadio(names[site])
+          }
+        }
+        :unplug(site) => if working[site].take() is not none {
+          words.insert(0, Word { request: word_that_radio_is_off(names[site]), site })
+        }
+        :deliver_word(age) => if not words.is_empty() {
+          edit word = words[Int(age) % words.size]
+          expect (hydrologist().delete(word.request).status() == 204) == (not word.has_arrived)
+          word.has_arrived = true
+        }
+      }
+    }
+
+    radios = working.filter_map(radio => radio)
+    for radio in radios { expect radio.send().status() == 200 }
+    expect Set.of(radios.flat_map(radio => radio.instruction.slots)).size == radios.size
+  })
+}
+
 test "a radio that has gone wrong is refused" {
   with_server(() => {
     add_gauges(["a"])
