@@ -1,7 +1,7 @@
 # Notes
 
 ## Open questions
-- **Who confirms a release for a radio that will never call again?** A hydrologist does, by stating that the radio is off. That frees its slots at once. Silence alone never frees a slot, however long it lasts.
+- **Who confirms a release for a radio that will never call again?** A hydrologist does, by stating that the radio with a given id is off. That frees its slots at once. Silence alone never frees a slot, however long it lasts.
 - **May one gauge in a flood's path be slowed for another?** Yes, but only when there aren't enough slots for both. Otherwise the first to call would keep all that it had, and those farther down would get nothing.
 - **Is a gauge that covers for a silent neighbor "calm"?** Yes, unless a flood is headed for it too. So it only gets slots that no gauge in a flood's path needs.
 - **How far ahead does rule 3 look?** As far as the radios that are in a flood's predicted path now. A new radio at a calm gauge has to leave 8 slots for each of them, even one that's silent or only on watch. Nothing is left for a flood that hasn't been seen, or for a gauge that has no radio. So calm radios that were accepted earlier can still be why two flooded gauges have to share.

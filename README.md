@@ -24,14 +24,14 @@ Hydrologists may use every route but `POST /check-ins`, which is the only one fo
 | Route | What it does |
 |-|-|
 | `PUT /gauges/:name` | Adds a gauge, or replaces its thresholds: `rise_mm` (300 by default) and an optional `flood_level_mm` |
-| `GET /gauges`, `GET /gauges/:name` | Shows the next flood there, the latest reading, the slots and the next call |
+| `GET /gauges`, `GET /gauges/:name` | Shows the next flood there, and the radio's `id`, latest reading, slots and next call |
 | `DELETE /gauges/:name` | Removes a gauge that has no radio, reaches or readings |
 | `GET /gauges/:name/readings` | Lists up to `limit` readings, newest first. For more, pass the reply's `next` as `from` |
 | `PUT /reaches/:from/:to` | Says that water flows from one gauge to another in `travel_minutes`. Branches may join and split, but not loop |
 | `GET /reaches`, `DELETE /reaches/:from/:to` | Lists the reaches, or removes one |
 | `GET /channel`, `PUT /channel` | Shows the channel, or sets `slot_count` and `slot_seconds` while it has no radios |
-| `POST /gauges/:name/radio` | Returns a `token`, shown only once, and a first instruction. Load both into the radio |
-| `DELETE /gauges/:name/radio?is_off=true` | Confirms that a radio is off for good, which frees its slots and revokes its token |
+| `POST /gauges/:name/radio` | Returns a `token`, shown only once, and a first instruction. Load both into the radio, and label it with the reply's `id` |
+| `DELETE /gauges/:name/radio/:id?is_off=true` | Confirms that this radio is off for good, which frees its slots and revokes its token. If the gauge has another by now, that stays, and the reply is 409 `other_radio` |
 | `POST /check-ins` | Takes `level_mm`, `battery_percent` and `following`, and returns an instruction |
 
 ## What a radio has to do
@@ -58,7 +58,7 @@ The numbers are those of the rules in NOTES.md. The proofs take the store's libr
 **Slots (1, 2 and 7).** These are proved:
 - Whatever requests are made, no two gauges hold the same slot. An instruction names only slots that its gauge holds. A check-in's names at least one, and is the instruction that was saved.
 - A radio that stays installed lets go of a slot only when it says that it's following the latest instruction, and that leaves the slot out.
-- No route removes or replaces a radio without recording that it was confirmed off. That only a hydrologist's `is_off=true` records this is only tested, and their word is taken on trust.
+- No route removes or replaces a radio without recording that this very radio was confirmed off. That the record comes only from a hydrologist's `id` and `is_off=true` is only tested, and their word is taken on trust.
 - The function that takes in a call refuses it just when it follows an instruction that was never issued. That a refused call saves no reading and starts no flood is only tested.
 
 **Sharing (3, 5 and 6).** These are proved of the functions that share out slots:

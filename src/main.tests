@@ -93,7 +93,9 @@ fn set_channel(slot_count: Int, slot_seconds: Int) -> Int {
 fn install(name: Str) -> Reply { hydrologist().post("/gauges/{name}/radio", "") }
 
 // The request by which a hydrologist says that the gauge's present radio is off.
-fn word_that_radio_is_off(name: Str) -> Text { "/gauges/{name}/radio?is_off=true" }
+fn word_that_radio_is_off(name: Str) -> Text {
+  "/gauges/{name}/radio/{shown(name).text_at("radio.id")}?is_off=true"
+}
 
 fn switch_off(name: Str) -> Int { hydrologist().delete(word_that_radio_is_off(name)).status() }
 
@@ -101,12 +103,21 @@ test "a radio's slot is reused only once someone confirms that it's off" {
   with_server(() => {
     expect set_channel(2, 60) == 200
     add_gauges(["a", "b", "c"])
-    expect install("a").json_at("slots") == "[0]" and install("b").json_at("slots") == "[1]"
+    first = install("a")
+    expect first.json_at("slots") == "[0]" and install("b").json_at("slots") == "[1]"
     expect install("a").text_at("error") == "has_radio" and install("nowhere").status() == 404
 
-    expect hydrologist().delete("/gauges/a/radio").text_at("error") == "unconfirmed"
+    id = first.text_at("id")
+    for query in ["", "?is_off=false"] {
+      expect hydrologist().delete("/gauges/a/radio/{id}{query}").text_at("error") == "unconfirmed"
+    }
+
+    expect hydrologist().delete("/gauges/b/radio/{id}?is_off=true").status() == 409
     expect install("c").text_at("error") == "channel_full"
-    expect switch_off("a") == 204 and switch_off("a") == 404
+    for status in [204, 404] {
+      expect hydrologist().delete("/gauges/a/radio/{id}?is_off=true").status() == status
+    }
+
     expect install("c").json_at("slots") == "[0]"
   })
 }

@@ -20,6 +20,7 @@ pub fn add_routes(edit router: http.Router<Text>) {
 data FloodView { source: Name, arrives: Moment, clears: Moment }
 
 data RadioView {
+  id: Text,
   latest: Reading?,
   is_silent: Bool,
   is_covering: Bool,
@@ -39,6 +40,7 @@ fn radio_view(here: Outlook, channel: Channel, now: Moment) -> RadioView? {
   demand = try here.demand()
   next_call = channel.next_start(radio.schedule.sure_slots(), now)
   RadioView {
+    id: radio.id,
     latest: radio.latest,
     is_silent: here.is_silent,
     is_covering: here.is_covering,
