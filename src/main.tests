@@ -596,6 +596,24 @@ test "a covering gauge gives way to a flood, and a flooded one never gives way t
   })
 }
 
+test "a calm gauge covers only with slots that no gauge in a flood's path will want" {
+  with_server(() => {
+    extra = each(0, 2)
+    expect set_channel(18 + extra, 200) == 200
+    var radios = chain(["dead", "covering"], 60) + chain(["a", "b"], 10)
+    wait(3h)
+    expect radios[2].see_rise() == 8 and shown("b").json_at("radio.is_silent") == "true"
+    for _ in 0..2 { _ = radios[1].call() }
+
+    // After this outage, the server can't tell whether the covering gauge is still there.
+    kill()
+    wait(2h)
+    start([])
+    paces = List.filled_by(2, _ => (radios[3].call(), radios[2].call()))
+    expect paces == [(8, 8), (8, 8)] and radios[1].instruction.slots.size == 1 + extra
+  })
+}
+
 // NOTES.md asks the owner about this.
 test "flooded gauges share what's left while a silent calm one still holds slots that it borrowed" {
   with_server(() => {
