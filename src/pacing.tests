@@ -136,6 +136,12 @@ fn World.check_pace(self, spot: Spot, pace: Int) {
     expect pace <= max(caller.wanted, caller.held)
     expect pace >= min(caller.held, @field.slot_count - for_floods)
   }
+
+  // If every gauge in a flood's path could have had 8 before this call, they still can.
+  for_crest = others.sum(other => if other.urgency is :calm { other.held } else { 8 })
+  if caller.urgency is :calm and caller.held + for_crest <= @field.slot_count {
+    expect pace + for_crest <= @field.slot_count
+  }
 }
 
 fn World.check_rules(self) {

@@ -69,6 +69,7 @@ pub fn has_room_for_radio(urgency: Urgency, others: [Demand], free: Size) -> Boo
 pub fn pace_for(caller: Demand, others: [Demand], free: Size) -> Pace {
   spec total = free + caller.held + others.sum(other => Int(other.held))
   spec for_floods = others.sum(other => with_floods_served(other))
+  spec for_crest = others.sum(other => at_crest(other))
 
   claim result <= caller.held + free
   claim result <= max(caller.wanted, caller.held)
@@ -82,6 +83,16 @@ pub fn pace_for(caller: Demand, others: [Demand], free: Size) -> Pace {
   claim if caller.urgency is :calm and result > 1 { result + for_floods <= total }
   claim if caller.urgency is :calm and result > caller.held {
     result - caller.held + others.sum(other => lacked_in_flood(other)) <= free
+  }
+
+  // While there's room for every gauge in a flood's path to go at full pace, each of them gets all
+  // that it wants, and no calm one takes that room away.
+  claim if at_crest(caller) + for_crest <= total {
+    if caller.urgency is :calm {
+      result + for_crest <= total
+    } else {
+      result >= max(caller.wanted, caller.held)
+    }
   }
 
   // When there's room for everyone, a gauge gets what it wants.
