@@ -5,7 +5,8 @@
 - **May one gauge in a flood's path be slowed for another?** Yes, but only when there aren't enough slots for both. Otherwise the first to call would keep all that it had, and those farther down would get nothing.
 - **Is a gauge that covers for a silent neighbor "calm"?** Yes, unless a flood is headed for it too. So it only gets slots that no gauge in a flood's path needs.
 - **How far ahead does rule 3 look?** As far as the radios that are in a flood's predicted path now. A new radio at a calm gauge has to leave 8 slots for each of them, even one that's silent or only on watch. Nothing is left for a flood that hasn't been seen, or for a gauge that has no radio. So calm radios that were accepted earlier can still be why two flooded gauges have to share.
-- **May a covering gauge borrow slots that a silent or watching gauge in a flood's path isn't using?** Yes, since it's told to give them back when they're wanted. If it has fallen silent by then, rule 2 keeps them held, and the flooded gauges share what's left until it calls or is switched off.
+- **Which gives way on a crowded channel, rule 3 or rule 6?** Rule 6, since the spec says "never" of rule 3. A calm gauge covers only with what's left after 8 slots for every radio in a flood's path, even while those lie idle. On the default channel with 200 radios, no calm gauge covers once 75 of them are in the path. Lending the idle slots would keep it covering, but a borrower that fell silent would slow flooded gauges.
+- **What if a calm gauge already has extra slots when a flood is seen?** It's told to give them back at its next call, if the flood may need them. If it's silent, rule 2 keeps them held, and the flooded gauges share what's left until it calls or is switched off. If it calls but never hears, they go on waiting for it, and don't share more evenly meanwhile.
 
 ## Rules that must always hold
 1. No two gauges are given the same transmission slot.
@@ -26,7 +27,7 @@
 - While a gauge is in a flood's path, it keeps any faster pace that it already has, unless another gauge in one needs the slots.
 - When slots don't divide evenly, the first gauges to call get the odd ones, and keep them.
 - A new slot is the free one farthest from the gauge's others. Slots aren't moved later, so on a crowded channel they may be unevenly spaced.
-- A radio is silent after two and a half times the longest gap between the slots that it's known to use. It keeps its slots, and other radios may borrow any more that it would want. After a long outage of the server, every radio is silent until it calls.
+- A radio is silent after two and a half times the longest gap between the slots that it's known to use. It keeps its slots, and gauges in a flood's path may borrow any more that it would want. After a long outage of the server, every radio is silent until it calls.
 - A gauge's neighbors are the nearest with a radio, upstream and downstream, on each branch. Nobody covers for a gauge that has no radio.
 - A new radio gets 409 `channel_full` if no slot is free, or if more urgent gauges are waiting for those that are. At a calm gauge, it's also refused unless enough stay free for every radio in a flood's path to have 8.
 - `is_late` means that a gauge hasn't been given the pace that it wants, and the flood is due before its next call.

@@ -50,7 +50,7 @@ A gauge sees a rise when the water is `rise_mm` above any reading of the last 3 
 | `watch` | A flood is due later | 2 | 4 | 3 |
 | `calm` | No flood is due | 1 | 4 | 2 |
 
-A gauge only hears when it calls, so the two frames let it lose one call and still be sped up an hour ahead. If there aren't enough slots, each radio keeps one, and the rest go to the table's rows in order, evenly within a row.
+A gauge only hears when it calls, so the two frames let it lose one call and still be sped up an hour ahead. If there aren't enough slots, each radio keeps one, and the rest go to the table's rows in order, evenly within a row. Calm gauges get only what's left after 8 for every radio in a flood's path, even one that's silent or on watch.
 
 ## What's proved, and what's tested
 The numbers are those of the rules in NOTES.md. The proofs take the store's library on trust, and say nothing of a request that panics, which saves nothing.
@@ -62,9 +62,9 @@ The numbers are those of the rules in NOTES.md. The proofs take the store's libr
 - The function that takes in a call refuses it just when it follows an instruction that was never issued. That a refused call saves no reading and starts no flood is only tested.
 
 **Sharing (3, 5 and 6).** These are proved of the functions that share out slots:
-- A gauge in a flood's path is slowed only if the slots would run short even with every calm gauge that isn't silent down to one. A calm gauge is told to use more than one only if that leaves enough for all those in a flood's path that aren't silent.
+- A gauge in a flood's path is slowed only if the slots would run short even with every calm gauge that isn't silent down to one. A calm gauge is told to use more than one only if that leaves 8 for every radio in a flood's path, once the other calm ones that aren't silent are down to one.
 - A calm gauge may have a new radio just when that leaves 8 slots for every radio in a flood's path, silent or not. None of those is then slowed at any later call. That lasts until a radio is added or removed, a calm gauge comes into a flood's path, or a calm one falls silent with more slots than it had.
-- A gauge gets at least the pace that it wants, if the free slots are enough for it and for all that are as urgent or more, and aren't silent. A gauge beside a silent one wants more than it otherwise would, unless it already wants 8.
+- A gauge gets at least the pace that it wants, if the free slots are enough for it and for all that are as urgent or more, and aren't silent. For a calm gauge, that counts 8 for every radio in a flood's path, silent or not. A gauge beside a silent one wants more than it otherwise would, unless it already wants 8.
 
 That they're given the right facts about each radio, and that their answers are the ones acted on, is only tested. So is how evenly a crowded channel is shared.
 

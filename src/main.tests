@@ -615,12 +615,12 @@ test "a calm gauge covers only with slots that no gauge in a flood's path will w
 }
 
 // NOTES.md asks the owner about this.
-test "flooded gauges share what's left while a silent calm one still holds slots that it borrowed" {
+test "flooded gauges share what's left while a silent calm one holds slots from before the flood" {
   with_server(() => {
     expect set_channel(18, 200) == 200
     var radios = chain(["dead", "covering"], 60) + chain(["a", "b"], 10)
     wait(3h)
-    expect radios[2].see_rise() == 8 and radios[1].call() == 4
+    expect radios[1].call() == 4 and radios[2].see_rise() == 8
     wait(3h)
     for _ in 0..3 { _ = [radios[3].call(), radios[2].call()] }
     expect radios[2].call() == 7 and radios[3].call() == 6

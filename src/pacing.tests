@@ -118,10 +118,13 @@ fn World.check_pace(self, spot: Spot, pace: Int) {
   free = @field.slot_count - all.sum(each => each.held)
 
   // Rules 5 and 6: it gets the pace that it wants, if there are slots for it.
-  rivals = others.filter(other => other.urgency.rank >= caller.urgency.rank and not other.is_silent)
-  if caller.wanted - caller.held + rivals.sum(rival => max(rival.wanted - rival.held, 0)) <= free {
-    expect pace >= caller.wanted
-  }
+  for_rivals = others.sum(other => {
+    if caller.urgency is :calm and other.urgency is not :calm { return 8 - other.held }
+    if other.is_silent or other.urgency.rank < caller.urgency.rank { return 0 }
+    max(other.wanted - other.held, 0)
+  })
+
+  if caller.wanted - caller.held + for_rivals <= free { expect pace >= caller.wanted }
 
   // Rule 3: a gauge in a flood's path is slowed only for others in one, and a calm gauge gets only
   // what they don't need.

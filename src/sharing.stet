@@ -21,8 +21,14 @@ fn Demand.asked(self) -> Pace {
   if @urgency is :calm { @wanted } else { max(@wanted, @held) }
 }
 
+// A calm gauge may never give back what it takes, since it keeps its first slot and may fall silent
+// with the rest. So it has to leave a full pace for every radio in a flood's path: a silent one may
+// come back, and one on watch will want that when the flood is near.
+fn Demand.is_owed_full_pace(self, by: Urgency) -> Bool { by is :calm and @urgency is not :calm }
+
 // How many slots this radio has to get before another, with this urgency, may have `pace` of them.
 fn Demand.comes_before(self, urgency: Urgency, pace: Pace) -> Int {
+  if @is_owed_full_pace(urgency) { return max_pace }
   if @is_silent { return @held }  // It can't hear of more slots, or give any up.
   if @urgency.rank > urgency.rank { return @asked() }
   if @urgency.rank < urgency.rank { return 1 }
@@ -31,8 +37,9 @@ fn Demand.comes_before(self, urgency: Urgency, pace: Pace) -> Int {
   min(@asked(), if @pace >= pace { pace } else { pace - 1 })
 }
 
-// How many free slots are kept for this radio's next call, from a radio with this urgency.
+// How many free slots are kept for this radio, from a radio with this urgency.
 fn Demand.reserved_from(self, urgency: Urgency) -> Int {
+  if @is_owed_full_pace(urgency) { return max_pace - @held }
   if @is_silent or @urgency.rank <= urgency.rank { 0 } else { @asked() - @held }
 }
 
@@ -41,15 +48,13 @@ fn spare_slots(urgency: Urgency, others: [Demand], free: Size) -> Int {
   claim 0 <= result <= free
   claim if urgency is :flood { result == free }
   claim if urgency is :calm {
-    result == max(free - others.sum(other => lacked_in_flood(other)), 0)
+    result == max(free - others.sum(other => at_crest(other) - other.held), 0)
   }
 
   max(free - others.sum(other => other.reserved_from(urgency)), 0)
 }
 
-// Whether a gauge with this urgency may have a new radio. A radio never gives up its first slot, so
-// one at a calm gauge has to leave all that those in a flood's path may yet want: a silent one may
-// come back, and one on watch will want its full pace when the flood is near.
+// Whether a gauge with this urgency may have a new radio.
 pub fn has_room_for_radio(urgency: Urgency, others: [Demand], free: Size) -> Bool {
   spec total = free + others.sum(other => Int(other.held))
 
@@ -61,8 +66,7 @@ pub fn has_room_for_radio(urgency: Urgency, others: [Demand], free: Size) -> Boo
 
   claim if 1 + others.sum(other => at_crest(other)) <= total { result }
 
-  if urgency is not :calm { return spare_slots(urgency, others, free) > 0 }
-  free > others.sum(other => if other.urgency is :calm { 0 } else { max_pace - other.held })
+  spare_slots(urgency, others, free) > 0
 }
 
 // Returns the pace to tell the caller.
@@ -78,12 +82,13 @@ pub fn pace_for(caller: Demand, others: [Demand], free: Size) -> Pace {
   // with every calm gauge that can hear down to one slot.
   claim if caller.urgency is not :calm and result < caller.held { result + 1 + for_floods > total }
 
-  // A calm gauge has more than one slot only if that leaves enough for every gauge in a flood's
-  // path, and it takes no free slot that one of them is waiting for.
-  claim if caller.urgency is :calm and result > 1 { result + for_floods <= total }
-  claim if caller.urgency is :calm and result > caller.held {
-    result - caller.held + others.sum(other => lacked_in_flood(other)) <= free
+  // A calm gauge has more than one slot only if that leaves a full pace for every gauge in a
+  // flood's path, and it takes no free slot that one of them may want.
+  claim if caller.urgency is :calm and result > 1 {
+    result + others.sum(other => with_crest_served(other)) <= total
   }
+
+  claim if caller.urgency is :calm and result > caller.held { result + for_crest <= total }
 
   // While there's room for every gauge in a flood's path to go at full pace, each of them gets all
   // that it wants, and no calm one takes that room away.
@@ -95,13 +100,7 @@ pub fn pace_for(caller: Demand, others: [Demand], free: Size) -> Pace {
     }
   }
 
-  // When there's room for everyone, a gauge gets what it wants.
-  claim if caller.wanted - caller.held + others.sum(other => max(other.wanted - other.held, 0))
-      <= free {
-    result >= caller.wanted
-  }
-
-  // Radios that are silent or less urgent never keep it from the free slots.
+  // A gauge gets what it wants, if the free slots are enough for it and its rivals.
   claim if caller.wanted - caller.held + others.sum(other => lacked_by_rival(other, caller))
       <= free {
     result >= caller.wanted
@@ -132,13 +131,15 @@ spec fn with_floods_served(demand: Demand) -> Int {
   if demand.urgency is :calm { 1 } else { max(demand.wanted, demand.held) }
 }
 
-spec fn lacked_in_flood(demand: Demand) -> Int {
-  if demand.is_silent or demand.urgency is :calm { 0 } else { max(demand.wanted - demand.held, 0) }
+// The same, if every gauge in a flood's path went at full pace.
+spec fn with_crest_served(demand: Demand) -> Int {
+  if demand.urgency is :calm { with_floods_served(demand) } else { 8 }
 }
 
 // How many more slots a radio wants, if it can hear of them and is at least as urgent as the
-// caller.
+// caller. Against a calm caller, one in a flood's path counts as wanting a full pace.
 spec fn lacked_by_rival(demand: Demand, caller: Demand) -> Int {
+  if caller.urgency is :calm and demand.urgency is not :calm { return 8 - demand.held }
   is_rival = not demand.is_silent and demand.urgency.rank >= caller.urgency.rank
   if is_rival { max(demand.wanted - demand.held, 0) } else { 0 }
 }

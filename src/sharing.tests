@@ -20,11 +20,17 @@ test "a gauge between two floods keeps its pace, unless another is about to floo
   expect pace_for(between, [demand(:flood, 8, 1)], 3) == 4
 }
 
-test "a silent gauge's slots aren't counted on, and none are kept for it" {
+test "a silent gauge's slots aren't counted on, and more are kept for it only from calm gauges" {
   stuck = Demand { ..demand(:calm, 1, 8), is_silent: true }
   expect pace_for(demand(:flood, 8, 7), [stuck, demand(:flood, 8, 1)], 0) == 4
   drowned = Demand { ..demand(:flood, 8, 1), is_silent: true }
-  expect pace_for(demand(:calm, 4, 1), [drowned], 3) == 4
+  expect pace_for(demand(:watch, 4, 1), [drowned], 3) == 4
+  expect pace_for(demand(:calm, 4, 1), [drowned], 3) == 1
+  expect pace_for(demand(:calm, 4, 1), [drowned], 10) == 4
+}
+
+test "a calm gauge gives back what one on watch will want, while it can still be told" {
+  expect pace_for(demand(:calm, 4, 4), [demand(:watch, 2, 2)], 4) == 2
 }
 
 test "a new radio at a gauge on watch only has to leave what flooded gauges are waiting for" {
@@ -50,7 +56,7 @@ fn call_round(edit radios: List<Demand>, slot_count: Int) -> Bool {
 
 type Few = Int where 0 <= it <= 20
 
-test "from any start, the shares settle, and are then fair and waste nothing" (
+test "from any start, the shares settle, and are then fair and leave idle only what floods may want" (
   start: List<(Urgency, Pace, Pace, Bool)>,
   free: Few,
 ) {
@@ -65,7 +71,12 @@ test "from any start, the shares settle, and are then fair and waste nothing" (
 
   heard = radios.filter(radio => not radio.is_silent)
   for short in heard.filter(radio => radio.pace < radio.wanted) {
-    expect radios.sum(radio => Int(radio.pace)) == slot_count
+    if short.urgency is :calm {
+      expect radios.sum(radio => if radio.urgency is :calm { radio.pace } else { 8 }) >= slot_count
+    } else {
+      expect radios.sum(radio => Int(radio.pace)) == slot_count
+    }
+
     for other in heard {
       if other.urgency.rank < short.urgency.rank { expect other.pace == 1 }
       if other.urgency == short.urgency { expect other.pace <= short.pace + 1 }
