@@ -63,7 +63,8 @@ The numbers are those of the rules in NOTES.md. The proofs take the store's libr
 
 **Sharing (3, 5 and 6).** These are proved of the functions that share out slots:
 - A gauge in a flood's path is slowed only if the slots would run short even with every calm gauge that isn't silent down to one. A calm gauge is told to use more than one only if that leaves 8 for every radio in a flood's path, once the other calm ones that aren't silent are down to one.
-- A calm gauge may have a new radio just when that leaves 8 slots for every radio in a flood's path, silent or not. None of those is then slowed at any later call. That lasts until a radio is added or removed, a calm gauge comes into a flood's path, or a calm one falls silent with more slots than it had.
+- A calm gauge may have a new radio just when that leaves 8 slots for every radio in a flood's path, silent or not.
+- Once there's room for all of those to have 8, none is slowed or gets less than it wants at any later call, whoever falls silent. That's proved up to the time when a radio is added or removed, or a calm gauge comes into a flood's path.
 - A gauge gets at least the pace that it wants, if the free slots are enough for it and for all that are as urgent or more, and aren't silent. For a calm gauge, that counts 8 for every radio in a flood's path, silent or not. A gauge beside a silent one wants more than it otherwise would, unless it already wants 8.
 
 That they're given the right facts about each radio, and that their answers are the ones acted on, is only tested. So is how evenly a crowded channel is shared.

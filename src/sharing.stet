@@ -149,41 +149,64 @@ spec fn at_crest(demand: Demand) -> Int {
   if demand.urgency is :calm { demand.held } else { 8 }
 }
 
-// Whether a radio's demand has changed in anything but the two ways that no one could allow for: a
-// new flood is headed for it, or it has fallen silent with more slots than it had.
-spec fn is_foreseen(was: Demand, now: Demand) -> Bool {
-  was.urgency is not :calm or (now.urgency is :calm and (not now.is_silent or now.held <= was.held))
+// One radio's call, with all the radios as they stood, and the pace that it was told.
+pub data Call { radios: List<Demand>, free: Size, caller: Size, told: Pace }
+
+spec fn Call.is_on(self, slot_count: Int) -> Bool {
+  @caller < @radios.size and @free + @radios.sum(radio => Int(radio.held)) == slot_count
 }
 
-// Once a calm gauge has been given a new radio, no gauge in a flood's path is slowed, at any later
-// call. `then` is the radios just after that, with the new one last, and `later` is the same radios
-// at that call, whichever have come back, fallen silent or come nearer to the flood in between.
-pub proof fn calm_radio_slows_nobody(
-  then: [Demand],
-  free_before: Size,
-  later: [Demand],
-  free_later: Size,
-  caller: Size,
-) {
-  require then.last() is some(new) and new.urgency is :calm and new.held == 1
-  require has_room_for_radio(:calm, then[..then.size - 1], free_before)
-  require later.size == then.size and caller < later.size
-  require every i in 0..then.size { is_foreseen(then[i], later[i]) }
-  require free_later + later.sum(radio => Int(radio.held))
-    == free_before - 1 + then.sum(radio => Int(radio.held))
+spec fn Call.crest(self) -> Int { @radios.sum(radio => at_crest(radio)) }
 
-  claim if later[caller].urgency is not :calm {
-    pace_for(later[caller], later.without(caller), free_later) >= later[caller].held
+// Whether this call can come next, with no radio added and no calm gauge coming into a flood's
+// path. Any may fall silent, come back, release slots or want more, and floods may near or clear.
+spec fn Call.can_follow(self, last: Call) -> Bool {
+  @radios.size == last.radios.size and every i, was in last.radios {
+    if was.urgency is :calm {
+      @radios[i].urgency is :calm
+        and (@radios[i].held <= was.held or (i == last.caller and @radios[i].held <= last.told))
+    }
+  }
+}
+
+// Once there's room for every gauge in a flood's path to go at full pace, as there is when a calm
+// one has just been given a radio, none of them is slowed or left short at any later call.
+pub proof fn room_for_floods_lasts(calls: [Call], slot_count: Int, at: Size) {
+  require at < calls.size and calls[0].crest() <= slot_count
+  require every i in 1..calls.size { calls[i].can_follow(calls[i - 1]) }
+  require every each in calls {
+    each.is_on(slot_count)
+      and each.told
+        == pace_for(each.radios[each.caller], each.radios.without(each.caller), each.free)
   }
 
-  // Radio by radio, serving the floods later takes no more slots than were left for their crest.
-  prove every i in 0..later.size { with_floods_served(later[i]) <= at_crest(then[i]) }
-  prove later.sum(radio => with_floods_served(radio)) <= then.sum(radio => at_crest(radio))
+  spec call = calls[at]
+  spec caller = call.radios[call.caller]
 
-  // The new radio's slot came out of what was left over.
-  prove then.sum(radio => at_crest(radio)) <= free_later + later.sum(radio => Int(radio.held))
+  claim call.crest() <= slot_count
+  claim if caller.urgency is not :calm { call.told >= max(caller.wanted, caller.held) }
 
-  // The caller and the others are all of the radios.
-  sum_without(later, caller, radio => with_floods_served(radio))
-  sum_without(later, caller, radio => Int(radio.held))
+  if at > 0 {
+    room_for_floods_lasts(calls, slot_count, at - 1)
+    room_outlasts_call(calls[at - 1], call, slot_count)
+  }
+
+  sum_without(call.radios, call.caller, radio => at_crest(radio))
+  sum_without(call.radios, call.caller, radio => Int(radio.held))
+}
+
+proof fn room_outlasts_call(last: Call, next: Call, slot_count: Int) {
+  require last.is_on(slot_count) and last.crest() <= slot_count and next.can_follow(last)
+  require last.told
+    == pace_for(last.radios[last.caller], last.radios.without(last.caller), last.free)
+  claim next.crest() <= slot_count
+
+  // Only the caller can have come to need more, and `pace_for` left room for that.
+  before = last.radios.without(last.caller)
+  after = next.radios.without(last.caller)
+  prove every i in 0..after.size { at_crest(after[i]) <= at_crest(before[i]) }
+  prove after.sum(radio => at_crest(radio)) <= before.sum(radio => at_crest(radio))
+  sum_without(last.radios, last.caller, radio => at_crest(radio))
+  sum_without(last.radios, last.caller, radio => Int(radio.held))
+  sum_without(next.radios, last.caller, radio => at_crest(radio))
 }
