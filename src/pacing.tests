@@ -230,6 +230,20 @@ test "the rules hold through a long and busy day" (more_reaches: MoreReaches, se
   run_steps(8 + rng.below(25), more_reaches, steps)
 }
 
+test "a flooded gauge's calls are spread over the hour, even among 600 radios" {
+  var state = State {}
+  (thresholds, now) = (Thresholds { rise_mm, flood_level_mm }, Moment.epoch())
+  for number in 0..600 {
+    state.gauges.put("{number}", Gauge { thresholds })
+    _ = install_radio(edit state, "{number}", "{number}", "{number}", now)
+  }
+
+  reading = Reading { at: now, level_mm: flood_level_mm, battery_percent: 90 }
+  levels.record(edit state, "1", reading, "1")
+  slots = check_in(edit state, "1", reading, 1).slots
+  expect slots.size == 8 and state.channel.longest_gap(slots) <= 10m
+}
+
 // From here on, radios call just in their own slots, on a channel that has room for all of them.
 // The checks are about what forecasters would miss, and don't go by the table of paces.
 
