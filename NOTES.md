@@ -26,7 +26,7 @@
 - A change to the reaches applies at once to the rises already seen. A change to a threshold applies only to later readings.
 - While a gauge is in a flood's path, it keeps any faster pace that it already has, unless another gauge in one needs the slots.
 - When slots don't divide evenly, the first gauges to call get the odd ones, and keep them.
-- A new slot is the free one farthest from the gauge's others. Slots aren't moved later, so on a crowded channel they may be unevenly spaced.
+- A new slot is the free one farthest from the gauge's others, and a radio's first is the one farthest from all that are held. Slots aren't moved later, so a gauge that gets the last free ones may find them unevenly spaced.
 - A radio is silent after two and a half times the longest gap between the slots that it's known to use. It keeps its slots, and gauges in a flood's path may borrow any more that it would want. After a long outage of the server, every radio is silent until it calls.
 - A gauge's neighbors are the nearest with a radio, upstream and downstream, on each branch. Nobody covers for a gauge that has no radio.
 - A new radio gets 409 `channel_full` if no slot is free, or if more urgent gauges are waiting for those that are. At a calm gauge, it's also refused unless enough stay free for every radio in a flood's path to have 8.

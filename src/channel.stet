@@ -55,8 +55,13 @@ pub fn Channel.farthest_from(self, chosen: [Slot], free: [Slot]) -> Slot? {
     every slot in free { chosen.has(slot) }
   }
 
-  free.filter(slot => not chosen.has(slot)).min_by(slot => -@clearance(slot, chosen))
+  candidates = free.filter(slot => not chosen.has(slot))
+  candidates.min_by(slot => (-@clearance(slot, chosen), scattered(slot)))
 }
+
+// An order for breaking ties that hops around the frame, as 0, 4, 2, 6, 1, 5, 3, 7 does. On a busy
+// channel most slots tie, and taking the lowest would use up one end of the frame first.
+fn scattered(slot: Slot) -> u16 { u16(slot).reverse_bits() }
 
 // How far `slot` is from the nearest of the others, going either way around the frame.
 fn Channel.clearance(self, slot: Slot, others: [Slot]) -> Int {

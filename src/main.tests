@@ -509,7 +509,7 @@ test "calm radios can't take the slots that a silent gauge in a flood's path wil
 test "calm radios can't take the slots that a gauge on watch will want when the flood is near" {
   with_server(() => {
     expect set_channel(16, 225) == 200
-    var radios = chain(["a", "b"], 270)
+    var radios = chain(["a", "b"], 265)
     expect radios[0].see_rise() == 8 and radios[1].call() == 2
     expect install_seven_calm_radios() == 0
     expect next_hour(edit radios, [0, 1]) == [8, 2]
@@ -590,8 +590,9 @@ test "a covering gauge gives way to a flood, and a flooded one never gives way t
     expect radios[1].call() == 1 and radios[2].call() == 8
     for _ in 0..8 { expect next_hour(edit radios, [1, 2]) == [1, 8] }
 
-    // The flood clears at the end of this hour.
-    expect next_hour(edit radios, [1, 2]) == [1, 1]
+    // The flood clears at the end of this hour. In the next, the release is confirmed just after
+    // the covering gauge has called.
+    for _ in 0..2 { expect next_hour(edit radios, [1, 2]) == [1, 1] }
     expect next_hour(edit radios, [1, 2]) == [4, 1]
   })
 }
