@@ -190,9 +190,6 @@ pub proof fn room_for_floods_lasts(calls: [Call], slot_count: Int, at: Size) {
     room_for_floods_lasts(calls, slot_count, at - 1)
     room_outlasts_call(calls[at - 1], call, slot_count)
   }
-
-  sum_without(call.radios, call.caller, radio => at_crest(radio))
-  sum_without(call.radios, call.caller, radio => Int(radio.held))
 }
 
 proof fn room_outlasts_call(last: Call, next: Call, slot_count: Int) {
@@ -204,9 +201,5 @@ proof fn room_outlasts_call(last: Call, next: Call, slot_count: Int) {
   // Only the caller can have come to need more, and `pace_for` left room for that.
   before = last.radios.without(last.caller)
   after = next.radios.without(last.caller)
-  prove every i in 0..after.size { at_crest(after[i]) <= at_crest(before[i]) }
   prove after.sum(radio => at_crest(radio)) <= before.sum(radio => at_crest(radio))
-  sum_without(last.radios, last.caller, radio => at_crest(radio))
-  sum_without(last.radios, last.caller, radio => Int(radio.held))
-  sum_without(next.radios, last.caller, radio => at_crest(radio))
 }
