@@ -56,7 +56,7 @@ A gauge only hears when it calls, so the two frames let it lose one call and sti
 The numbers are those of the rules in NOTES.md. The proofs take the store's library on trust, and say nothing of a request that panics, which saves nothing.
 
 **Slots (1, 2 and 7).** These are proved:
-- Whatever requests are made, no two gauges hold the same slot. An instruction names only slots that its gauge holds. A check-in's names at least one, and is the instruction that was saved.
+- Whatever requests are made, no two gauges hold the same slot. An instruction names at least one slot, and only those that its gauge holds. A check-in's is the instruction that was saved.
 - A radio that stays installed lets go of a slot only when it says that it's following the latest instruction, and that leaves the slot out.
 - No route removes or replaces a radio without recording that this very radio was confirmed off. That the record comes only from a hydrologist's `id` and `is_off=true` is only tested, and their word is taken on trust.
 - The function that takes in a call refuses it just when it follows an instruction that was never issued. That a refused call saves no reading and starts no flood is only tested.

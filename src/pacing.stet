@@ -37,7 +37,7 @@ pub fn install_radio(
 ) -> Instruction {
   claim if (old state).shares_no_slot() { state.shares_no_slot() }
   claim if succeeds {
-    every slot in result.slots { state.holds(name, slot) }
+    result.slots.size == 1 and every slot in result.slots { state.holds(name, slot) }
   }
 
   var gauge = error.found(state.gauges.get(name))
