@@ -6,7 +6,12 @@
 - **Is a gauge that covers for a silent neighbor "calm"?** Yes, unless a flood is headed for it too. So it only gets slots that no gauge in a flood's path needs.
 - **How far ahead does rule 3 look?** As far as the radios that are in a flood's predicted path now. A new radio at a calm gauge has to leave 8 slots for each of them, even one that's silent or only on watch. Nothing is left for a flood that hasn't been seen, or for a gauge that has no radio. So calm radios that were accepted earlier can still be why two flooded gauges have to share.
 - **Which gives way on a crowded channel, rule 3 or rule 6?** Rule 6, since the spec says "never" of rule 3. A calm gauge covers only with what's left after 8 slots for every radio in a flood's path, even while those lie idle. On the default channel with 200 radios, no calm gauge covers once 75 of them are in the path. Lending the idle slots would keep it covering, but a borrower that fell silent would slow flooded gauges.
-- **What if a calm gauge already has extra slots when a flood is seen?** It's told to give them back at its next call, if the flood may need them. If it's silent, rule 2 keeps them held, and the flooded gauges share what's left until it calls or is switched off. If it calls but never hears, they go on waiting for it, and don't share more evenly meanwhile.
+- **What if a calm gauge already has extra slots when a flood is seen?** It's told to give them back at its next call, if the flood may need them. If it's silent, rule 2 keeps them held, and the flooded gauges share what's left until it calls or is switched off. If it calls but never hears, the slots are shared out as if it had given them back, so the last flooded gauge to call goes short.
+- **Should a call's delay decide whether a rise is seen?** Today it can, since the 3 hours are exact. With hourly calls, the reading from three calls ago is left out whenever this call comes later in its slot. A rise of 100 to 149 mm an hour is then missed at that call, or at every call if they keep drifting later. Adding one slot's time to the 3 hours would stop that.
+- **Is a flood over when the gauge that saw it dies under high water?** Today it is, 6 hours after its last reading is due at each gauge. Those below then slow down, unless they see a rise themselves or cover for it. Keeping the flood until the gauge calls or is switched off would be safer, but could tie up slots for weeks.
+- **May a hydrologist call off a false flood?** Not today. One bad reading, such as a sensor's -9999 followed by a normal level, puts every gauge downstream in a flood's path until it would have cleared.
+- **Should room be made for a new radio in a flood?** Today nobody is slowed for one. If a dead radio is switched off on a full channel, other gauges may take its slots before the next is installed, and that gets `channel_full` until some are released. A route that replaced a radio in one step would avoid this.
+- **Should slots be frozen after a backup is restored?** Today they aren't, and a backup doesn't know of later instructions. So switch off and reinstall each radio whose instruction had changed since. Until then, its check-ins are refused, and its newer slots can be given to others while it's using them.
 
 ## Rules that must always hold
 1. No two gauges are given the same transmission slot.
@@ -31,5 +36,6 @@
 - A gauge's neighbors are the nearest with a radio, upstream and downstream, on each branch. Nobody covers for a gauge that has no radio.
 - A new radio gets 409 `channel_full` if no slot is free, or if more urgent gauges are waiting for those that are. At a calm gauge, it's also refused unless enough stay free for every radio in a flood's path to have 8.
 - `is_late` means that a gauge hasn't been given the pace that it wants, and the flood is due before its next call.
-- A check-in that follows an instruction which was never issued, such as 0, gets 409 `unknown_instruction`, and saves nothing. A backup doesn't know of later instructions, so after restoring one, switch off and reinstall each radio whose instruction had changed since.
+- A check-in that follows an instruction which was never issued, such as 0, gets 409 `unknown_instruction`, and saves nothing.
+- A list of readings starts again from the newest if `from` isn't a `next` from that gauge's list.
 - A name is 1 to 64 lower-case letters, digits or hyphens. There may be 1,000 gauges, 2,000 reaches of up to 30 days each, and 3,600 slots of up to an hour each. A radio may check in 120 times a minute.

@@ -53,7 +53,7 @@ A gauge sees a rise when the water is `rise_mm` above any reading of the last 3 
 A gauge only hears when it calls, so the two frames let it lose one call and still be sped up an hour ahead. If there aren't enough slots, each radio keeps one, and the rest go to the table's rows in order, evenly within a row. Calm gauges get only what's left after 8 for every radio in a flood's path, even one that's silent or on watch.
 
 ## What's proved, and what's tested
-The numbers are those of the rules in NOTES.md. The proofs take the store's library on trust, and say nothing of a request that panics, which saves nothing.
+The numbers are those of the rules in NOTES.md. The proofs take the store's library on trust. They say nothing of a request that panics, which saves nothing, or of instructions that were lost by restoring a backup.
 
 **Slots (1, 2 and 7).** These are proved:
 - Whatever requests are made, no two gauges hold the same slot. An instruction names at least one slot, and only those that its gauge holds. A check-in's is the instruction that was saved.
@@ -75,11 +75,11 @@ That they're given the right facts about each radio, and that their answers are 
 - A gauge with a predicted flood is left on `watch` just when a call two frames later would still be over an hour ahead of it.
 - A gauge covers just when the nearest radio on some branch, above or below it, was found to be silent. Finding that a radio is silent is only tested.
 
-It's also proved that high water is always saved as a rise, and that the function which adds a rise drops no other that has yet to clear a gauge in the travel times that it's given. Noticing a rise by `rise_mm`, dating its start, and that no other change loses a rise are only tested.
+It's also proved that the function which saves a reading always saves high water as a rise, and that the one which adds a rise drops no other that has yet to clear a gauge in the travel times that it's given. Noticing a rise by `rise_mm`, dating its start, and that no other change loses a rise are only tested.
 
 **Checked on every change:** the river has no loop and is within its quotas, and the channel isn't changed under a radio.
 
-**The rest is only tested.** That includes accepting every river that has no loop, the spacing of slots, what the routes show, who may call each one, and what survives a crash.
+**The rest is only tested.** That includes accepting every river that has no loop, that slots are inside the frame and spread over it, what the routes show, who may call each one, and what survives a crash.
 - src/pacing.tests runs generated rivers, floods, silences and lost replies, without HTTP, and compares the service with a plain account in src/field.tests. On a channel with room for all, it also has radios call in their own slots. Given two frames' notice, each has to be at full pace an hour before the water, even if it loses every other call, and a dead radio's neighbors have to cover for it.
 - src/main.tests runs the real server on a simulated network and disk, with crashes and callers that overlap.
 - test/largest.py floods a river of 1,000 gauges on the built server.
