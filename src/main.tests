@@ -1,9 +1,12 @@
 // These tests run the real server on a simulated network, disk and clock.
 import json
 import tasks
+import time
 import server/access_test { Customer }
 import server/request_search
-import server/scenarios { Reply, TestClient, anonymous, as_user, kill, power_loss, start, wait }
+import server/scenarios {
+  Reply, TestClient, anonymous, as_user, kill, move_clock, power_loss, start, wait,
+}
 import ./pacing { Instruction }
 
 with scenarios
@@ -629,6 +632,135 @@ test "flooded gauges share what's left while a silent calm one holds slots from 
     // The calm gauge gains nothing by it, since its next call takes the slots back.
     expect radios[1].call() == 1 and radios[1].call() == 1
     expect radios[2].call() == 8 and radios[3].call() == 8
+  })
+}
+
+fn second_of(text: Str) -> Moment {
+  (time.parse(text) else panic("that's a time")).round_down(1s)
+}
+
+// These are in the week after a scene begins, so that the whole of Monday is still to come.
+fn monday(time_of_day: Duration) -> Moment { second_of("2027-03-08T00:00:00Z") + time_of_day }
+fn tuesday(time_of_day: Duration) -> Moment { monday(24h + time_of_day) }
+fn wednesday(time_of_day: Duration) -> Moment { monday(48h + time_of_day) }
+fn thursday(time_of_day: Duration) -> Moment { monday(72h + time_of_day) }
+
+// The clock moves by whole milliseconds, and this never stops short.
+fn set_clock(to: Moment) { move_clock(to - Clock.now().round_down(1ms)) }
+
+// A mill that calls only when a scene says so, and a town 5 hours below that calls in its slots.
+type Valley { mill: FieldRadio, town: FieldRadio }
+
+fn Valley.new() -> Valley {
+  set_clock(monday(8h))
+  radios = chain(["mill", "town"], 300)
+  expect hydrologist().put("/gauges/mill", `{"flood_level_mm":2500}`).status() == 200
+  Valley { mill: radios[0], town: radios[1] }
+}
+
+fn Valley.wait_until(edit self, end: Moment) {
+  while @town.next_call() < end {
+    set_clock(@town.next_call())
+    _ = @town.call()
+    wait(1s)  // The limit on a radio's calls doesn't go by the date.
+  }
+
+  set_clock(end)
+}
+
+// The mill never hears a reply, so on the default channel it's silent 2.5 hours after each call.
+fn Valley.mill_reports(edit self, level_mm: Int, at: Moment) {
+  @wait_until(at)
+  @mill.level_mm = level_mm
+  expect @mill.send().status() == 200
+}
+
+// When the gauge's flood arrives and when it clears, to the second, since a call in a scene may
+// take a millisecond to reach the store.
+fn flood_at(name: Str) -> (Moment, Moment) {
+  view = shown(name)
+  (second_of(view.text_at("flood.arrives")), second_of(view.text_at("flood.clears")))
+}
+
+test "a flood outlasts the gauge that drowned in it, by 48 hours" {
+  with_server(() => {
+    var valley = Valley()
+    valley.mill_reports(2_600, monday(12h))
+    valley.wait_until(monday(14h))
+    expect flood_at("town") == (monday(17h), monday(23h))
+
+    valley.wait_until(monday(15h))
+    for is_restarted in [false, true] {
+      if is_restarted { start([]) }
+      expect flood_at("town") == (monday(17h), wednesday(23h))
+      expect flood_at("mill") == (monday(12h), wednesday(18h))
+    }
+
+    for moment in [tuesday(12h), wednesday(23h - 1s)] {
+      valley.wait_until(moment)
+      expect shown("town").text_at("urgency") == "flood" and valley.town.instruction.slots.size == 8
+    }
+
+    valley.wait_until(wednesday(23h + 1s))
+    expect shown("town").text_at("urgency") == "calm"
+  })
+}
+
+test "when a lost gauge reports low water, the rise is taken to have lasted until then" {
+  with_server(() => {
+    var valley = Valley()
+    valley.mill_reports(2_600, monday(12h))
+    valley.mill_reports(1_000, tuesday(12h))
+    expect flood_at("town") == (monday(17h), tuesday(23h))
+    valley.wait_until(tuesday(16h))
+    expect shown("mill").json_at("radio.is_silent") == "true"
+    expect flood_at("town") == (monday(17h), tuesday(23h))
+  })
+}
+
+test "when a lost gauge reports high water, it's the same flood, and the gauge can be lost again" {
+  with_server(() => {
+    var valley = Valley()
+    valley.mill_reports(2_600, monday(12h))
+    valley.mill_reports(2_700, tuesday(12h))
+    expect flood_at("town") == (monday(17h), tuesday(23h))
+    valley.wait_until(tuesday(16h))
+    expect flood_at("town") == (monday(17h), thursday(23h))
+  })
+}
+
+test "a lost gauge that's back after the 48 hours makes its rise no longer" {
+  with_server(() => {
+    var valley = Valley()
+    valley.mill_reports(2_600, monday(12h))
+    valley.mill_reports(1_000, wednesday(15h))
+    expect flood_at("town") == (monday(17h), wednesday(23h))
+  })
+}
+
+test "a gauge that's switched off in a rise is lost until its new radio's first reading" {
+  with_server(() => {
+    var valley = Valley()
+    valley.mill_reports(2_600, monday(12h))
+    valley.wait_until(monday(12h + 10m))
+    expect switch_off("mill") == 204
+    expect flood_at("town") == (monday(17h), wednesday(23h))
+
+    valley.wait_until(monday(13h))
+    valley.mill = FieldRadio("mill")
+    expect flood_at("town") == (monday(17h), wednesday(23h))
+    valley.mill_reports(1_000, monday(14h))
+    expect flood_at("town") == (monday(17h), tuesday(1h))
+  })
+}
+
+test "a gauge whose latest reading wasn't a rise prolongs nothing" {
+  with_server(() => {
+    var valley = Valley()
+    valley.mill_reports(2_600, monday(12h))
+    valley.mill_reports(1_000, monday(13h))
+    valley.wait_until(monday(17h))
+    expect flood_at("town") == (monday(17h), monday(23h))
   })
 }
 
