@@ -53,13 +53,14 @@ fn FieldRadio.is_silent(self, now: Moment) -> Bool {
   gaps.all(gap => (now - @last_call) * 2 > 1s * @heard.slot_seconds * gap * 5)
 }
 
-// Each reading that shows a rise is kept apart, and for good.
-pub data Sighting { began: Moment, seen: Moment }
+// Each reading that shows a rise is kept apart, and for good. `ended` is none until the next reading.
+pub data Sighting { began: Moment, seen: Moment, ended: Moment? = none }
 
 pub data Site {
   radio: FieldRadio? = none,
   levels: List<(Moment, Int)> = [],
   sightings: List<Sighting> = [],
+  was_switched_off: Bool = false,  // since its latest reading
 }
 
 pub data Field {
@@ -82,9 +83,22 @@ pub fn Field.ways(self, from: Spot, to: Spot) -> List<Int> {
   times
 }
 
+// If the site is lost in a rise, returns the time of its latest reading.
+pub fn Field.lost_after(self, spot: Spot) -> Moment? {
+  latest = try @sites[spot].sightings.first_where(sighting => sighting.ended is none)
+  if @sites[spot].was_switched_off or @is_silent(spot) { latest.seen } else { none }
+}
+
 pub fn Field.measure(edit self, spot: Spot, level: Int) {
   now = @now
+  was_lost = @lost_after(spot) is not none
   edit site = @sites[spot]
+  site.was_switched_off = false
+  for edit sighting in site.sightings {
+    if sighting.ended is not none { continue }
+    sighting.ended = if was_lost { min(now, sighting.seen + 48h) } else { sighting.seen }
+  }
+
   last = site.levels.last()
   is_rise = level >= flood_level_mm
     or site.levels.any(((at, earlier)) => at >= now - 3h and level - earlier >= rise_mm)
@@ -106,8 +120,10 @@ pub fn Field.surges(self, spot: Spot) -> List<Surge> {
     if site.sightings.is_empty() { continue }
     ways = @ways(source, spot)
     (some(fastest), some(slowest)) = (ways.min(), ways.max()) else continue
-    for Sighting { began, seen } in site.sightings {
-      if @now >= seen + 1m * slowest + 6h { continue }
+    is_lost = @lost_after(source) is not none
+    for Sighting { began, seen, ended } in site.sightings {
+      end = ended else (if is_lost { seen + 48h } else { seen })
+      if @now >= end + 1m * slowest + 6h { continue }
       surges.push(Surge { seen, arrives: began + 1m * fastest })
     }
   }

@@ -82,6 +82,7 @@ fn World.install(edit self, spot: Spot) {
 fn World.switch_off(edit self, spot: Spot) {
   expect @state.gauges.update("{spot}", gauge => { gauge.radio = none })
   @field.sites[spot].radio = none
+  @field.sites[spot].was_switched_off = true
 }
 
 // Some steps between these are just too small for a rise, and some are just enough.
@@ -147,7 +148,21 @@ fn World.check_pace(self, spot: Spot, pace: Int) {
   }
 }
 
+// Nobody below a lost gauge is told that all is calm, and nobody else is alarmed by it.
+fn World.check_lost_gauges(self) {
+  for spot, outlook in survey(@state, @field.now) {
+    if outlook.flood is some(flood) { expect not @field.ways(flood.source, spot).is_empty() }
+    for above in 0..site_count {
+      last_reading = @field.lost_after(above) else continue
+      if @field.now <= last_reading + 48h and not @field.ways(above, spot).is_empty() {
+        expect outlook.urgency is not :calm
+      }
+    }
+  }
+}
+
 fn World.check_rules(self) {
+  @check_lost_gauges()
   var in_use = Set<Int>()
   for spot, outlook in survey(@state, @field.now) {
     expect outlook.flood.map(flood => max(flood.arrives, @field.now)) == @field.flood_due(spot)
@@ -176,11 +191,13 @@ fn World.check_rules(self) {
 }
 
 type Battery = Int where 19 <= it <= 20
+type Hours = Int where 0 <= it <= 72
 
 type Step =
   | call(spot: Spot, water: Water, battery: Battery, hears_reply: Bool)
   | all_call_but(Spot)
   | pass_minutes(u8)
+  | pass_hours(Hours)
   | install(Spot)
   | switch_off(Spot)
 
@@ -196,6 +213,7 @@ fn run_steps(slot_count: FewSlots, more_reaches: MoreReaches, steps: [Step]) {
         if spot != quiet { world.call(spot, :low, 90, true) }
       }
       :pass_minutes(minutes) => world.field.now += 1m * Int(minutes)
+      :pass_hours(hours) => world.field.now += 1h * hours
       :install(spot) => world.install(spot)
       :switch_off(spot) => world.switch_off(spot)
     }
@@ -224,6 +242,26 @@ test "the rules hold through a long and busy day" (more_reaches: MoreReaches, se
       4..=5 => :all_call_but(spot)
       6..=8 => :pass_minutes(u8(rng.below(120)))
       else => :call(spot, water, 19 + rng.below(2), rng.below(4) > 0)
+    })
+  }
+
+  run_steps(8 + rng.below(25), more_reaches, steps)
+}
+
+// Whole hours often land on the very moment that a flood clears, or that the 48 hours end.
+test "the rules hold through weeks in which gauges are lost and come back" (
+  more_reaches: MoreReaches,
+  seed: u64,
+) {
+  var rng = random.new(seed), steps = List<Step>()
+  for _ in 0..100 {
+    spot = rng.below(3)  // These few call often, and the rest of their river is below them.
+    steps.push(match rng.below(12) {
+      0 => :switch_off(spot)
+      1..=2 => :install(spot)
+      3 => :pass_hours(rng.below(73))
+      4..=6 => :pass_hours(rng.below(7))
+      else => :call(spot, Water.all[rng.below(Water.all.size)], 20, rng.below(2) > 0)
     })
   }
 
