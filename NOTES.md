@@ -8,7 +8,6 @@
 - **Which gives way on a crowded channel, rule 3 or rule 6?** Rule 6, since the spec says "never" of rule 3. A calm gauge covers only with what's left after 8 slots for every radio in a flood's path, even while those lie idle. On the default channel with 200 radios, no calm gauge covers once 75 of them are in the path. Lending the idle slots would keep it covering, but a borrower that fell silent would slow flooded gauges.
 - **What if a calm gauge already has extra slots when a flood is seen?** It's told to give them back at its next call, if the flood may need them. If it's silent, rule 2 keeps them held, and the flooded gauges share what's left until it calls or is switched off. If it calls but never hears, the slots are shared out as if it had given them back, so the last flooded gauge to call goes short.
 - **Should a call's delay decide whether a rise is seen?** Today it can, since the 3 hours are exact. With hourly calls, the reading from three calls ago is left out whenever this call comes later in its slot. A rise of 100 to 149 mm an hour is then missed at that call, or at every call if they keep drifting later. Adding one slot's time to the 3 hours would stop that.
-- **Is a flood over when the gauge that saw it dies under high water?** Today it is, 6 hours after its last reading is due at each gauge. Those below then slow down, unless they see a rise themselves or cover for it. Keeping the flood until the gauge calls or is switched off would be safer, but could tie up slots for weeks.
 - **May a hydrologist call off a false flood?** Not today. One bad reading, such as a sensor's -9999 followed by a normal level, puts every gauge downstream in a flood's path until it would have cleared.
 - **Should room be made for a new radio in a flood?** Today nobody is slowed for one. If a dead radio is switched off on a full channel, other gauges may take its slots before the next is installed, and that gets `channel_full` until some are released. A route that replaced a radio in one step would avoid this.
 - **Should slots be frozen after a backup is restored?** Today they aren't, and a backup doesn't know of later instructions. So switch off and reinstall each radio whose instruction had changed since. Until then, its check-ins are refused, and its newer slots can be given to others while it's using them.
@@ -21,6 +20,7 @@
 5. A gauge is told to speed up at a call before the flood arrives, if it makes one and there are slots for it.
 6. When a gauge falls silent, its neighbors are asked to report more often, if there are slots for them.
 7. A gauge with a radio always keeps a slot, so that it can still call and be told things.
+8. While a gauge is lost in a rise, it and every gauge downstream stay in the flood's path for at least 48 hours after its last reading, and no other gauge is put in that path.
 
 ## Other rules
 - A reading is dated when it reaches the server, and is kept for good.

@@ -53,7 +53,8 @@ fn FieldRadio.is_silent(self, now: Moment) -> Bool {
   gaps.all(gap => (now - @last_call) * 2 > 1s * @heard.slot_seconds * gap * 5)
 }
 
-// Each reading that shows a rise is kept apart, and for good. `ended` is none until the next reading.
+// Each reading that shows a rise is kept apart, and for good. `ended` is none until the next
+// reading.
 pub data Sighting { began: Moment, seen: Moment, ended: Moment? = none }
 
 pub data Site {

@@ -4,7 +4,12 @@ import ./river { leads, River, Travel, travel_between }
 // How long a flood is taken to last after the water was last seen rising.
 const aftermath = 6h
 
-// A spell of rising or high water at one gauge.
+// How long a rise is taken to go on once its gauge is lost. Without a limit, a dead gauge would tie
+// up slots for weeks.
+const max_unseen = 48h
+
+// A spell of rising or high water at one gauge. If the gauge was lost in it, `last_seen` takes in
+// the time for which the water is presumed to have stayed up.
 pub data Rise { began: Moment, last_seen: Moment }
 
 fn Rise.arrives(self, travel: Travel) -> Moment { @began + travel.fastest }
@@ -37,6 +42,15 @@ pub fn add_rise(edit rises: List<Rise>, new: Rise, travel: [Travel?]) {
   } else {
     rises.push(new)
   }
+}
+
+// Takes the last rise to have gone on while its gauge was lost, which is until `found`, if it has
+// been.
+pub fn prolong_last(edit rises: List<Rise>, found: Moment?) {
+  edit last = rises.last() else return
+  limit = last.last_seen + max_unseen
+  until = min(found else limit, limit)
+  last.last_seen = max(last.last_seen, until)  // The clock may have been set back.
 }
 
 spec fn spans(outer: Rise, inner: Rise) -> Bool {

@@ -42,3 +42,10 @@ test "a rise isn't hidden by one from before the clock was set back" {
   add_rise(edit rises, rise(0h, 1h), fork().travel_from(1))
   expect next_floods(fork(), [[], rises, []], at(1h))[2]?.arrives == at(2h)
 }
+
+test "the last rise is prolonged by up to 48 hours, and isn't cut short if the clock is set back" {
+  (found, end) = each<(Duration?, Duration)>((none, 69h), (30h, 30h), (70h, 69h), (15h, 21h))
+  var rises: List<Rise> = [rise(0h, 1h), rise(20h, 21h)]
+  prolong_last(edit rises, found.map(time => at(time)))
+  expect rises == [rise(0h, 1h), rise(20h, end)]
+}

@@ -52,6 +52,24 @@ pub data Gauge {
   radio: Radio? = none,
   rises: List<Rise> = [],
   confirmed_off: Text? = none,  // the id of the last radio that a hydrologist said was off
+
+  // Whether its latest reading counted as a rise, which is then the last of `rises`.
+  is_rising: Bool? = none,
+}
+
+// Whether it's lost in a rise. A radio that has yet to call didn't send the latest reading, so the
+// one that did has been switched off.
+pub fn Gauge.is_lost(self, channel: Channel, now: Moment) -> Bool {
+  if @is_rising != true { return false }
+  radio = @radio else return true
+  radio.latest is none or radio.is_silent(channel, now)
+}
+
+// The rises that a forecast goes by. Floods are what wash gauges away, so silence doesn't end one.
+pub fn Gauge.presumed_rises(self, channel: Channel, now: Moment) -> List<Rise> {
+  var rises = @rises
+  if @is_lost(channel, now) { forecast.prolong_last(edit rises, none) }
+  rises
 }
 
 pub fn Gauge.held_slots(self) -> [Slot] {

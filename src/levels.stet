@@ -18,12 +18,21 @@ pub fn record(edit state: State, name: Name, reading: Reading, id: Str) {
   state.readings.insert((name, reading.at, id), reading)
 
   var gauge = state.gauges.get(name) else panic("the caller's gauge exists")
-  if not gauge.thresholds.is_rise(reading.level_mm, recent) { return }
 
-  // The water rose at some time since the last reading, and a warning is better early than late.
-  rise = Rise { began: recent.last()?.at else reading.at, last_seen: reading.at }
-  river = state.river() else panic("the saved river has no loop")
-  forecast.add_rise(edit gauge.rises, rise, river.travel_from(state.position_of(name)))
+  // Water that passed unseen is still on its way down, whatever this reading shows.
+  if gauge.is_lost(state.channel, reading.at) {
+    forecast.prolong_last(edit gauge.rises, reading.at)
+  }
+
+  is_rise = gauge.thresholds.is_rise(reading.level_mm, recent)
+  gauge.is_rising = is_rise
+  if is_rise {
+    // The water rose at some time since the last reading, and a warning is better early than late.
+    rise = Rise { began: recent.last()?.at else reading.at, last_seen: reading.at }
+    river = state.river() else panic("the saved river has no loop")
+    forecast.add_rise(edit gauge.rises, rise, river.travel_from(state.position_of(name)))
+  }
+
   state.gauges.put(name, gauge)
 }
 

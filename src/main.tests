@@ -354,8 +354,8 @@ test "a forecast follows the river as it's redrawn, and outlasts the radio that 
 
     // The rise may have begun just after the first reading, at 10:00.
     expect shown("below").text_at("flood.arrives").starts_with("2027-03-01T20:00")
-    expect shown("below").text_at("flood.clears").starts_with("2027-03-02T03:00")
-    wait(16h)
+    expect shown("below").text_at("flood.clears").starts_with("2027-03-04T03:00")
+    wait(48h + 16h)
     expect not is_in_flood_path("below")
   })
 }
@@ -389,7 +389,7 @@ test "new thresholds apply to later readings, and leave the radio and the flood 
     expect hydrologist().put("/gauges/mill", `{"rise_mm":5000}`).status() == 200
     for field in ["radio", "flood"] { expect shown("mill").json_at(field) == before.json_at(field) }
 
-    wait(8h)
+    wait(48h + 8h)
     expect radios[1].call() == 4  // for the mill, which has been silent
     expect radios[0].see_rise() == 1 and not is_in_flood_path("town")
   })

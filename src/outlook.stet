@@ -72,7 +72,7 @@ pub fn Outlook.demand(self) -> Demand? {
 // The result is in the order of the gauges' names, as the river's positions are.
 pub fn survey(state: State, now: Moment) -> List<Outlook> {
   spec saved = state.gauges.entries()
-  spec saved_rises = saved.map(((_, gauge)) => gauge.rises)
+  spec rises = saved.map(((_, gauge)) => gauge.presumed_rises(state.channel, now))
   spec are_silent =
     saved.map(((_, gauge)) => gauge.radio is some(radio) and radio.is_silent(state.channel, now))
   spec have_no_radio = saved.map(((_, gauge)) => gauge.radio is none)
@@ -90,8 +90,8 @@ pub fn survey(state: State, now: Moment) -> List<Outlook> {
   claim state.river() is some(described)
     and state.describes(described)
     and every position, here in result {
-      is_warned(position, here.flood, described, saved_rises, now)
-        and is_founded(position, here.flood, described, saved_rises, now)
+      is_warned(position, here.flood, described, rises, now)
+        and is_founded(position, here.flood, described, rises, now)
         and here.is_covering
           == (is_below(described.reaches, are_silent, have_no_radio, position)
             or is_above(described.reaches, are_silent, have_no_radio, position))
@@ -99,7 +99,11 @@ pub fn survey(state: State, now: Moment) -> List<Outlook> {
 
   river = state.river() else panic("the saved river has no loop")
   rows = state.gauges.all().to_list()
-  floods = forecast.next_floods(river, rows.map(((_, gauge)) => gauge.rises), now)
+  floods = forecast.next_floods(
+    river,
+    rows.map(((_, gauge)) => gauge.presumed_rises(state.channel, now)),
+    now,
+  )
   silent =
     rows.map(((_, gauge)) => gauge.radio is some(radio) and radio.is_silent(state.channel, now))
   covering = river.neighbors_of(silent, rows.map(((_, gauge)) => gauge.radio is none))
