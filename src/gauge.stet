@@ -53,7 +53,8 @@ pub data Gauge {
   rises: List<Rise> = [],
   confirmed_off: Text? = none,  // the id of the last radio that a hydrologist said was off
 
-  // Whether its latest reading counted as a rise, which is then the last of `rises`.
+  // Whether its latest reading counted as a rise, which is then the last of `rises`. It's none if
+  // that reading is older than this field, and `main` fills it in where it could be true.
   is_rising: Bool? = none,
 }
 

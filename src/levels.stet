@@ -43,3 +43,21 @@ fn recent_readings(state: State, name: Name, now: Moment) -> List<Reading> {
   if not in_window.is_empty() { return in_window }
   state.readings.all().under(name).through((name, now)).reversed().limit(1).values()
 }
+
+// The gauges that saw a rise under a release which didn't save `is_rising`.
+pub fn unjudged_gauges(state: State) -> List<Name> {
+  rows = state.gauges.all().to_list()
+  rows.filter_map(((name, gauge)) => {
+    if gauge.is_rising is none and not gauge.rises.is_empty() { name } else { none }
+  })
+}
+
+// Such a release prolonged nothing, so each of its rises ends at the last reading that showed it.
+pub fn judge_old_readings(edit state: State) {
+  for name in unjudged_gauges(state) {
+    latest = state.readings.all().under(name).reversed().limit(1).values()
+    var gauge = state.gauges.get(name) else panic("the gauge was just found")
+    gauge.is_rising = gauge.rises.last()?.last_seen == latest.first()?.at
+    state.gauges.put(name, gauge)
+  }
+}

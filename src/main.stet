@@ -5,9 +5,11 @@ import settings
 import system
 import server/config
 import server/http
+import server/rules
 import server/saved_state
 import server/saved_state_disk
 import ./access
+import ./levels
 import ./routes/gauges
 import ./routes/radios
 import ./routes/reaches
@@ -32,6 +34,10 @@ fn main() {
   // Check the settings first, since opening the data may upgrade it, and that can't be undone.
   http_config.validate(host)
   with saved_state.Store = saved_state_disk.open(database) {
+    if not levels.unjudged_gauges(database.state()).is_empty() {
+      database.change(rules.no_caller(), (state, _) => levels.judge_old_readings(edit state))
+    }
+
     cores.each(config.core_count(port), _ => {
       http.serve(
         host,

@@ -14,16 +14,12 @@ with scenarios
 const hydrologist_token = "hana-0123456789abcdef"
 const forecaster_token = "finn-0123456789abcdef"
 
-fn with_server(scene: fn()) {
-  scenarios.run(
-    main,
-    settings: [
-      "HYDROLOGIST_TOKENS=hana:{hydrologist_token}",
-      "FORECASTER_TOKENS=finn:{forecaster_token}",
-    ],
-    scene,
-  )
-}
+const tokens: List<Str> = [
+  "HYDROLOGIST_TOKENS=hana:{hydrologist_token}",
+  "FORECASTER_TOKENS=finn:{forecaster_token}",
+]
+
+fn with_server(scene: fn()) { scenarios.run(main, settings: tokens, scene) }
 
 fn with_token(name: Str, token: Str) -> TestClient {
   as_user(name).with_header("authorization", "Bearer {token}")
@@ -761,6 +757,38 @@ test "a gauge whose latest reading wasn't a rise prolongs nothing" {
     valley.mill_reports(1_000, monday(13h))
     valley.wait_until(monday(17h))
     expect flood_at("town") == (monday(17h), monday(23h))
+  })
+}
+
+// The server, on data as a release that didn't save `is_rising` would have left it.
+fn main_on_old_data() -> u8 {
+  forget_which_gauges_are_rising() catch e { panic("the store didn't open: {e}") }
+  main()
+}
+
+fn forget_which_gauges_are_rising() {
+  with saved_state.Store = saved_state_disk.open(database) {
+    database.change(rules.no_caller(), (state, _) => {
+      for name in state.gauges.all().keys() {
+        _ = state.gauges.update(name, gauge => { gauge.is_rising = none })
+      }
+    })
+  }
+}
+
+test "a gauge whose last reading was saved by an earlier release can be lost too" {
+  scenarios.run(main_on_old_data, settings: tokens, () => {
+    has_fallen = each(false, true)
+    radio_is = each("silent", "off", "replaced")
+    var valley = Valley()
+    valley.mill_reports(2_600, monday(12h))
+    if has_fallen { valley.mill_reports(1_000, monday(13h)) }
+    if radio_is != "silent" { expect switch_off("mill") == 204 }
+    if radio_is == "replaced" { expect install("mill").status() == 201 }
+
+    start([])
+    valley.wait_until(monday(17h))
+    expect flood_at("town") == (monday(17h), if has_fallen { monday(23h) } else { wednesday(23h) })
   })
 }
 
