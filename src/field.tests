@@ -92,6 +92,7 @@ pub fn Field.lost_after(self, spot: Spot) -> Moment? {
 
 pub fn Field.measure(edit self, spot: Spot, level: Int) {
   now = @now
+  window = 3h + @frame / @slot_count
   was_lost = @lost_after(spot) is not none
   edit site = @sites[spot]
   site.was_switched_off = false
@@ -102,7 +103,7 @@ pub fn Field.measure(edit self, spot: Spot, level: Int) {
 
   last = site.levels.last()
   is_rise = level >= flood_level_mm
-    or site.levels.any(((at, earlier)) => at >= now - 3h and level - earlier >= rise_mm)
+    or site.levels.any(((at, earlier)) => at >= now - window and level - earlier >= rise_mm)
     or (last is some((_, earlier)) and level - earlier >= rise_mm)
 
   if is_rise {

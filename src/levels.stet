@@ -1,4 +1,5 @@
 // Saves readings, and notices when they show a rise.
+import ./channel { Channel }
 import ./forecast { Rise }
 import ./gauge { Name, Reading }
 import ./state { State }
@@ -39,9 +40,22 @@ pub fn record(edit state: State, name: Name, reading: Reading, id: Str) {
 // The readings that a new one is compared with, oldest first. If the window has none, that's the
 // last one before it.
 fn recent_readings(state: State, name: Name, now: Moment) -> List<Reading> {
-  in_window = state.readings.all().from((name, now - rise_window)).through((name, now)).values()
+  start = window_start(state.channel, now)
+  in_window = state.readings.all().from((name, start)).through((name, now)).values()
   if not in_window.is_empty() { return in_window }
   state.readings.all().under(name).through((name, now)).reversed().limit(1).values()
+}
+
+fn window_start(channel: Channel, now: Moment) -> Moment {
+  spec slot = 1s * channel.slot_seconds
+
+  // It takes in any call whose slot is up to 3 hours before this one's, wherever in their slots the
+  // two arrived.
+  claim every earlier: Moment {
+    if now.round_down(slot) - earlier.round_down(slot) <= 3h { result <= earlier }
+  }
+
+  now - rise_window
 }
 
 // The gauges that saw a rise under a release which didn't save `is_rising`.

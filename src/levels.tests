@@ -1,5 +1,5 @@
 // These go to the millisecond, which a scene can't.
-import ./channel { Channel }
+import ./channel { SlotSeconds }
 import ./forecast { Flood }
 import ./gauge { Gauge, Level, Thresholds }
 import ./outlook { survey }
@@ -46,4 +46,22 @@ test "a reading is compared with those of the last 3 hours and one slot, and no 
   var state = valley(Channel { slot_count, slot_seconds })
   expect not mill_reports(edit state, 1_000, 9h) and not mill_reports(edit state, 1_200, 11h)
   expect mill_reports(edit state, 1_300, 12h + 1s * slot_seconds + beyond) == (beyond == 0ms)
+}
+
+type Thousandths = Int where 0 <= it < 1_000
+
+// The call in the middle leaves the first as the only one that's low enough.
+test "where in their slots calls arrive never hides a rise between slots up to 3 hours apart" (
+  slot_seconds: SlotSeconds,
+  slots_short: u8,
+  first_delay: Thousandths,
+  last_delay: Thousandths,
+) {
+  slot_time = 1s * slot_seconds
+  most_slots = 3 * 3_600 / slot_seconds
+  slots_apart = each(most_slots, max(most_slots - slots_short, 2))
+  var state = valley(Channel { slot_count: 720, slot_seconds })
+  expect not mill_reports(edit state, 1_000, slot_time * first_delay / 1_000)
+  expect not mill_reports(edit state, 1_001, slot_time)
+  expect mill_reports(edit state, 1_300, slot_time * slots_apart + slot_time * last_delay / 1_000)
 }
