@@ -7,7 +7,6 @@
 - **How far ahead does rule 3 look?** As far as the radios that are in a flood's predicted path now. A new radio at a calm gauge has to leave 8 slots for each of them, even one that's silent or only on watch. Nothing is left for a flood that hasn't been seen, or for a gauge that has no radio. So calm radios that were accepted earlier can still be why two flooded gauges have to share.
 - **Which gives way on a crowded channel, rule 3 or rule 6?** Rule 6, since the spec says "never" of rule 3. A calm gauge covers only with what's left after 8 slots for every radio in a flood's path, even while those lie idle. On the default channel with 200 radios, no calm gauge covers once 75 of them are in the path. Lending the idle slots would keep it covering, but a borrower that fell silent would slow flooded gauges.
 - **What if a calm gauge already has extra slots when a flood is seen?** It's told to give them back at its next call, if the flood may need them. If it's silent, rule 2 keeps them held, and the flooded gauges share what's left until it calls or is switched off. If it calls but never hears, the slots are shared out as if it had given them back, so the last flooded gauge to call goes short.
-- **Should a call's delay decide whether a rise is seen?** Today it can, since the 3 hours are exact. With hourly calls, the reading from three calls ago is left out whenever this call comes later in its slot. A rise of 100 to 149 mm an hour is then missed at that call, or at every call if they keep drifting later. Adding one slot's time to the 3 hours would stop that.
 - **May a hydrologist call off a false flood?** Not today. One bad reading, such as a sensor's -9999 followed by a normal level, puts every gauge downstream in a flood's path until it would have cleared.
 - **Should room be made for a new radio in a flood?** Today nobody is slowed for one. If a dead radio is switched off on a full channel, other gauges may take its slots before the next is installed, and that gets `channel_full` until some are released. A route that replaced a radio in one step would avoid this.
 - **Should slots be frozen after a backup is restored?** Today they aren't, and a backup doesn't know of later instructions. So switch off and reinstall each radio whose instruction had changed since. Until then, its check-ins are refused, and its newer slots can be given to others while it's using them.
@@ -21,10 +20,11 @@
 6. When a gauge falls silent, its neighbors are asked to report more often, if there are slots for them.
 7. A gauge with a radio always keeps a slot, so that it can still call and be told things.
 8. While a gauge is lost in a rise, it and every gauge downstream stay in the flood's path for at least 48 hours after its last reading, and no other gauge is put in that path.
+9. Where in its slot a call arrives never hides a rise of `rise_mm` between calls whose slots are up to 3 hours apart.
 
 ## Other rules
 - A reading is dated when it reaches the server, and is kept for good.
-- If a gauge has no reading from the last 3 hours, a new one is compared with its last, however old.
+- If a gauge has no reading from the last 3 hours plus one slot's time, a new one is compared with its last, however old.
 - A rise is taken to have begun at the reading before it, so `arrives` is the earliest that it could. Where the river splits, a flood arrives by the fastest way and clears by the slowest.
 - Rises at one gauge that are within 6 hours of each other count as one. One that has cleared every gauge is forgotten at the next rise there, and no change to the reaches brings it back after that.
 - If several floods are headed for a gauge, it shows the first that has yet to clear.

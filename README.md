@@ -42,7 +42,7 @@ Time is cut into frames, counted from the start of 1970 in UTC, and each frame i
 When it hears an instruction with a higher number, it switches at once, and never goes back, even after a restart. It sends that number as `following`, which confirms that it has released any slots that it had before.
 
 ## How the pace is set
-A gauge sees a rise when the water is `rise_mm` above any reading of the last 3 hours, or is at or above `flood_level_mm`. That puts it, and every gauge downstream, in the flood's path until 6 hours after the last of that water is due there.
+A gauge sees a rise when the water is at or above `flood_level_mm`, or is `rise_mm` above any reading of the last 3 hours plus one slot's time, including one that's exactly that old. The extra slot allows for a call that comes late in its own. A rise puts the gauge, and every gauge downstream, in the flood's path until 6 hours after the last of that water is due there.
 
 Floods wash gauges away. A gauge is *lost in a rise* if its latest reading counted as one, and its radio then falls silent or is confirmed off. The rise is then taken to last until 48 hours after that reading, so the flood clears that much later, there and downstream, and arrives when it would have. The gauge stays lost until its next reading, even if it's given another radio. The rise is then taken to have lasted until that reading, or for the 48 hours if they ended sooner, and the reading is judged as any other is.
 

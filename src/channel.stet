@@ -9,7 +9,7 @@ pub type SlotSeconds = Int where 1 <= it <= 3_600
 
 pub data Channel { slot_count: SlotCount, slot_seconds: SlotSeconds }
 
-fn Channel.slot_time(self) -> Duration { Duration.from_seconds(@slot_seconds) }
+pub fn Channel.slot_time(self) -> Duration { Duration.from_seconds(@slot_seconds) }
 
 pub fn Channel.frame(self) -> Duration { @slot_time() * @slot_count }
 

@@ -55,7 +55,7 @@ fn window_start(channel: Channel, now: Moment) -> Moment {
     if now.round_down(slot) - earlier.round_down(slot) <= 3h { result <= earlier }
   }
 
-  now - rise_window
+  now - rise_window - channel.slot_time()
 }
 
 // The gauges that saw a rise under a release which didn't save `is_rising`.

@@ -396,15 +396,15 @@ test "gauges below a rise speed up while they can still miss a call, and slow do
     var radios = chain(["above", "mill", "town"], 600)
     expect radios[1].see_rise() == 8
 
-    // The rise shows for just under 3 hours, so it's due at the town from 10 hours to nearly 19.
+    // The rise shows for 3 hours and a slot, so it's due at the town from 10 hours to just over 19.
     var paces: List<Text> = ["", "", ""]
     for _ in 0..20 {
       for i, pace in next_hour(edit radios, [0, 1, 2]) { paces[i] += "{pace}" }
     }
 
     expect paces[0] == "11111111111111111111"
-    expect paces[1] == "88888888111111111111"
-    expect paces[2] == "22222228888888888811"
+    expect paces[1] == "88888888811111111111"
+    expect paces[2] == "22222228888888888881"
   })
 }
 
@@ -587,11 +587,11 @@ test "a covering gauge gives way to a flood, and a flooded one never gives way t
     expect radios[2].see_rise() == 5
     expect radios[1].call() == 1 and radios[2].call() == 5
     expect radios[1].call() == 1 and radios[2].call() == 8
-    for _ in 0..8 { expect next_hour(edit radios, [1, 2]) == [1, 8] }
+    for _ in 0..9 { expect next_hour(edit radios, [1, 2]) == [1, 8] }
 
-    // The flood clears at the end of this hour. In the next, the release is confirmed just after
-    // the covering gauge has called.
-    for _ in 0..2 { expect next_hour(edit radios, [1, 2]) == [1, 1] }
+    // The flood clears one slot into this hour, and the release is confirmed only after the
+    // covering gauge has called.
+    expect next_hour(edit radios, [1, 2]) == [1, 1]
     expect next_hour(edit radios, [1, 2]) == [4, 1]
   })
 }
