@@ -18,7 +18,7 @@ fn Rise.clears(self, travel: Travel) -> Moment { @last_seen + travel.slowest + a
 // Adds a rise to a gauge's list, and forgets those that have left the river. `travel` is from that
 // gauge.
 pub fn add_rise(edit rises: List<Rise>, new: Rise, travel: [Travel?]) {
-  claim any kept in rises { spans(kept, new) }
+  claim rises.last() is some(kept) and spans(kept, new)
 
   // A rise is forgotten only once it has cleared every gauge that it gets to.
   claim every rise in old rises {
@@ -47,6 +47,19 @@ pub fn add_rise(edit rises: List<Rise>, new: Rise, travel: [Travel?]) {
 // Takes the last rise to have gone on while its gauge was lost, which is until `found`, if it has
 // been.
 pub fn prolong_last(edit rises: List<Rise>, found: Moment?) {
+  claim rises.size == (old rises).size
+  claim every i, was in old rises {
+    rises[i].began == was.began
+      and rises[i].last_seen
+        == if i < rises.size - 1 {
+          was.last_seen
+        } else if found is some(back) and back < was.last_seen + 48h {
+          max(back, was.last_seen)
+        } else {
+          was.last_seen + 48h
+        }
+  }
+
   edit last = rises.last() else return
   limit = last.last_seen + max_unseen
   until = min(found else limit, limit)

@@ -68,6 +68,15 @@ pub fn Gauge.is_lost(self, channel: Channel, now: Moment) -> Bool {
 
 // The rises that a forecast goes by. Floods are what wash gauges away, so silence doesn't end one.
 pub fn Gauge.presumed_rises(self, channel: Channel, now: Moment) -> List<Rise> {
+  spec is_unheard =
+    @radio?.latest is none or (@radio is some(radio) and radio.is_silent(channel, now))
+
+  claim if @is_rising == true and is_unheard and @rises.last() is some(last) {
+    result == @rises[..@rises.size - 1] + [Rise { ..last, last_seen: last.last_seen + 48h }]
+  } else {
+    result == @rises
+  }
+
   var rises = @rises
   if @is_lost(channel, now) { forecast.prolong_last(edit rises, none) }
   rises

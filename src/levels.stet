@@ -11,8 +11,12 @@ pub fn record(edit state: State, name: Name, reading: Reading, id: Str) {
   // High water is always saved as a rise, whatever the readings before it were.
   claim if (old state).gauges.row(name)?.thresholds.flood_level_mm is some(level)
       and reading.level_mm >= level {
-    state.gauges.row(name) is some(saved)
-      and any rise in saved.rises { rise.last_seen >= reading.at }
+    state.gauges.row(name)?.is_rising == true
+  }
+
+  // A gauge that's left rising has this reading in its last rise, which is the one to be prolonged.
+  claim if state.gauges.row(name) is some(saved) and saved.is_rising == true {
+    saved.rises.last() is some(rise) and rise.last_seen >= reading.at
   }
 
   recent = recent_readings(state, name, reading.at)
@@ -68,10 +72,14 @@ pub fn unjudged_gauges(state: State) -> List<Name> {
 
 // Such a release prolonged nothing, so each of its rises ends at the last reading that showed it.
 pub fn judge_old_readings(edit state: State) {
+  claim every name: Name {
+    state.gauges.row(name)?.radio == (old state).gauges.row(name)?.radio
+  }
+
   for name in unjudged_gauges(state) {
     latest = state.readings.all().under(name).reversed().limit(1).values()
-    var gauge = state.gauges.get(name) else panic("the gauge was just found")
-    gauge.is_rising = gauge.rises.last()?.last_seen == latest.first()?.at
-    state.gauges.put(name, gauge)
+    _ = state.gauges.update(name, gauge => {
+      gauge.is_rising = gauge.rises.last()?.last_seen == latest.first()?.at
+    })
   }
 }

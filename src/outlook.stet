@@ -1,7 +1,7 @@
 // How things stand at every gauge at one moment, and how often that means it should report. This is
 // worked out afresh each time, so it follows the clock and any change to the river.
 import ./forecast { Flood, is_founded, is_warned }
-import ./river { is_above, is_below }
+import ./river { is_above, is_below, leads }
 import ./gauge { Gauge, Name }
 import ./schedule { max_pace, Pace }
 import ./sharing { Demand, Urgency }
@@ -97,7 +97,29 @@ pub fn survey(state: State, now: Moment) -> List<Outlook> {
             or is_above(described.reaches, are_silent, have_no_radio, position))
     }
 
+  // For 48 hours after a gauge was last heard from in a rise, neither it nor any below it is calm.
+  claim state.river() is some(described) and every source, (_, gauge) in saved {
+    if gauge.is_rising == true
+        and (gauge.radio?.latest is none or are_silent[source])
+        and gauge.rises.last() is some(rise)
+        and now < rise.last_seen + 48h {
+      every position, here in result {
+        if leads(described.reaches, source, position) { here.urgency is not :calm }
+      }
+    }
+  }
+
+  // Every flood comes from a gauge that's there or upstream, and that saved a rise.
+  claim state.river() is some(described) and every position, here in result {
+    if here.flood is some(flood) {
+      leads(described.reaches, flood.source, position)
+        and saved.get(flood.source) is some((_, gauge))
+        and not gauge.rises.is_empty()
+    }
+  }
+
   river = state.river() else panic("the saved river has no loop")
+  prove every reach in river.reaches { reach.time >= 0s }
   rows = state.gauges.all().to_list()
   floods = forecast.next_floods(
     river,
@@ -107,6 +129,14 @@ pub fn survey(state: State, now: Moment) -> List<Outlook> {
   silent =
     rows.map(((_, gauge)) => gauge.radio is some(radio) and radio.is_silent(state.channel, now))
   covering = river.neighbors_of(silent, rows.map(((_, gauge)) => gauge.radio is none))
+
+  prove every source, (_, gauge) in saved {
+    if gauge.is_rising == true
+        and (gauge.radio?.latest is none or are_silent[source])
+        and gauge.rises.last() is some(rise) {
+      rises[source].last() is some(presumed) and presumed.last_seen == rise.last_seen + 48h
+    }
+  }
 
   var outlooks = List<Outlook>()
   for position, (name, gauge) in take rows {

@@ -99,6 +99,7 @@ pub spec fn leads(reaches: [Reach], source: Int, gauge: Int) -> Bool {
 // Each way either ends with the last reach, or does without it.
 pub spec fn travel_between(reaches: [Reach], source: Int, gauge: Int) -> Travel? {
   claim (result is not none) == leads(reaches, source, gauge)
+  claim if result is some(way) and every reach in reaches { reach.time >= 0s } { way.slowest >= 0s }
 
   last = reaches.last() else {
     return if gauge == source { Travel { fastest: 0s, slowest: 0s } } else { none }
