@@ -18,6 +18,10 @@ Describe a river, give a gauge a radio, and have that report high water. The tow
     api $MILL POST /check-ins '{"level_mm": 2600, "battery_percent": 80, "following": 1}'
     api $TOKEN GET /gauges/town
 
+**Replacing a radio on a full channel may be refused.** Once the old one is confirmed off, other gauges may take its slots, and nobody is slowed to make room. The new one then gets 409 `channel_full`, so try again when some have been released. `GET /channel` shows how many are free.
+
+**After restoring a backup,** switch off and reinstall each radio whose instruction has changed since the backup was taken, or all of them if you can't tell. That means turning it off in the field, confirming that it's off, and loading a new token and instruction. Until then, its check-ins get 409 `unknown_instruction`, and its newer slots can be given to others while it's using them. Do the same for a radio that was installed since, which gets 401, and confirm again any switch-off that the backup doesn't have.
+
 ## Routes
 Hydrologists may use every route but `POST /check-ins`, which is the only one for radios. Forecasters may use those that `GET`.
 

@@ -614,7 +614,6 @@ test "a calm gauge covers only with slots that no gauge in a flood's path will w
   })
 }
 
-// NOTES.md asks the owner about this.
 test "flooded gauges share what's left while a silent calm one holds slots from before the flood" {
   with_server(() => {
     expect set_channel(18, 200) == 200
