@@ -5,6 +5,7 @@ import os
 import subprocess
 import time
 from concurrent.futures import ThreadPoolExecutor
+from datetime import datetime, timedelta
 from http.client import HTTPConnection
 
 TOKEN = "hana-0123456789abcdef"
@@ -49,6 +50,11 @@ def report_flood(radio):
     return call("POST", "/check-ins", reading, radio["token"])["slots"]
 
 
+def flood_ends():
+    floods = [gauge["flood"] for gauge in call("GET", "/gauges")["gauges"]]
+    return [datetime.strptime(flood["clears"], "%Y-%m-%dT%H:%M:%S.%fZ") for flood in floods]
+
+
 server = start()
 try:
     describe_river()
@@ -67,6 +73,12 @@ try:
     server = start()
     assert [gauge["radio"]["slots"] for gauge in call("GET", "/gauges")["gauges"]] == told
     assert len(call("GET", f"/gauges/{NAMES[-1]}/readings?limit=1000")["readings"]) == 1
+
+    # Once every gauge is lost, each one's flood clears 48 hours later.
+    before = flood_ends()
+    for name, radio in zip(NAMES, radios):
+        call("DELETE", f"/gauges/{name}/radio/{radio['id']}?is_off=true", status=204)
+    assert flood_ends() == [end + timedelta(hours=48) for end in before]
 
     server.terminate()
     assert server.wait(20) == 0, "the server didn't stop cleanly"
