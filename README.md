@@ -75,17 +75,25 @@ The numbers are those of the rules in NOTES.md. The proofs take the store's libr
 
 That they're given the right facts about each radio, and that their answers are the ones acted on, is only tested. So is how evenly a crowded channel is shared.
 
-**Forecasts (4, 5 and 6).** These are proved of the survey that every check-in, new radio and forecast goes by:
+**Forecasts (4, 5, 6 and 8).** These are proved of the survey that every check-in, new radio and forecast goes by:
 - The river has just the reaches that were saved. Their order is checked on every call.
-- A gauge has a predicted flood just when a saved rise, there or upstream, has yet to clear it. The flood has that rise's times, arriving by the fastest way and clearing by the slowest, and no other that has yet to clear is due sooner.
+- A gauge has a predicted flood just when a saved rise, there or upstream, has yet to clear it. The flood has that rise's times, arriving by the fastest way and clearing by the slowest, and no other that has yet to clear is due sooner. A lost gauge's last rise counts as 48 hours longer, and no other rise is changed.
+- While a gauge is lost, neither it nor any gauge downstream is calm until 48 hours after its last saved rise was seen. Every flood comes from a gauge that saved a rise, there or upstream.
 - A gauge with a predicted flood is left on `watch` just when a call two frames later would still be over an hour ahead of it.
 - A gauge covers just when the nearest radio on some branch, above or below it, was found to be silent. Finding that a radio is silent is only tested.
 
-It's also proved that the function which saves a reading always saves high water as a rise, and that the one which adds a rise drops no other that has yet to clear a gauge in the travel times that it's given. Noticing a rise by `rise_mm`, dating its start, and that no other change loses a rise are only tested.
+**Rises (8 and 9).** These are proved:
+- The function that saves a reading always marks high water as a rise. When it marks a reading as one, the gauge's last rise lasts at least until that reading.
+- The function that adds a rise drops no other that has yet to clear a gauge, in the travel times that it's given.
+- The function that prolongs a rise ends it at the time that it's given, or after 48 hours if that's sooner, and never shortens it. That a lost gauge's next reading does so is only tested.
+- The window for earlier readings starts early enough for any call whose slot is up to 3 hours before, wherever in their slots the two arrived. Finding the readings in that window, and that it starts no earlier than it should, are only tested.
+
+Noticing a rise by `rise_mm`, dating its start, that any other reading clears the mark, marking gauges in an earlier release's data, and that no other change loses a rise are only tested.
 
 **Checked on every change:** the river has no loop and is within its quotas, and the channel isn't changed under a radio.
 
 **The rest is only tested.** That includes accepting every river that has no loop, that slots are inside the frame and spread over it, what the routes show, who may call each one, and what survives a crash.
-- src/pacing.tests runs generated rivers, floods, silences and lost replies, without HTTP, and compares the service with a plain account in src/field.tests. On a channel with room for all, it also has radios call in their own slots. Given two frames' notice, each has to be at full pace an hour before the water, even if it loses every other call, and a dead radio's neighbors have to cover for it.
+- src/pacing.tests runs generated rivers, floods, silences, lost gauges and lost replies, without HTTP, and compares the service with a plain account in src/field.tests. On a channel with room for all, it also has radios call in their own slots. Given two frames' notice, each has to be at full pace an hour before the water, even if it loses every other call, and a dead radio's neighbors have to cover for it.
+- src/levels.tests tries calls at any point in slots of any length.
 - src/main.tests runs the real server on a simulated network and disk, with crashes and callers that overlap.
-- test/largest.py floods a river of 1,000 gauges on the built server.
+- test/largest.py floods a river of 1,000 gauges on the built server, and then loses them all.

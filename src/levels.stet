@@ -72,6 +72,7 @@ pub fn unjudged_gauges(state: State) -> List<Name> {
 
 // Such a release prolonged nothing, so each of its rises ends at the last reading that showed it.
 pub fn judge_old_readings(edit state: State) {
+  // It leaves every radio, and so every slot, as it was.
   claim every name: Name {
     state.gauges.row(name)?.radio == (old state).gauges.row(name)?.radio
   }
