@@ -1,7 +1,7 @@
 # Notes
 
 ## Open questions
-There are none.
+- Should a strike bring back a rise that was forgotten before the reaches were made longer? Strikes go by the present reaches, so for now it does, if that water has yet to clear a gauge, and undoing the strike leaves it there. Rule 11 is taken to mean that the reaches haven't changed since the gauge's rises were seen.
 
 ## Rules that must always hold
 1. No two gauges are given the same transmission slot.
@@ -9,19 +9,22 @@ There are none.
 3. A gauge in a flood's predicted path is never slowed to benefit a calm one.
 4. Rises are projected only downstream, and to every gauge that is downstream.
 5. A gauge is told to speed up at a call before the flood arrives, if it makes one and there are slots for it.
-6. When a gauge falls silent, its neighbors are asked to report more often, if there are slots for them. Rule 3 outranks this.
+6. When a gauge falls silent, or its radio's latest reading is struck, its neighbors are asked to report more often, if there are slots for them. Rule 3 outranks this.
 7. A gauge with a radio always keeps a slot, so that it can still call and be told things.
-8. While a gauge is lost in a rise, it and every gauge downstream stay in the flood's path for at least 48 hours after its last reading, and no other gauge is put in that path.
-9. Where in its slot a call arrives never hides a rise of `rise_mm` between calls whose slots are up to 3 hours apart.
+8. While a gauge is lost in a rise, it and every gauge downstream stay in the flood's path for at least 48 hours after its last standing reading, and no other gauge is put in that path.
+9. Where in its slot a call arrives never hides a rise of `rise_mm` between standing readings whose slots are up to 3 hours apart.
+10. The level in a struck reading never counts toward a rise.
+11. While the reaches stay as they are, making a strike and later undoing it loses no flood, and invents none.
 
 ## Other rules
 - A reading is dated when it reaches the server, and is kept for good.
-- If a gauge has no reading from the last 3 hours plus one slot's time, a new one is compared with its last, however old.
-- A rise is taken to have begun at the reading before it, so `arrives` is the earliest that it could. Where the river splits, a flood arrives by the fastest way and clears by the slowest.
-- Rises at one gauge that are within 6 hours of each other count as one. One that has cleared every gauge is forgotten at the next rise there, and no change to the reaches brings it back after that.
-- Nobody can call off a false flood. One bad reading, such as a sensor's -9999 followed by a normal level, puts every gauge downstream in a flood's path until it would have cleared.
+- If a gauge has no standing reading from the last 3 hours plus one slot's time, a new one is compared with its last standing one, however old.
+- A rise is taken to have begun at the standing reading before it, so `arrives` is the earliest that it could. Where the river splits, a flood arrives by the fastest way and clears by the slowest.
+- Rises at one gauge that are within 6 hours of each other count as one. One that has cleared every gauge is forgotten at the next rise there, and no change to the reaches brings it back by itself after that.
+- Putting or undoing a strike works out that gauge's rises afresh, by the present reaches, unless the spans involved hold no readings. Readings are judged in the order that they arrived, even if the clock was set back between them.
+- Nobody covers for a new radio that has yet to call and isn't silent, even if the gauge's latest reading is struck.
 - If a radio's calls are over 2.4 hours apart, its flood can clear before it counts as silent. The flood is back once it does, if the prolonged rise has yet to clear.
-- If several floods are headed for a gauge, it shows the first that has yet to clear.
+- If several floods are headed for a gauge, it shows the first that has yet to clear. `GET /rises` has them all.
 - A change to the reaches applies at once to the rises already seen. A change to a threshold applies only to later readings.
 - While a gauge is in a flood's path, it keeps any faster pace that it already has, unless another gauge in one needs the slots.
 - One gauge in a flood's path is slowed for another only when there aren't enough slots for both.
@@ -30,7 +33,7 @@ There are none.
 - A calm gauge that has extra slots when a flood is seen is told to give them back at its next call, if the flood may need them. If it's silent, they stay held, and the flooded gauges share what's left until it calls or is switched off. If it calls but never hears, the slots are shared out as if it had given them back, so the last flooded gauge to call goes short.
 - When slots don't divide evenly, the first gauges to call get the odd ones, and keep them.
 - A new slot is the free one farthest from the gauge's others, and a radio's first is the one farthest from all that are held. Slots aren't moved later, so a gauge that gets the last free ones may find them unevenly spaced.
-- A radio is silent after two and a half times the longest gap between the slots that it's known to use. It keeps its slots, and gauges in a flood's path may borrow any more that it would want. After a long outage of the server, every radio is silent until it calls, so any gauge whose latest reading was a rise is lost until then.
+- A radio is silent after two and a half times the longest gap between the slots that it's known to use. It keeps its slots, and gauges in a flood's path may borrow any more that it would want. After a long outage of the server, every radio is silent until it calls, so any gauge whose latest standing reading was a rise is lost until then.
 - Silence never frees a slot, however long it lasts. For a radio that will never call again, a hydrologist confirms the release, by stating that the radio with that id is off. That frees its slots at once.
 - A gauge's neighbors are the nearest with a radio, upstream and downstream, on each branch. Nobody covers for a gauge that has no radio.
 - A new radio gets 409 `channel_full` if no slot is free, or if more urgent gauges are waiting for those that are. At a calm gauge, it's also refused unless enough stay free for every radio in a flood's path to have 8.
@@ -39,4 +42,4 @@ There are none.
 - `is_late` means that a gauge hasn't been given the pace that it wants, and the flood is due before its next call.
 - A check-in that follows an instruction which was never issued, such as 0, gets 409 `unknown_instruction`, and saves nothing.
 - A list of readings starts again from the newest if `from` isn't a `next` from that gauge's list.
-- A name is 1 to 64 lower-case letters, digits or hyphens. There may be 1,000 gauges, 2,000 reaches of up to 30 days each, and 3,600 slots of up to an hour each. A radio may check in 120 times a minute.
+- A name or a label is 1 to 64 lower-case letters, digits or hyphens, and a path with any other gets 404. There may be 1,000 gauges, 2,000 reaches of up to 30 days each, and 3,600 slots of up to an hour each. A radio may check in 120 times a minute.
