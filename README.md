@@ -31,6 +31,7 @@ Hydrologists may use every route but `POST /check-ins`, which is the only one fo
 | `GET /gauges`, `GET /gauges/:name` | Shows the next flood there, and the radio's `id`, latest reading, slots and next call |
 | `DELETE /gauges/:name` | Removes a gauge that has no radio, reaches or readings |
 | `GET /gauges/:name/readings` | Lists up to `limit` readings, newest first. For more, pass the reply's `next` as `from` |
+| `GET /rises` | Lists every rise that has yet to clear some gauge, by `began` and then `source`. A flood's `clears` is reckoned from its `until`, and `is_lost` says whether its gauge is lost in it |
 | `PUT /reaches/:from/:to` | Says that water flows from one gauge to another in `travel_minutes`. Branches may join and split, but not loop |
 | `GET /reaches`, `DELETE /reaches/:from/:to` | Lists the reaches, or removes one |
 | `GET /channel`, `PUT /channel` | Shows the channel, or sets `slot_count` and `slot_seconds` while it has no radios |

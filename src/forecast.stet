@@ -15,6 +15,11 @@ pub data Rise { began: Moment, last_seen: Moment }
 fn Rise.arrives(self, travel: Travel) -> Moment { @began + travel.fastest }
 fn Rise.clears(self, travel: Travel) -> Moment { @last_seen + travel.slowest + aftermath }
 
+// Whether it has yet to clear some gauge. `travel` is from the one that saw it.
+pub fn Rise.has_yet_to_clear(self, travel: [Travel?], now: Moment) -> Bool {
+  travel.any(each => each is some(way) and now < @clears(way))
+}
+
 // Adds a rise to a gauge's list, and forgets those that have left the river. `travel` is from that
 // gauge.
 pub fn add_rise(edit rises: List<Rise>, new: Rise, travel: [Travel?]) {
@@ -36,7 +41,7 @@ pub fn add_rise(edit rises: List<Rise>, new: Rise, travel: [Travel?]) {
         or any rise in old rises { kept.last_seen == rise.last_seen })
   }
 
-  rises.retain(rise => travel.any(each => each is some(way) and new.last_seen < rise.clears(way)))
+  rises.retain(rise => rise.has_yet_to_clear(travel, new.last_seen))
   if rises.last() is some(last) and last.began <= new.began <= last.last_seen + aftermath {
     rises[rises.size - 1].last_seen = max(last.last_seen, new.last_seen)
   } else {

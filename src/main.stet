@@ -14,6 +14,7 @@ import ./routes/gauges
 import ./routes/radios
 import ./routes/reaches
 import ./routes/readings
+import ./routes/rises
 import ./state { database }
 
 fn add_routes(edit router: http.Router<Text>) {
@@ -21,6 +22,7 @@ fn add_routes(edit router: http.Router<Text>) {
   reaches.add_routes(edit router)
   radios.add_routes(edit router)
   readings.add_routes(edit router)
+  rises.add_routes(edit router)
   router.health("/healthz", () => true)
 }
 

@@ -759,6 +759,46 @@ test "a gauge whose latest reading wasn't a rise prolongs nothing" {
   })
 }
 
+// Each rise's source, when it began, its `until`, and whether its gauge is lost in it.
+fn listed_rises() -> List<(Text, Moment, Moment, Bool)> {
+  reply = forecaster().get("/rises")
+  List.filled_by(
+    reply.int_at("rises.size"),
+    i => (
+      reply.text_at("rises.{i}.source"),
+      second_of(reply.text_at("rises.{i}.began")),
+      second_of(reply.text_at("rises.{i}.until")),
+      reply.json_at("rises.{i}.is_lost") == "true",
+    ),
+  )
+}
+
+test "every rise is listed until it has cleared the last gauge, even one that another hides" {
+  with_server(() => {
+    var valley = Valley()
+    expect listed_rises().is_empty() and link("mill", "town", 1_200) == 200
+    for (level_mm, hour) in [(2_600, 9h), (1_000, 10h), (1_000, 17h), (2_600, 18h)] {
+      valley.mill_reports(level_mm, monday(hour))
+    }
+
+    expect flood_at("town") == (tuesday(5h), tuesday(11h))
+    first: (Text, Moment, Moment, Bool) = ("mill", monday(9h), monday(9h), false)
+    expect listed_rises() == [first, ("mill", monday(17h), monday(18h), false)]
+
+    valley.wait_until(tuesday(11h - 1s))
+    expect listed_rises() == [first, ("mill", monday(17h), wednesday(18h), true)]
+    valley.wait_until(tuesday(11h + 1s))
+    expect listed_rises() == [("mill", monday(17h), wednesday(18h), true)]
+  })
+}
+
+test "rises are listed by when they began" {
+  with_server(() => {
+    for name in ["b", "c", "a"] { expect ends_in_rise(name, [5_000], 1m) }
+    expect listed_rises().map(rise => rise.0) == ["b", "c", "a"]
+  })
+}
+
 // The server, on data as a release that didn't save `is_rising` would have left it.
 fn main_on_old_data() -> u8 {
   forget_which_gauges_are_rising() catch e { panic("the store didn't open: {e}") }
