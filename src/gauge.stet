@@ -1,5 +1,4 @@
 // A place on the river where the water is measured.
-import json { Json }
 import ./channel { Channel, Slot }
 import ./forecast { Rise }
 import ./schedule { Schedule }
@@ -15,7 +14,21 @@ pub type Level = Int where -1_000_000 <= it <= 10_000_000
 pub type RiseSize = Int where 1 <= it <= 100_000
 pub type Percent = Int where 0 <= it <= 100
 
-pub data Reading is Json { at: Moment, level_mm: Level, battery_percent: Percent }
+pub data Reading {
+  at: Moment,
+  level_mm: Level,
+  battery_percent: Percent,
+
+  // `levels.record` adds these as it saves the reading. Earlier releases kept none.
+  terms: Terms? = none,
+}
+
+// How things stood when a reading arrived, so that it can be judged again in the same way.
+pub data Terms {
+  thresholds: Thresholds,
+  window_start: Moment,
+  was_unheard: Bool,  // whether the radio had been silent or off since the reading before
+}
 
 // What counts as a rise at one gauge.
 pub data Thresholds { rise_mm: RiseSize, flood_level_mm: Level? }
@@ -56,14 +69,24 @@ pub data Gauge {
   // Whether its latest reading counted as a rise, which is then the last of `rises`. It's none if
   // that reading is older than this field, and `main` fills it in where it could be true.
   is_rising: Bool? = none,
+
+  inherited: Inherited? = none,  // It's none until the gauge has a reading with terms.
 }
 
-// Whether it's lost in a rise. A radio that has yet to call didn't send the latest reading, so the
-// one that did has been switched off.
-pub fn Gauge.is_lost(self, channel: Channel, now: Moment) -> Bool {
-  if @is_rising != true { return false }
+// What the readings that have no terms came to. They can't be judged again, so a replay starts from
+// here.
+pub data Inherited { rises: List<Rise>, is_rising: Bool? }
+
+// Whether the radio that sent its latest reading is silent or off. One that has yet to call didn't
+// send it, so the one that did has been switched off.
+pub fn Gauge.is_unheard(self, channel: Channel, now: Moment) -> Bool {
   radio = @radio else return true
   radio.latest is none or radio.is_silent(channel, now)
+}
+
+// Whether it's lost in a rise.
+pub fn Gauge.is_lost(self, channel: Channel, now: Moment) -> Bool {
+  @is_rising == true and @is_unheard(channel, now)
 }
 
 // The rises that a forecast goes by. Floods are what wash gauges away, so silence doesn't end one.

@@ -1,7 +1,8 @@
 // Saves readings, and notices when they show a rise.
 import ./channel { Channel }
 import ./forecast { Rise }
-import ./gauge { Name, Reading }
+import ./gauge { Gauge, Inherited, Name, Reading, Terms }
+import ./river { Travel }
 import ./state { State }
 
 const rise_window = 3h
@@ -19,32 +20,49 @@ pub fn record(edit state: State, name: Name, reading: Reading, id: Str) {
     saved.rises.last() is some(rise) and rise.last_seen >= reading.at
   }
 
-  recent = recent_readings(state, name, reading.at)
-  state.readings.insert((name, reading.at, id), reading)
-
   var gauge = state.gauges.get(name) else panic("the caller's gauge exists")
+  if gauge.inherited is none {
+    gauge.inherited = Inherited { rises: gauge.rises, is_rising: gauge.is_rising }
+  }
 
+  terms = Terms {
+    thresholds: gauge.thresholds,
+    window_start: window_start(state.channel, reading.at),
+    was_unheard: gauge.is_unheard(state.channel, reading.at),
+  }
+
+  recent = recent_readings(state, name, terms.window_start, reading.at)
+  judge(edit gauge, reading, terms, recent, () => state.travel_from(name))
+  state.readings.insert((name, reading.at, id), Reading { ..reading, terms })
+  state.gauges.put(name, gauge)
+}
+
+// Brings the gauge's rises up to date with its next reading. `recent` has to have the lowest
+// reading that it's compared with, and end with the last. `travel` is from this gauge.
+pub fn judge(
+  edit gauge: Gauge,
+  reading: Reading,
+  terms: Terms,
+  recent: [Reading],
+  travel: fn() -> List<Travel?>,
+) {
   // Water that passed unseen is still on its way down, whatever this reading shows.
-  if gauge.is_lost(state.channel, reading.at) {
+  if gauge.is_rising == true and terms.was_unheard {
     forecast.prolong_last(edit gauge.rises, reading.at)
   }
 
-  is_rise = gauge.thresholds.is_rise(reading.level_mm, recent)
+  is_rise = terms.thresholds.is_rise(reading.level_mm, recent)
   gauge.is_rising = is_rise
   if is_rise {
     // The water rose at some time since the last reading, and a warning is better early than late.
     rise = Rise { began: recent.last()?.at else reading.at, last_seen: reading.at }
-    river = state.river() else panic("the saved river has no loop")
-    forecast.add_rise(edit gauge.rises, rise, river.travel_from(state.position_of(name)))
+    forecast.add_rise(edit gauge.rises, rise, travel())
   }
-
-  state.gauges.put(name, gauge)
 }
 
 // The readings that a new one is compared with, oldest first. If the window has none, that's the
 // last one before it.
-fn recent_readings(state: State, name: Name, now: Moment) -> List<Reading> {
-  start = window_start(state.channel, now)
+fn recent_readings(state: State, name: Name, start: Moment, now: Moment) -> List<Reading> {
   in_window = state.readings.all().from((name, start)).through((name, now)).values()
   if not in_window.is_empty() { return in_window }
   state.readings.all().under(name).through((name, now)).reversed().limit(1).values()

@@ -4,7 +4,7 @@ import server/saved_state { Tx }
 import server/store
 import ./channel { Channel, Slot }
 import ./gauge { Gauge, Name, Reading }
-import ./river { Reach, River }
+import ./river { Reach, River, Travel }
 import ./schedule { Schedule }
 
 const max_gauges = 1_000
@@ -123,6 +123,12 @@ pub fn State.river(self) -> River? {
   }
 
   River.of(@gauges.size(), reaches)
+}
+
+// How long water takes from this gauge to each, or none where it never gets there.
+pub fn State.travel_from(self, name: Name) -> List<Travel?> {
+  river = @river() else panic("the saved river has no loop")
+  river.travel_from(@position_of(name))
 }
 
 // Whether a radio still holds every slot that it may be using.

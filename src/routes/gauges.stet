@@ -5,8 +5,9 @@ import server/http { Request, Response }
 import server/verbs { Verbs }
 import /src/access { Forecaster, Hydrologist }
 import /src/channel { Channel, Slot }
-import /src/gauge { Gauge, Level, Name, Reading, RiseSize, Thresholds }
+import /src/gauge { Gauge, Level, Name, RiseSize, Thresholds }
 import /src/outlook { Outlook, survey }
+import /src/routes/readings { ReadingView }
 import /src/sharing { Urgency }
 import /src/state { database, State }
 
@@ -21,7 +22,7 @@ data FloodView { source: Name, arrives: Moment, clears: Moment }
 
 data RadioView {
   id: Text,
-  latest: Reading?,
+  latest: ReadingView?,
   is_silent: Bool,
   is_covering: Bool,
   wanted_pace: Int,
@@ -41,7 +42,7 @@ fn radio_view(here: Outlook, channel: Channel, now: Moment) -> RadioView? {
   next_call = channel.next_start(radio.schedule.sure_slots(), now)
   RadioView {
     id: radio.id,
-    latest: radio.latest,
+    latest: radio.latest.map(ReadingView.of),
     is_silent: here.is_silent,
     is_covering: here.is_covering,
     wanted_pace: demand.wanted,

@@ -35,14 +35,26 @@ fn check_in(by: RadioCaller, request: Request, sent: CheckIn) -> Response {
 type PageSize = Int where 1 <= it <= 1_000
 data Wanted is http.Query { from: Text = "", limit: PageSize = 100 }
 
-data Readings { readings: List<Reading>, next: Text? }
+pub data ReadingView { at: Moment, level_mm: Level, battery_percent: Percent }
+pub ReadingView is Json
+
+pub fn ReadingView.of(reading: Reading) -> ReadingView {
+  ReadingView {
+    at: reading.at,
+    level_mm: reading.level_mm,
+    battery_percent: reading.battery_percent,
+  }
+}
+
+data Readings { readings: List<ReadingView>, next: Text? }
 Readings is Json { writes_null = true }
 
 fn list(_: Forecaster, request: Request, name: Name, wanted: Wanted) -> Readings {
   database.read(request, state => {
     if not state.gauges.has(name) { fail error.not_found() }
     newest_first = state.readings.all().under(name).reversed()
-    page = newest_first.page(wanted.from, wanted.limit, (_, reading) => some(reading))
+    page =
+      newest_first.page(wanted.from, wanted.limit, (_, reading) => some(ReadingView.of(reading)))
     Readings { readings: page.items, next: page.next }
   })
 }

@@ -1,0 +1,54 @@
+// Works out a gauge's rises afresh, by going through its readings again.
+import ./gauge { Name, Reading }
+import ./levels
+import ./state { State }
+
+// Leaves the gauge as `levels.record` would have, on the present reaches.
+pub fn judge_again(edit state: State, name: Name) {
+  var gauge = state.gauges.get(name) else panic("the gauge exists")
+  inherited = gauge.inherited else return  // None of its readings can be judged again.
+  gauge.rises = inherited.rises
+  gauge.is_rising = inherited.is_rising
+
+  // Only the slowest way decides when a rise is forgotten.
+  slowest = state.travel_from(name).filter_map(way => way).max_by(way => way.slowest)
+
+  // These are in the order of their times. Their ids give the order in which they arrived.
+  rows = state.readings.all().under(name).map(row => (row.key().2, row.value()))
+  arrivals = List.filled_by(rows.size, i => i).sorted_by(i => rows[i].0[..])
+
+  var lows = Lows {}, passed = 0  // `lows` is about the rows before `passed`.
+  for position in arrivals {
+    (id, reading) = rows[position]
+    terms = reading.terms else continue
+    if position < passed {  // The clock was set back.
+      lows = Lows {}
+      passed = 0
+    }
+
+    for (other_id, other) in rows[passed..position] {
+      if other_id < id { lows.add(other) }
+    }
+
+    passed = position
+    levels.judge(edit gauge, reading, terms, lows.recent(terms.window_start), () => [slowest])
+  }
+
+  state.gauges.put(name, gauge)
+}
+
+// Of the readings so far, those that are lower than all that came after them, oldest first. A
+// window can hold thousands, and this finds its lowest without going through them.
+type Lows { readings: List<Reading> = [] }
+
+fn Lows.add(edit self, reading: Reading) {
+  while @readings.last() is some(last) and last.level_mm >= reading.level_mm { _ = @readings.pop() }
+  @readings.push(reading)
+}
+
+// The lowest reading since `start`, and the last. If there's none since then, it's just the last.
+fn Lows.recent(self, start: Moment) -> List<Reading> {
+  last = @readings.last() else return []
+  lowest = @readings.get(@readings.partition_point(low => low.at < start)) else return [last]
+  [lowest, last]
+}
