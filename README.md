@@ -29,8 +29,10 @@ Hydrologists may use every route but `POST /check-ins`, which is the only one fo
 |-|-|
 | `PUT /gauges/:name` | Adds a gauge, or replaces its thresholds: `rise_mm` (300 by default) and an optional `flood_level_mm` |
 | `GET /gauges`, `GET /gauges/:name` | Shows the next flood there, and the radio's `id`, latest reading, slots and next call |
-| `DELETE /gauges/:name` | Removes a gauge that has no radio, reaches or readings |
+| `DELETE /gauges/:name` | Removes a gauge that has no radio, reaches, readings or strikes |
 | `GET /gauges/:name/readings` | Lists up to `limit` readings, newest first. For more, pass the reply's `next` as `from` |
+| `PUT /gauges/:name/strikes/:label` | Strikes out the readings from `from` through an optional `through`, for a `reason` of 1 to 200 characters. It adds the strike or replaces it, and a gauge may have 1,000 |
+| `GET /gauges/:name/strikes`, `DELETE /gauges/:name/strikes/:label` | Lists the strikes, each with the hydrologist that it was last put `by`, or undoes one |
 | `GET /rises` | Lists every rise that has yet to clear some gauge, by `began` and then `source`. A flood's `clears` is reckoned from its `until`, and `is_lost` says whether its gauge is lost in it |
 | `PUT /reaches/:from/:to` | Says that water flows from one gauge to another in `travel_minutes`. Branches may join and split, but not loop |
 | `GET /reaches`, `DELETE /reaches/:from/:to` | Lists the reaches, or removes one |

@@ -15,6 +15,7 @@ import ./routes/radios
 import ./routes/reaches
 import ./routes/readings
 import ./routes/rises
+import ./routes/strikes
 import ./state { database }
 
 fn add_routes(edit router: http.Router<Text>) {
@@ -23,6 +24,7 @@ fn add_routes(edit router: http.Router<Text>) {
   radios.add_routes(edit router)
   readings.add_routes(edit router)
   rises.add_routes(edit router)
+  strikes.add_routes(edit router)
   router.health("/healthz", () => true)
 }
 
@@ -31,7 +33,7 @@ fn main() {
   host = settings.host("HOST") else "127.0.0.1"
   port = settings.port("PORT") else 8080
   people = access.people_from_env()
-  http_config = http.Config { max_body: 65_536, logged_params: ["name", "from", "to"] }
+  http_config = http.Config { max_body: 65_536, logged_params: ["name", "from", "to", "label"] }
 
   // Check the settings first, since opening the data may upgrade it, and that can't be undone.
   http_config.validate(host)

@@ -12,10 +12,11 @@ import ./pacing { Instruction }
 with scenarios
 
 const hydrologist_token = "hana-0123456789abcdef"
+const colleague_token = "hugo-0123456789abcdef"
 const forecaster_token = "finn-0123456789abcdef"
 
 const tokens: List<Str> = [
-  "HYDROLOGIST_TOKENS=hana:{hydrologist_token}",
+  "HYDROLOGIST_TOKENS=hana:{hydrologist_token},hugo:{colleague_token}",
   "FORECASTER_TOKENS=finn:{forecaster_token}",
 ]
 
@@ -799,6 +800,87 @@ test "rises are listed by when they began" {
   })
 }
 
+fn strike_body(from: Moment, through: Moment?, reason: Str = "bad sensor") -> Text {
+  body = json.object().put("from", time.format(from)).put("reason", reason)
+  if through is some(end) { body.put("through", time.format(end)).finish() } else { body.finish() }
+}
+
+fn strike_mill(label: Str, from: Moment, through: Moment?) -> Int {
+  hydrologist().put("/gauges/mill/strikes/{label}", strike_body(from, through)).status()
+}
+
+fn undo_strike(label: Str) -> Int {
+  hydrologist().delete("/gauges/mill/strikes/{label}").status()
+}
+
+fn strike_labels() -> List<Text> {
+  reply = forecaster().get("/gauges/mill/strikes")
+  List.filled_by(reply.int_at("strikes.size"), i => reply.text_at("strikes.{i}.label"))
+}
+
+test "a strike is added, replaced and undone, and keeps its gauge from being removed" {
+  with_server(() => {
+    add_gauges(["mill", "mill-race"])
+    path = "/gauges/mill/strikes/ice"
+    added = hydrologist().put(path, `{"from":"2027-03-08T11:00:00+01:00","reason":"iced up"}`)
+    expect added.status() == 201
+    expect added.body
+      == `{"label":"ice","from":"2027-03-08T10:00:00.000Z","through":null,"reason":"iced up","by":"hana"}`
+
+    replaced = with_token("hugo", colleague_token).put(path, strike_body(monday(9h), monday(9h)))
+    expect replaced.status() == 200 and replaced.text_at("by") == "hugo"
+    expect replaced.text_at("through") == "2027-03-08T09:00:00.000Z"
+
+    power_loss()
+    start([])
+    expect forecaster().get("/gauges/mill/strikes").json_at("strikes") == "[{replaced.body}]"
+    expect forecaster().get("/gauges/mill-race/strikes").json_at("strikes") == "[]"
+    expect hydrologist().delete("/gauges/mill").text_at("error") == "in_use"
+    expect undo_strike("ice") == 204 and undo_strike("ice") == 404
+    expect hydrologist().delete("/gauges/mill").status() == 204
+
+    expect strike_mill("ice", monday(9h), none) == 404 and undo_strike("ice") == 404
+    expect forecaster().get("/gauges/mill/strikes").status() == 404
+  })
+}
+
+test "only a hydrologist changes a strike, and only to a sensible one" {
+  with_server(() => {
+    valley = Valley()
+    (path, ten) = ("/gauges/mill/strikes/ice", monday(10h))
+    expect hydrologist().put(path, strike_body(ten, none, "é".repeat(200))).status() == 201
+    for client in [forecaster(), valley.mill.client] {
+      expect client.put(path, strike_body(ten, ten)).status() == 403
+      expect client.delete(path).status() == 403
+    }
+
+    bad_bodies = [
+      strike_body(ten, ten, ""),
+      strike_body(ten, ten, "e".repeat(201)),
+      strike_body(ten, monday(9h)),
+      strike_body(ten, ten - 1ms),
+      `{"reason":"no start"}`,
+      `{"from":"Monday","reason":"not a time"}`,
+    ]
+
+    for body in bad_bodies { expect hydrologist().put(path, body).status() == 400 }
+    expect strike_mill("Ice", ten, ten) == 404 and strike_labels() == ["ice"]
+  })
+}
+
+test "of two strikes at once that would each be a gauge's 1,000th, only one is added" {
+  set_time_limit(120s)
+  with_server(() => {
+    add_gauges(["mill", "town"])
+    for number in 0..999 { expect strike_mill("{number}", monday(9h), none) == 201 }
+    statuses = tasks.map(["a", "b"], label => strike_mill(label, monday(9h), none))
+    expect statuses.sorted() == [201, 409] and strike_mill("0", monday(10h), none) == 200
+    expect hydrologist().put("/gauges/town/strikes/a", strike_body(monday(9h), none)).status()
+      == 201
+    expect undo_strike("0") == 204 and strike_mill("c", monday(9h), none) == 201
+  })
+}
+
 // The server, on data as a release that didn't save `is_rising` would have left it.
 fn main_on_old_data() -> u8 {
   forget_which_gauges_are_rising() catch e { panic("the store didn't open: {e}") }
@@ -870,6 +952,10 @@ fn set_up_stretch(name: Str) -> Customer {
   expect install(spare).status() == 201 and switch_off(spare) == 204
   expect install(spare).status() == 201
   _ = radios[0].see_rise()
+  expect hydrologist()
+      .put("/gauges/{upper}/strikes/ice", strike_body(Clock.now() + 1m, none))
+      .status()
+    == 201
   Customer {
     people: [hydrologist(), forecaster(), radios[0].client],
     refused: [

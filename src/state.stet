@@ -6,9 +6,11 @@ import ./channel { Channel, Slot }
 import ./gauge { Gauge, Name, Reading }
 import ./river { Reach, River, Travel }
 import ./schedule { Schedule }
+import ./strike { Strike }
 
 const max_gauges = 1_000
 const max_reaches = 2_000
+const max_strikes_per_gauge = 1_000
 
 pub type TravelMinutes = Int where 1 <= it <= 43_200  // 30 days
 
@@ -17,6 +19,7 @@ pub type State {
   pub gauges: store.Table<Name, Gauge, store.InMemory, GaugeIndexes> = store.Table(),
   pub reaches: store.Table<(Name, Name), TravelMinutes> = store.Table(),  // by upper and lower end
   pub readings: store.Table<(Name, Moment, Text), Reading, store.OnDisk> = store.Table(),
+  pub strikes: store.Table<(Name, Name), Strike, store.OnDisk> = store.Table(),  // by gauge, label
 }
 
 pub State is store.Tables
@@ -149,7 +152,7 @@ pub State is saved_state.Stored {
   // A request may break a rule that has a message, and then gets 409. Only a bug breaks the others.
   fn rules(before: State, after: State, edit tx: Tx) {
     // A new table won't compile until it's listed here. Give it a rule, or write `name: _`.
-    State { channel, gauges, reaches, readings: _ } = after
+    State { channel, gauges, reaches, readings: _, strikes } = after
 
     // A radio that's gone can't confirm anything, so a hydrologist has to have said that it's off.
     only_confirmed = gauges.all_changes(before.gauges, (_, old_gauge, new_gauge) => {
@@ -177,6 +180,14 @@ pub State is saved_state.Stored {
       "the river is within its quotas",
       gauges.size() <= max_gauges and reaches.size() <= max_reaches,
       message: "There are too many gauges or reaches.",
+    )
+
+    tx.guard_rule(
+      "a gauge is within its quota of strikes",
+      strikes.all_changes(before.strikes, ((name, _), _, _) => {
+        strikes.count_under(name) <= max_strikes_per_gauge
+      }),
+      message: "The gauge has too many strikes.",
     )
 
     no_new_reach = reaches.all_changes(before.reaches, (_, was, _) => was is not none)

@@ -117,9 +117,10 @@ fn remove(by: Hydrologist, request: Request, name: Name) -> Response {
     is_in_use = gauge.radio is not none
       or state.reaches.all().keys().any(((from, to)) => from == name or to == name)
       or state.readings.all().under(name).limit(1).count() > 0
+      or state.strikes.all().under(name).limit(1).count() > 0
 
     if is_in_use {
-      fail error.conflict("The gauge has a radio, reaches or readings.", code: "in_use")
+      fail error.conflict("The gauge has a radio, reaches, readings or strikes.", code: "in_use")
     }
 
     state.gauges.remove(name)
