@@ -66,10 +66,11 @@ pub data Gauge {
   rises: List<Rise> = [],
   confirmed_off: Text? = none,  // the id of the last radio that a hydrologist said was off
 
-  // Whether its latest reading counted as a rise, which is then the last of `rises`. It's none if
-  // that reading is older than this field, and `main` fills it in where it could be true.
+  // Whether its latest standing reading counted as a rise, which is then the last of `rises`. It's
+  // none if that reading is older than this field, and `main` fills it in where it could be true.
   is_rising: Bool? = none,
 
+  is_latest_struck: Bool = false,
   inherited: Inherited? = none,  // It's none until the gauge has a reading with terms.
 }
 
@@ -84,9 +85,9 @@ pub fn Gauge.is_unheard(self, channel: Channel, now: Moment) -> Bool {
   radio.latest is none or radio.is_silent(channel, now)
 }
 
-// Whether it's lost in a rise.
+// Whether it's lost in a rise. A flood can break its sensor, as well as its radio.
 pub fn Gauge.is_lost(self, channel: Channel, now: Moment) -> Bool {
-  @is_rising == true and @is_unheard(channel, now)
+  @is_rising == true and (@is_latest_struck or @is_unheard(channel, now))
 }
 
 // The rises that a forecast goes by. Floods are what wash gauges away, so silence doesn't end one.
@@ -94,7 +95,9 @@ pub fn Gauge.presumed_rises(self, channel: Channel, now: Moment) -> List<Rise> {
   spec is_unheard =
     @radio?.latest is none or (@radio is some(radio) and radio.is_silent(channel, now))
 
-  claim if @is_rising == true and is_unheard and @rises.last() is some(last) {
+  claim if @is_rising == true
+      and (is_unheard or @is_latest_struck)
+      and @rises.last() is some(last) {
     result == @rises[..@rises.size - 1] + [Rise { ..last, last_seen: last.last_seen + 48h }]
   } else {
     result == @rises

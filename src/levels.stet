@@ -4,6 +4,7 @@ import ./forecast { Rise }
 import ./gauge { Gauge, Inherited, Name, Reading, Terms }
 import ./river { Travel }
 import ./state { State }
+import ./strike { Struck }
 
 const rise_window = 3h
 
@@ -31,14 +32,20 @@ pub fn record(edit state: State, name: Name, reading: Reading, id: Str) {
     was_unheard: gauge.is_unheard(state.channel, reading.at),
   }
 
-  recent = recent_readings(state, name, terms.window_start, reading.at)
-  judge(edit gauge, reading, terms, recent, () => state.travel_from(name))
+  struck = state.struck_at(name)
+  if struck.holds(reading.at) {
+    gauge.is_latest_struck = true
+  } else {
+    recent = recent_readings(state, name, struck, terms.window_start, reading.at)
+    judge(edit gauge, reading, terms, recent, () => state.travel_from(name))
+  }
+
   state.readings.insert((name, reading.at, id), Reading { ..reading, terms })
   state.gauges.put(name, gauge)
 }
 
-// Brings the gauge's rises up to date with its next reading. `recent` has to have the lowest
-// reading that it's compared with, and end with the last. `travel` is from this gauge.
+// Brings the gauge's rises up to date with its next standing reading. `recent` has to have the
+// lowest reading that it's compared with, and end with the last. `travel` is from this gauge.
 pub fn judge(
   edit gauge: Gauge,
   reading: Reading,
@@ -47,12 +54,13 @@ pub fn judge(
   travel: fn() -> List<Travel?>,
 ) {
   // Water that passed unseen is still on its way down, whatever this reading shows.
-  if gauge.is_rising == true and terms.was_unheard {
+  if gauge.is_rising == true and (terms.was_unheard or gauge.is_latest_struck) {
     forecast.prolong_last(edit gauge.rises, reading.at)
   }
 
   is_rise = terms.thresholds.is_rise(reading.level_mm, recent)
   gauge.is_rising = is_rise
+  gauge.is_latest_struck = false
   if is_rise {
     // The water rose at some time since the last reading, and a warning is better early than late.
     rise = Rise { began: recent.last()?.at else reading.at, last_seen: reading.at }
@@ -60,12 +68,24 @@ pub fn judge(
   }
 }
 
-// The readings that a new one is compared with, oldest first. If the window has none, that's the
-// last one before it.
-fn recent_readings(state: State, name: Name, start: Moment, now: Moment) -> List<Reading> {
-  in_window = state.readings.all().from((name, start)).through((name, now)).values()
-  if not in_window.is_empty() { return in_window }
-  state.readings.all().under(name).through((name, now)).reversed().limit(1).values()
+// The standing readings that a new one is compared with, oldest first. If the window has none,
+// that's the last one before it.
+fn recent_readings(
+  state: State,
+  name: Name,
+  struck: Struck,
+  start: Moment,
+  now: Moment,
+) -> List<Reading> {
+  var recent = List<Reading>()
+  for row in state.readings.all().under(name).through((name, now)).reversed() {
+    reading = row.value()
+    if reading.at < start and not recent.is_empty() { break }
+    if not struck.holds(reading.at) { recent.push(reading) }
+  }
+
+  recent.reverse()
+  recent
 }
 
 fn window_start(channel: Channel, now: Moment) -> Moment {

@@ -648,7 +648,7 @@ fn set_clock(to: Moment) { move_clock(to - Clock.now().round_down(1ms)) }
 type Valley { mill: FieldRadio, town: FieldRadio }
 
 fn Valley.new() -> Valley {
-  set_clock(monday(8h))
+  set_clock(monday(5h))
   radios = chain(["mill", "town"], 300)
   expect hydrologist().put("/gauges/mill", `{"flood_level_mm":2500}`).status() == 200
   Valley { mill: radios[0], town: radios[1] }
@@ -878,6 +878,187 @@ test "of two strikes at once that would each be a gauge's 1,000th, only one is a
     expect hydrologist().put("/gauges/town/strikes/a", strike_body(monday(9h), none)).status()
       == 201
     expect undo_strike("0") == 204 and strike_mill("c", monday(9h), none) == 201
+  })
+}
+
+// The mill's readings as they're listed, oldest first.
+fn listed_readings() -> List<(Moment, Bool)> {
+  reply = forecaster().get("/gauges/mill/readings")
+  newest_first = List.filled_by(
+    reply.int_at("readings.size"),
+    i => (
+      time.parse(reply.text_at("readings.{i}.at")) else panic("that's a time"),
+      reply.json_at("readings.{i}.is_struck") == "true",
+    ),
+  )
+
+  newest_first.reversed()
+}
+
+fn struck_readings() -> List<Bool> { listed_readings().map(((_, is_struck)) => is_struck) }
+
+// The mill reports these levels at these times on Monday. Returns the times that are listed.
+fn Valley.mill_reports_all(edit self, readings: [(Int, Duration)]) -> List<Moment> {
+  for (level_mm, time_of_day) in readings { @mill_reports(level_mm, monday(time_of_day)) }
+  listed_readings().map(((at, _)) => at)
+}
+
+fn are_calm(names: [Str]) -> Bool { names.all(name => shown(name).text_at("urgency") == "calm") }
+
+const one_bad_zero: List<(Int, Duration)> = [(1_000, 9h), (0, 10h), (1_000, 11h)]
+
+test "striking a bad reading calls off its flood, and undoing that brings it back" {
+  with_server(() => {
+    var valley = Valley()
+    times = valley.mill_reports_all(one_bad_zero)
+    valley.wait_until(monday(11h + 10m))
+    expect flood_at("town") == (monday(15h), monday(22h))
+    flood = shown("town").json_at("flood")
+
+    expect strike_mill("zero", times[1], times[1]) == 201
+    for is_restarted in [false, true] {
+      if is_restarted { start([]) }
+      expect are_calm(["mill", "town"]) and listed_rises().is_empty()
+      expect struck_readings() == [false, true, false]
+      expect shown("mill").json_at("radio.latest.is_struck") == "false"
+    }
+
+    valley.wait_until(monday(11h + 30m))
+    expect undo_strike("zero") == 204 and shown("town").json_at("flood") == flood
+  })
+}
+
+test "a struck reading isn't compared with, and doesn't date a rise's start" {
+  with_server(() => {
+    var valley = Valley()
+    times = valley.mill_reports_all(one_bad_zero + [(1_300, 12h)])
+    expect flood_at("town") == (monday(15h), monday(23h))
+    expect strike_mill("zero", times[1], times[1]) == 201
+    expect flood_at("town") == (monday(16h), monday(23h))
+    expect strike_mill("zero", times[1], times[2]) == 200
+    expect flood_at("town") == (monday(14h), monday(23h))
+  })
+}
+
+test "a gauge isn't lost in a rise that has been struck" {
+  with_server(() => {
+    var valley = Valley()
+    times = valley.mill_reports_all([(1_000, 11h), (9_999, 12h)])
+    valley.wait_until(monday(15h))
+    expect flood_at("town").1 == wednesday(23h)
+    expect strike_mill("spike", times[1], times[1]) == 201 and are_calm(["mill", "town"])
+    expect shown("town").json_at("radio.is_covering") == "true"
+  })
+}
+
+test "a gauge whose sensor breaks in a flood is lost until its next standing reading" {
+  with_server(() => {
+    var valley = Valley()
+    times = valley.mill_reports_all([(2_600, 12h), (0, 13h), (0, 14h)])
+    valley.wait_until(monday(14h + 10m))
+    expect flood_at("town") == (monday(17h), monday(23h))
+
+    expect strike_mill("broken", times[1], none) == 201
+    for has_called_again in [false, true] {
+      if has_called_again {
+        valley.wait_until(monday(15h))
+        valley.mill.level_mm = 1_000
+        expect instruction_in(valley.mill.send()).slots.size == 8
+        expect struck_readings() == [false, true, true, true]
+      }
+
+      expect flood_at("town") == (monday(17h), wednesday(23h))
+      expect listed_rises() == [("mill", monday(12h), wednesday(12h), true)]
+      expect shown("mill").json_at("radio.is_silent") == "false"
+      expect shown("mill").json_at("radio.latest.is_struck") == "true"
+    }
+
+    valley.wait_until(monday(15h + 30m))
+    expect strike_mill("broken", times[1], times[2]) == 200
+    expect flood_at("town") == (monday(17h), tuesday(2h))
+    expect listed_rises() == [("mill", monday(12h), monday(15h), false)]
+  })
+}
+
+test "after a strike, each reading is still judged by the thresholds that it arrived under" {
+  with_server(() => {
+    var valley = Valley()
+    _ = valley.mill_reports_all([(1_000, 9h), (1_300, 10h)])
+    valley.wait_until(monday(10h + 30m))
+    expect hydrologist().put("/gauges/mill", `{"flood_level_mm":2500,"rise_mm":500}`).status()
+      == 200
+    times = valley.mill_reports_all([(1_300, 11h), (9_999, 12h)])
+    expect flood_at("town") == (monday(14h), monday(23h))
+    expect strike_mill("spike", times[3], times[3]) == 201
+    expect flood_at("town") == (monday(14h), monday(21h))
+  })
+}
+
+test "after a strike, a time when the radio was silent still counts" {
+  with_server(() => {
+    var valley = Valley()
+    times = valley.mill_reports_all([(2_600, 6h), (1_000, 12h), (9_999, 13h)])
+    valley.wait_until(monday(13h + 10m))
+    expect flood_at("town").1 == tuesday(0h)
+    expect strike_mill("spike", times[2], times[2]) == 201
+    expect flood_at("town") == (monday(11h), monday(23h))
+  })
+}
+
+test "a reading is struck for as long as any strike holds it" {
+  with_server(() => {
+    var valley = Valley()
+    ten = valley.mill_reports_all(one_bad_zero)[1]
+    valley.wait_until(monday(11h + 10m))
+    flood = shown("town").json_at("flood")
+    expect strike_mill("c", ten + 1ms, monday(10h + 30m)) == 201
+    expect shown("town").json_at("flood") == flood
+
+    expect strike_mill("b", ten, ten) == 201
+    expect strike_mill("a", monday(9h + 30m), monday(10h + 30m)) == 201
+    expect are_calm(["town"]) and strike_labels() == ["a", "b", "c"]
+    expect undo_strike("b") == 204 and are_calm(["town"])
+    expect undo_strike("a") == 204 and shown("town").json_at("flood") == flood
+    expect undo_strike("a") == 404
+
+    // They're listed by their starts, and only then by their labels.
+    expect strike_mill("d", monday(1h), ten) == 201 and strike_mill("e", monday(1h), none) == 201
+    expect strike_labels() == ["d", "e", "c"]
+  })
+}
+
+// The server, on data as a release that kept no terms with its readings would have left it.
+fn main_on_old_readings() -> u8 {
+  forget_terms() catch e { panic("the store didn't open: {e}") }
+  main()
+}
+
+fn forget_terms() {
+  with saved_state.Store = saved_state_disk.open(database) {
+    database.change(rules.no_caller(), (state, _) => {
+      for key in state.readings.all().keys() {
+        _ = state.readings.update(key, reading => { reading.terms = none })
+        _ = state.gauges.update(key.0, gauge => { gauge.inherited = none })
+      }
+    })
+  }
+}
+
+test "a reading that an earlier release saved can't be struck, and its rise stays" {
+  scenarios.run(main_on_old_readings, settings: tokens, () => {
+    var valley = Valley()
+    valley.mill_reports(2_600, monday(12h))
+    start([])
+    times = valley.mill_reports_all([(0, 13h)])
+    expect flood_at("town") == (monday(17h), monday(23h))
+
+    refusal = hydrologist().put("/gauges/mill/strikes/zero", strike_body(times[0], times[1]))
+    expect refusal.status() == 409 and refusal.text_at("error") == "too_old"
+    expect strike_labels().is_empty() and flood_at("town") == (monday(17h), monday(23h))
+
+    expect strike_mill("zero", times[1], times[1]) == 201
+    expect flood_at("town") == (monday(17h), wednesday(23h))
+    expect undo_strike("zero") == 204 and flood_at("town") == (monday(17h), monday(23h))
   })
 }
 

@@ -3,12 +3,14 @@ import ./gauge { Name, Reading }
 import ./levels
 import ./state { State }
 
-// Leaves the gauge as `levels.record` would have, on the present reaches.
+// Leaves the gauge as `levels.record` would have, with the present strikes and reaches.
 pub fn judge_again(edit state: State, name: Name) {
   var gauge = state.gauges.get(name) else panic("the gauge exists")
   inherited = gauge.inherited else return  // None of its readings can be judged again.
   gauge.rises = inherited.rises
   gauge.is_rising = inherited.is_rising
+  gauge.is_latest_struck = false
+  struck = state.struck_at(name)
 
   // Only the slowest way decides when a rise is forgotten.
   slowest = state.travel_from(name).filter_map(way => way).max_by(way => way.slowest)
@@ -21,13 +23,18 @@ pub fn judge_again(edit state: State, name: Name) {
   for position in arrivals {
     (id, reading) = rows[position]
     terms = reading.terms else continue
+    if struck.holds(reading.at) {
+      gauge.is_latest_struck = true
+      continue
+    }
+
     if position < passed {  // The clock was set back.
       lows = Lows {}
       passed = 0
     }
 
     for (other_id, other) in rows[passed..position] {
-      if other_id < id { lows.add(other) }
+      if other_id < id and not struck.holds(other.at) { lows.add(other) }
     }
 
     passed = position
@@ -37,8 +44,8 @@ pub fn judge_again(edit state: State, name: Name) {
   state.gauges.put(name, gauge)
 }
 
-// Of the readings so far, those that are lower than all that came after them, oldest first. A
-// window can hold thousands, and this finds its lowest without going through them.
+// Of the standing readings so far, those that are lower than all that came after them, oldest
+// first. A window can hold thousands, and this finds its lowest without going through them.
 type Lows { readings: List<Reading> = [] }
 
 fn Lows.add(edit self, reading: Reading) {

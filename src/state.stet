@@ -6,7 +6,7 @@ import ./channel { Channel, Slot }
 import ./gauge { Gauge, Name, Reading }
 import ./river { Reach, River, Travel }
 import ./schedule { Schedule }
-import ./strike { Strike }
+import ./strike { Strike, Struck }
 
 const max_gauges = 1_000
 const max_reaches = 2_000
@@ -132,6 +132,11 @@ pub fn State.river(self) -> River? {
 pub fn State.travel_from(self, name: Name) -> List<Travel?> {
   river = @river() else panic("the saved river has no loop")
   river.travel_from(@position_of(name))
+}
+
+// The times at which the gauge's readings are struck.
+pub fn State.struck_at(self, name: Name) -> Struck {
+  Struck.of(@strikes.all().under(name).values().map(strike => strike.span))
 }
 
 // Whether a radio still holds every slot that it may be using.

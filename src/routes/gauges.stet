@@ -42,7 +42,7 @@ fn radio_view(here: Outlook, channel: Channel, now: Moment) -> RadioView? {
   next_call = channel.next_start(radio.schedule.sure_slots(), now)
   RadioView {
     id: radio.id,
-    latest: radio.latest.map(ReadingView.of),
+    latest: radio.latest.map(reading => ReadingView.of(reading, here.gauge.is_latest_struck)),
     is_silent: here.is_silent,
     is_covering: here.is_covering,
     wanted_pace: demand.wanted,

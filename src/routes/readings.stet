@@ -35,14 +35,15 @@ fn check_in(by: RadioCaller, request: Request, sent: CheckIn) -> Response {
 type PageSize = Int where 1 <= it <= 1_000
 data Wanted is http.Query { from: Text = "", limit: PageSize = 100 }
 
-pub data ReadingView { at: Moment, level_mm: Level, battery_percent: Percent }
+pub data ReadingView { at: Moment, level_mm: Level, battery_percent: Percent, is_struck: Bool }
 pub ReadingView is Json
 
-pub fn ReadingView.of(reading: Reading) -> ReadingView {
+pub fn ReadingView.of(reading: Reading, is_struck: Bool) -> ReadingView {
   ReadingView {
     at: reading.at,
     level_mm: reading.level_mm,
     battery_percent: reading.battery_percent,
+    is_struck,
   }
 }
 
@@ -52,9 +53,13 @@ Readings is Json { writes_null = true }
 fn list(_: Forecaster, request: Request, name: Name, wanted: Wanted) -> Readings {
   database.read(request, state => {
     if not state.gauges.has(name) { fail error.not_found() }
+    struck = state.struck_at(name)
     newest_first = state.readings.all().under(name).reversed()
-    page =
-      newest_first.page(wanted.from, wanted.limit, (_, reading) => some(ReadingView.of(reading)))
+    page = newest_first.page(
+      wanted.from,
+      wanted.limit,
+      (_, reading) => some(ReadingView.of(reading, struck.holds(reading.at))),
+    )
     Readings { readings: page.items, next: page.next }
   })
 }
