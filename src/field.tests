@@ -53,15 +53,49 @@ fn FieldRadio.is_silent(self, now: Moment) -> Bool {
   gaps.all(gap => (now - @last_call) * 2 > 1s * @heard.slot_seconds * gap * 5)
 }
 
-// Each reading that shows a rise is kept apart, and for good. `ended` is none until the next
-// reading.
+// `was_unheard` is whether the radio had fallen silent or been switched off since the one before.
+pub data Sample { at: Moment, level: Int, was_unheard: Bool }
+
+// Each standing reading that shows a rise is kept apart, and for good. `ended` is none until the
+// next standing reading.
 pub data Sighting { began: Moment, seen: Moment, ended: Moment? = none }
 
 pub data Site {
   radio: FieldRadio? = none,
-  levels: List<(Moment, Int)> = [],
+  samples: List<Sample> = [],
+  strikes: Map<Text, (Moment, Moment?)> = Map(),  // from and through, by label
   sightings: List<Sighting> = [],
   was_switched_off: Bool = false,  // since its latest reading
+}
+
+fn Site.is_struck(self, sample: Sample) -> Bool {
+  @strikes.any(
+    (_, (from, through)) => from <= sample.at and not (through is some(end) and end < sample.at)
+  )
+}
+
+fn Site.ends_struck(self) -> Bool { @samples.last() is some(last) and @is_struck(last) }
+
+fn Site.add(edit self, sample: Sample, window: Duration) {
+  if not @is_struck(sample) {
+    (now, level) = (sample.at, sample.level)
+    was_lost = sample.was_unheard or @ends_struck()
+    for edit sighting in @sightings {
+      if sighting.ended is not none { continue }
+      sighting.ended = if was_lost { min(now, sighting.seen + 48h) } else { sighting.seen }
+    }
+
+    standing = @samples.filter(earlier => not @is_struck(earlier))
+    is_rise = level >= flood_level_mm
+      or standing.any(earlier => earlier.at >= now - window and level - earlier.level >= rise_mm)
+      or (standing.last() is some(last) and level - last.level >= rise_mm)
+
+    if is_rise {
+      @sightings.push(Sighting { began: standing.last()?.at else now, seen: now })
+    }
+  }
+
+  @samples.push(sample)
 }
 
 pub data Field {
@@ -84,33 +118,29 @@ pub fn Field.ways(self, from: Spot, to: Spot) -> List<Int> {
   times
 }
 
-// If the site is lost in a rise, returns the time of its latest reading.
+fn Field.is_unheard(self, spot: Spot) -> Bool { @sites[spot].was_switched_off or @is_silent(spot) }
+
+// If the site is lost in a rise, returns the time of its latest standing reading.
 pub fn Field.lost_after(self, spot: Spot) -> Moment? {
   latest = try @sites[spot].sightings.first_where(sighting => sighting.ended is none)
-  if @sites[spot].was_switched_off or @is_silent(spot) { latest.seen } else { none }
+  if @is_unheard(spot) or @sites[spot].ends_struck() { latest.seen } else { none }
 }
 
+fn Field.window(self) -> Duration { 3h + @frame / @slot_count }
+
 pub fn Field.measure(edit self, spot: Spot, level: Int) {
-  now = @now
-  window = 3h + @frame / @slot_count
-  was_lost = @lost_after(spot) is not none
+  (sample, window) = (Sample { at: @now, level, was_unheard: @is_unheard(spot) }, @window())
+  @sites[spot].add(sample, window)
+  @sites[spot].was_switched_off = false
+}
+
+// Puts a strike, or undoes it if the span is none. It's then as if that had always been so.
+pub fn Field.set_strike(edit self, spot: Spot, label: Str, span: (Moment, Moment?)?) {
+  window = @window()
   edit site = @sites[spot]
-  site.was_switched_off = false
-  for edit sighting in site.sightings {
-    if sighting.ended is not none { continue }
-    sighting.ended = if was_lost { min(now, sighting.seen + 48h) } else { sighting.seen }
-  }
-
-  last = site.levels.last()
-  is_rise = level >= flood_level_mm
-    or site.levels.any(((at, earlier)) => at >= now - window and level - earlier >= rise_mm)
-    or (last is some((_, earlier)) and level - earlier >= rise_mm)
-
-  if is_rise {
-    site.sightings.push(Sighting { began: last.map(((at, _)) => at) else now, seen: now })
-  }
-
-  site.levels.push((now, level))
+  if span is some(ends) { site.strikes[label] = ends } else { _ = site.strikes.swap_remove(label) }
+  site.sightings.clear()
+  for sample in replace(edit site.samples, []) { site.add(sample, window) }
 }
 
 // Water that has yet to clear a site. `seen` is when the gauge at its source reported it.
@@ -155,9 +185,13 @@ fn Field.is_next_below(self, upper: Spot, lower: Spot) -> Bool {
   )
 }
 
-pub fn Field.has_silent_neighbor(self, spot: Spot) -> Bool {
+fn Field.needs_cover(self, spot: Spot) -> Bool {
+  @is_silent(spot) or (not @sites[spot].was_switched_off and @sites[spot].ends_struck())
+}
+
+pub fn Field.is_covering(self, spot: Spot) -> Bool {
   for other in 0..site_count {
-    if (@is_next_below(spot, other) or @is_next_below(other, spot)) and @is_silent(other) {
+    if (@is_next_below(spot, other) or @is_next_below(other, spot)) and @needs_cover(other) {
       return true
     }
   }
@@ -188,7 +222,7 @@ pub fn Field.standings(self) -> List<Standing> {
       :calm => (1, 4, 2)
     }
 
-    wanted = if not @has_silent_neighbor(spot) {
+    wanted = if not @is_covering(spot) {
       usual
     } else if radio.battery_percent < 20 {
       on_low_battery

@@ -108,6 +108,12 @@ pub fn Gauge.presumed_rises(self, channel: Channel, now: Moment) -> List<Rise> {
   rises
 }
 
+// Whether it has a radio that's sending nothing useful, so that its neighbors should cover for it.
+pub fn Gauge.needs_cover(self, channel: Channel, now: Moment) -> Bool {
+  radio = @radio else return false
+  radio.is_silent(channel, now) or (radio.latest is not none and @is_latest_struck)
+}
+
 pub fn Gauge.held_slots(self) -> [Slot] {
   if @radio is some(radio) { radio.schedule.held[..] } else { [] }
 }

@@ -971,12 +971,27 @@ test "a gauge whose sensor breaks in a flood is lost until its next standing rea
       expect listed_rises() == [("mill", monday(12h), wednesday(12h), true)]
       expect shown("mill").json_at("radio.is_silent") == "false"
       expect shown("mill").json_at("radio.latest.is_struck") == "true"
+      expect shown("town").json_at("radio.is_covering") == "true"
     }
 
     valley.wait_until(monday(15h + 30m))
     expect strike_mill("broken", times[1], times[2]) == 200
     expect flood_at("town") == (monday(17h), tuesday(2h))
     expect listed_rises() == [("mill", monday(12h), monday(15h), false)]
+    expect shown("town").json_at("radio.is_covering") == "false"
+  })
+}
+
+test "neighbors cover for a radio whose latest reading is struck, but not for its replacement" {
+  with_server(() => {
+    var radios = chain(["above", "mill", "town"], 60)
+    expect strike_mill("works", Clock.now() + 1h, none) == 201
+    expect next_hour(edit radios, [0, 1, 2]) == [1, 1, 1]
+    for _ in 0..2 { _ = next_hour(edit radios, [0, 1, 2]) }
+    expect next_hour(edit radios, [0, 1, 2]) == [4, 1, 4]
+
+    expect switch_off("mill") == 204 and install("mill").status() == 201
+    expect next_hour(edit radios, [0, 2]) == [1, 1]
   })
 }
 

@@ -54,7 +54,7 @@ pub data Outlook {
   flood: Flood?,
   urgency: Urgency,
   is_silent: Bool,
-  is_covering: Bool,  // for a silent neighbor
+  is_covering: Bool,  // for a neighbor that's silent, or whose latest reading is struck
 }
 
 // Returns none if the gauge has no radio.
@@ -75,6 +75,11 @@ pub fn survey(state: State, now: Moment) -> List<Outlook> {
   spec rises = saved.map(((_, gauge)) => gauge.presumed_rises(state.channel, now))
   spec are_silent =
     saved.map(((_, gauge)) => gauge.radio is some(radio) and radio.is_silent(state.channel, now))
+  spec need_cover = saved.map(
+    ((_, gauge)) => gauge.radio is some(radio)
+      and (radio.is_silent(state.channel, now)
+        or (radio.latest is not none and gauge.is_latest_struck))
+  )
   spec have_no_radio = saved.map(((_, gauge)) => gauge.radio is none)
 
   // Each outlook is about the gauge that it names.
@@ -93,14 +98,14 @@ pub fn survey(state: State, now: Moment) -> List<Outlook> {
       is_warned(position, here.flood, described, rises, now)
         and is_founded(position, here.flood, described, rises, now)
         and here.is_covering
-          == (is_below(described.reaches, are_silent, have_no_radio, position)
-            or is_above(described.reaches, are_silent, have_no_radio, position))
+          == (is_below(described.reaches, need_cover, have_no_radio, position)
+            or is_above(described.reaches, need_cover, have_no_radio, position))
     }
 
-  // For 48 hours after a gauge was last heard from in a rise, neither it nor any below it is calm.
+  // For 48 hours after a lost gauge's last standing reading, neither it nor any below it is calm.
   claim state.river() is some(described) and every source, (_, gauge) in saved {
     if gauge.is_rising == true
-        and (gauge.radio?.latest is none or are_silent[source])
+        and (gauge.radio?.latest is none or are_silent[source] or gauge.is_latest_struck)
         and gauge.rises.last() is some(rise)
         and now < rise.last_seen + 48h {
       every position, here in result {
@@ -128,11 +133,12 @@ pub fn survey(state: State, now: Moment) -> List<Outlook> {
   )
   silent =
     rows.map(((_, gauge)) => gauge.radio is some(radio) and radio.is_silent(state.channel, now))
-  covering = river.neighbors_of(silent, rows.map(((_, gauge)) => gauge.radio is none))
+  covered = rows.map(((_, gauge)) => gauge.needs_cover(state.channel, now))
+  covering = river.neighbors_of(covered, rows.map(((_, gauge)) => gauge.radio is none))
 
   prove every source, (_, gauge) in saved {
     if gauge.is_rising == true
-        and (gauge.radio?.latest is none or are_silent[source])
+        and (gauge.radio?.latest is none or are_silent[source] or gauge.is_latest_struck)
         and gauge.rises.last() is some(rise) {
       rises[source].last() is some(presumed) and presumed.last_seen == rise.last_seen + 48h
     }

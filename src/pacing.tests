@@ -7,6 +7,8 @@ import ./field {
 }
 import ./gauge { Gauge, Thresholds }
 import ./levels
+import ./strike { Span, Strike }
+import ./striking
 
 // Gauges 0 and 1 are on two branches that join at 2, which flows on to 6 and then 5. Gauges 3 and 4
 // are on another river.
@@ -83,6 +85,24 @@ fn World.switch_off(edit self, spot: Spot) {
   expect @state.gauges.update("{spot}", gauge => { gauge.radio = none })
   @field.sites[spot].radio = none
   @field.sites[spot].was_switched_off = true
+}
+
+// With only a few labels, strikes are often replaced and undone.
+type Label = Int where 0 <= it <= 2
+
+// The strike starts at the reading that's `age` before the latest, or in an hour if there's none.
+fn World.strike(edit self, spot: Spot, label: Label, age: u8, minutes: u8?) {
+  from = @field.sites[spot].samples.reversed().get(age)?.at else (@field.now + 1h)
+  through = minutes.map(length => from + 1m * Int(length))
+  strike = Strike { span: Span { from, through }, reason: "bad", by: "hana" }
+  striking.put(edit @state, "{spot}", "{label}", strike)
+  @field.set_strike(spot, "{label}", (from, through))
+}
+
+fn World.undo(edit self, spot: Spot, label: Label) {
+  if not @field.sites[spot].strikes.has("{label}") { return }
+  striking.undo(edit @state, "{spot}", "{label}")
+  @field.set_strike(spot, "{label}", none)
 }
 
 // Some steps between these are just too small for a rise, and some are just enough.
@@ -168,7 +188,7 @@ fn World.check_rules(self) {
     expect outlook.flood.map(flood => max(flood.arrives, @field.now)) == @field.flood_due(spot)
     expect outlook.urgency == @field.urgency(spot)
     expect outlook.is_silent == @field.is_silent(spot)
-    expect outlook.is_covering == @field.has_silent_neighbor(spot)
+    expect outlook.is_covering == @field.is_covering(spot)
 
     radio = @field.sites[spot].radio else continue
     slots = radio.held()
@@ -200,6 +220,8 @@ type Step =
   | pass_hours(Hours)
   | install(Spot)
   | switch_off(Spot)
+  | strike(spot: Spot, label: Label, age: u8, minutes: u8?)
+  | undo(Spot, Label)
 
 type FewSlots = Int where 4 <= it <= 32
 
@@ -216,6 +238,8 @@ fn run_steps(slot_count: FewSlots, more_reaches: MoreReaches, steps: [Step]) {
       :pass_hours(hours) => world.field.now += 1h * hours
       :install(spot) => world.install(spot)
       :switch_off(spot) => world.switch_off(spot)
+      :strike(spot, label, age, minutes) => world.strike(spot, label, age, minutes)
+      :undo(spot, label) => world.undo(spot, label)
     }
 
     world.check_rules()
@@ -261,6 +285,28 @@ test "the rules hold through weeks in which gauges are lost and come back" (
       1..=2 => :install(spot)
       3 => :pass_hours(rng.below(73))
       4..=6 => :pass_hours(rng.below(7))
+      else => :call(spot, Water.all[rng.below(Water.all.size)], 20, rng.below(2) > 0)
+    })
+  }
+
+  run_steps(8 + rng.below(25), more_reaches, steps)
+}
+
+test "the rules hold through days in which strikes are made, replaced and undone" (
+  more_reaches: MoreReaches,
+  seed: u64,
+) {
+  var rng = random.new(seed), steps = List<Step>()
+  for _ in 0..100 {
+    (spot, label) = (rng.below(3), rng.below(3))
+    minutes: u8? = if rng.below(5) == 0 { none } else { u8(60 * rng.below(3)) }
+    steps.push(match rng.below(30) {
+      0 => :switch_off(spot)
+      1..=2 => :install(spot)
+      3 => :pass_hours(rng.below(50))
+      4..=10 => :pass_hours(1 + rng.below(2))
+      11..=13 => :strike(spot, label, u8(rng.below(6)), minutes)
+      14..=16 => :undo(spot, label)
       else => :call(spot, Water.all[rng.below(Water.all.size)], 20, rng.below(2) > 0)
     })
   }
