@@ -1042,6 +1042,28 @@ test "a reading is struck for as long as any strike holds it" {
   })
 }
 
+// This runs many times, with a crash, a power failure or a bad disk at each write in turn.
+test "whatever fails, a strike and a reading that come at once leave a flood just if both levels stand" {
+  with_server(() => {
+    add_gauges(["mill"])
+    var mill = FieldRadio("mill")
+    _ = mill.call()
+    first = listed_readings()[0].0
+    wait(1s)
+    mill.level_mm += 1_000
+
+    body = strike_body(first, first)
+    replies = simulate(() => tasks.map_index(2, i => {
+      if i == 0 { hydrologist().put("/gauges/mill/strikes/low", body) } else { mill.send() }
+    }))
+
+    struck = struck_readings()
+    if replies[0].end is :status(201) { expect struck[0] }
+    if replies[1].end is :status(200) { expect struck.size == 2 }
+    expect is_in_flood_path("mill") == (struck == [false, false])
+  })
+}
+
 // The server, on data as a release that kept no terms with its readings would have left it.
 fn main_on_old_readings() -> u8 {
   forget_terms() catch e { panic("the store didn't open: {e}") }

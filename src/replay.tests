@@ -1,12 +1,18 @@
-// These check that going through a gauge's readings again gives just what they gave as they came.
+// These check that going through a gauge's readings again gives just what they gave as they came,
+// whatever the strikes, the thresholds, the channel and the clock have done.
+import error
 import random
 import ./channel { Channel }
+import ./forecast { Rise }
 import ./gauge { Gauge, Level, Thresholds }
 import ./pacing
+import ./strike { Span, Strike }
+import ./striking
 
 type Minutes = Int where -300 <= it <= 300
 type Hours = Int where -60 <= it <= 60
 type Depth = Int where 0 <= it <= 6
+type Label = Int where 0 <= it <= 2
 
 // A negative wait sets the clock back.
 type Step =
@@ -15,6 +21,8 @@ type Step =
   | pass_hours(Hours)
   | set_thresholds(rise: Depth, flood_level: Depth?)
   | replace_radio(has_long_slots: Bool)
+  | strike(label: Label, from_now: Minutes, hours: Depth?)
+  | undo(Label)
 
 // A mill, and a town 5 hours below it.
 type Valley { state: State = State {}, now: Moment = Moment.epoch(), calls: Int = 0 }
@@ -59,6 +67,17 @@ fn Valley.run(edit self, step: Step) {
 
       _ = pacing.install_radio(edit @state, "mill", "mill", "mill", @now)
     }
+    :strike(label, from_now, hours) => {
+      from = @now + 1m * from_now
+      span = Span { from, through: hours.map(length => from + 1h * length) }
+      strike = Strike { span, reason: "bad", by: "hana" }
+      striking.put(edit @state, "mill", "{label}", strike) catch error.Error { status: 409, .. } {
+        expect @state.readings.all().values().any(it => it.terms is none and span.holds(it.at))
+      }
+    }
+    :undo(label) => if @state.strikes.has(("mill", "{label}")) {
+      striking.undo(edit @state, "mill", "{label}")
+    }
   }
 }
 
@@ -73,21 +92,34 @@ fn Valley.make_readings_old(edit self) {
 
 // Generated lists are mostly too short to fill a window, or to hold several floods.
 fn busy_steps(edit rng: random.Rng, count: Int) -> List<Step> {
-  List.filled_by(count, _ => match rng.below(30) {
+  List.filled_by(count, _ => match rng.below(35) {
     0 => :set_thresholds(rng.below(4), Depth.of(3 + rng.below(6)))
     1 => :replace_radio(rng.below(2) == 0)
     2 => :pass_hours(rng.below(61))
     3 => :pass_minutes(-30 * rng.below(11))
     4..=5 => :pass_hours(rng.below(13))
     6..=15 => :pass_minutes(30 * rng.below(5))
+    16..=18 => :strike(rng.below(3), 30 * (rng.below(13) - 10), Depth.of(rng.below(8)))
+    19..=20 => :undo(rng.below(3))
     else => :report(rng.below(7))
   })
 }
 
-fn check_replays(old_steps: [Step], steps: [Step]) {
+fn Step.is_about_strikes(self) -> Bool { self is :strike(_, _, _) | :undo(_) }
+
+// The valley as an earlier release would have left it after these steps.
+fn upgraded_valley(old_steps: [Step]) -> Valley {
   var valley = Valley()
-  for step in old_steps { valley.run(step) }
+  for step in old_steps {
+    if not step.is_about_strikes() { valley.run(step) }
+  }
+
   valley.make_readings_old()
+  valley
+}
+
+fn check_replays(old_steps: [Step], steps: [Step]) {
+  var valley = upgraded_valley(old_steps)
   for step in steps {
     valley.run(step)
     var replayed = copy valley
@@ -103,4 +135,72 @@ test "judging readings again changes nothing" (old_steps: List<Step>, steps: Lis
 test "judging a busy gauge's readings again changes nothing" (old_count: Depth, seed: u64) {
   var rng = random.new(seed)
   check_replays(busy_steps(edit rng, old_count * 3), busy_steps(edit rng, 80))
+}
+
+fn Valley.rises(self) -> List<Rise> { @mill().presumed_rises(@state.channel, @now) }
+
+test "once its strikes are undone, a gauge has the rises of one that never had any" (
+  old_count: Depth,
+  seed: u64,
+) {
+  var rng = random.new(seed)
+  var valley = upgraded_valley(busy_steps(edit rng, old_count * 3)), untouched = copy valley
+  for step in busy_steps(edit rng, 80) {
+    valley.run(step)
+    if not step.is_about_strikes() { untouched.run(step) }
+
+    var undone = copy valley
+    for label in 0..=2 { undone.run(:undo(label)) }
+    expect undone.rises() == untouched.rises()
+  }
+}
+
+test "the rises are the same whatever levels the struck readings have" (level: Level, seed: u64) {
+  var rng = random.new(seed), valley = Valley()
+  for step in busy_steps(edit rng, 80) {
+    var altered = copy valley
+    valley.run(step)
+    struck = valley.state.struck_at("mill")
+    for key in altered.state.readings.all().keys() {
+      if not struck.holds(key.1) { continue }
+      expect altered.state.readings.update(key, reading => { reading.level_mm = level })
+    }
+
+    if step is :report(_) and struck.holds(valley.now) {
+      altered.report(level)
+    } else {
+      altered.run(step)
+    }
+
+    expect altered.rises() == valley.rises()
+  }
+}
+
+// Returns a valley whose first rise was forgotten at its second, 12 hours later.
+fn valley_with_two_rises() -> Valley {
+  var valley = Valley()
+  valley.report(500)
+  valley.report(0)
+  valley.now += 12h
+  valley.report(0)
+  valley.report(500)
+  expect valley.rises().size == 1
+  valley
+}
+
+test "a rise isn't forgotten on account of one that's struck" {
+  var valley = valley_with_two_rises()
+  valley.run(:strike(0, 0, 0))
+  expect valley.rises() == [Rise { began: Moment.epoch(), last_seen: Moment.epoch() }]
+}
+
+test "a strike that holds a reading goes by the present reaches, and any other changes nothing" {
+  var valley = valley_with_two_rises()
+  valley.now += 1h
+  valley.report(0)
+  valley.state.reaches.put(("mill", "town"), 600)
+  valley.run(:strike(0, 1, none))
+  expect valley.rises().size == 1
+  valley.run(:strike(0, 0, none))
+  expect valley.rises().map(rise => rise.began) == [Moment.epoch(), Moment.epoch() + 12h]
 }
