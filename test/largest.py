@@ -9,7 +9,7 @@ from datetime import datetime, timedelta
 from http.client import HTTPConnection
 
 TOKEN = "hana-0123456789abcdef"
-GAUGES, REACHES, SLOTS = 1000, 2000, 3600
+GAUGES, REACHES, SLOTS, STRIKES = 1000, 2000, 3600, 1000
 NAMES = [f"{number:064}" for number in range(GAUGES)]
 
 
@@ -55,6 +55,38 @@ def flood_ends():
     return [datetime.strptime(flood["clears"], "%Y-%m-%dT%H:%M:%S.%fZ") for flood in floods]
 
 
+def strike_out_top_gauge():
+    """Gives the top gauge a crowded window and all the strikes that it may have, and undoes them."""
+    gauge = f"/gauges/{NAMES[0]}"
+    for _ in range(10):  # A radio may only check in 120 times a minute.
+        radio = call("POST", f"{gauge}/radio", status=201)
+        for _ in range(100):
+            report_flood(radio)
+        call("DELETE", f"{gauge}/radio/{radio['id']}?is_off=true", status=204)
+
+    before = call("GET", "/rises")["rises"]
+    assert [rise["is_lost"] for rise in before] == [True] * GAUGES
+
+    began = time.monotonic()
+    readings = call("GET", f"{gauge}/readings?limit=1000")["readings"]
+    for label, reading in zip(NAMES, readings):
+        strike = {"from": reading["at"], "through": reading["at"], "reason": "🌊" * 200}
+        call("PUT", f"{gauge}/strikes/{label}", strike, status=201)
+    print(f"{STRIKES} strikes took {time.monotonic() - began:.1f} s")
+
+    call("PUT", f"{gauge}/strikes/one-too-many", strike, status=409)
+    assert len(call("GET", f"{gauge}/strikes")["strikes"]) == STRIKES
+    assert all(each["is_struck"] for each in call("GET", f"{gauge}/readings?limit=1000")["readings"])
+
+    # That leaves its first reading, until one of the strikes takes that in too.
+    call("PUT", f"{gauge}/strikes/{NAMES[0]}", {"from": "2000-01-01T00:00:00Z", "reason": "all"})
+    assert call("GET", "/rises")["rises"] == [rise for rise in before if rise["source"] != NAMES[0]]
+
+    for label in NAMES[:STRIKES]:
+        call("DELETE", f"{gauge}/strikes/{label}", status=204)
+    assert call("GET", "/rises")["rises"] == before
+
+
 server = start()
 try:
     describe_river()
@@ -79,6 +111,8 @@ try:
     for name, radio in zip(NAMES, radios):
         call("DELETE", f"/gauges/{name}/radio/{radio['id']}?is_off=true", status=204)
     assert flood_ends() == [end + timedelta(hours=48) for end in before]
+
+    strike_out_top_gauge()
 
     server.terminate()
     assert server.wait(20) == 0, "the server didn't stop cleanly"
