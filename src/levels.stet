@@ -4,21 +4,39 @@ import ./forecast { Rise }
 import ./gauge { Gauge, Inherited, Name, Reading, Terms }
 import ./river { Travel }
 import ./state { State }
-import ./strike { Struck }
+import ./strike { is_in_any, Struck }
 
 const rise_window = 3h
 
-// `id` keeps apart two readings that have the same time.
+// `id` has to sort after those of earlier readings. It keeps apart two that have the same time, and
+// tells a replay the order in which they arrived.
 pub fn record(edit state: State, name: Name, reading: Reading, id: Str) {
-  // High water is always saved as a rise, whatever the readings before it were.
-  claim if (old state).gauges.row(name)?.thresholds.flood_level_mm is some(level)
+  spec stands = not (old state).is_struck(name, reading.at)
+
+  // High water that stands is always saved as a rise, whatever the readings before it were.
+  claim if stands
+      and (old state).gauges.row(name)?.thresholds.flood_level_mm is some(level)
       and reading.level_mm >= level {
     state.gauges.row(name)?.is_rising == true
   }
 
   // A gauge that's left rising has this reading in its last rise, which is the one to be prolonged.
-  claim if state.gauges.row(name) is some(saved) and saved.is_rising == true {
+  claim if stands and state.gauges.row(name) is some(saved) and saved.is_rising == true {
     saved.rises.last() is some(rise) and rise.last_seen >= reading.at
+  }
+
+  // A struck reading starts no rise and ends none, and is never compared with.
+  claim state.gauges.row(name)?.is_latest_struck == (not stands)
+  claim if not stands {
+    state.gauges.row(name)?.rises == (old state).gauges.row(name)?.rises
+      and state.gauges.row(name)?.is_rising == (old state).gauges.row(name)?.is_rising
+  }
+
+  claim before judge(_, judged, _, compared, _) { all_stand(old state, name, judged, compared) }
+
+  // It leaves every radio, and so every slot, as it was.
+  claim every each: Name {
+    state.gauges.row(each)?.radio == (old state).gauges.row(each)?.radio
   }
 
   var gauge = state.gauges.get(name) else panic("the caller's gauge exists")
@@ -44,6 +62,11 @@ pub fn record(edit state: State, name: Name, reading: Reading, id: Str) {
   state.gauges.put(name, gauge)
 }
 
+pub spec fn all_stand(state: State, name: Name, judged: Reading, compared: [Reading]) -> Bool {
+  not state.is_struck(name, judged.at)
+    and every each in compared { not state.is_struck(name, each.at) }
+}
+
 // Brings the gauge's rises up to date with its next standing reading. `recent` has to have the
 // lowest reading that it's compared with, and end with the last. `travel` is from this gauge.
 pub fn judge(
@@ -53,6 +76,13 @@ pub fn judge(
   recent: [Reading],
   travel: fn() -> List<Travel?>,
 ) {
+  claim identical(gauge, Gauge {
+    ..old gauge,
+    rises: gauge.rises,
+    is_rising: gauge.is_rising,
+    is_latest_struck: false,
+  })
+
   // Water that passed unseen is still on its way down, whatever this reading shows.
   if gauge.is_rising == true and (terms.was_unheard or gauge.is_latest_struck) {
     forecast.prolong_last(edit gauge.rises, reading.at)
@@ -77,6 +107,8 @@ fn recent_readings(
   start: Moment,
   now: Moment,
 ) -> List<Reading> {
+  claim every reading in result { not is_in_any(struck.spans, reading.at) }
+
   var recent = List<Reading>()
   for row in state.readings.all().under(name).through((name, now)).reversed() {
     reading = row.value()

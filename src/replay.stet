@@ -2,9 +2,15 @@
 import ./gauge { Name, Reading }
 import ./levels
 import ./state { State }
+import ./strike { is_in_any }
 
 // Leaves the gauge as `levels.record` would have, with the present strikes and reaches.
 pub fn judge_again(edit state: State, name: Name) {
+  // A struck reading is never judged, and never compared with.
+  claim before levels.judge(_, judged, _, compared, _) {
+    levels.all_stand(old state, name, judged, compared)
+  }
+
   var gauge = state.gauges.get(name) else panic("the gauge exists")
   inherited = gauge.inherited else return  // None of its readings can be judged again.
   gauge.rises = inherited.rises
@@ -21,6 +27,8 @@ pub fn judge_again(edit state: State, name: Name) {
 
   var lows = Lows {}, passed = 0  // `lows` is about the rows before `passed`.
   for position in arrivals {
+    invariant every low in lows.readings { not is_in_any(struck.spans, low.at) }
+
     (id, reading) = rows[position]
     terms = reading.terms else continue
     if struck.holds(reading.at) {
@@ -34,6 +42,8 @@ pub fn judge_again(edit state: State, name: Name) {
     }
 
     for (other_id, other) in rows[passed..position] {
+      invariant every low in lows.readings { not is_in_any(struck.spans, low.at) }
+
       if other_id < id and not struck.holds(other.at) { lows.add(other) }
     }
 
@@ -49,12 +59,16 @@ pub fn judge_again(edit state: State, name: Name) {
 type Lows { readings: List<Reading> = [] }
 
 fn Lows.add(edit self, reading: Reading) {
+  claim every low in @readings { low == reading or (old @readings).has(low) }
+
   while @readings.last() is some(last) and last.level_mm >= reading.level_mm { _ = @readings.pop() }
   @readings.push(reading)
 }
 
 // The lowest reading since `start`, and the last. If there's none since then, it's just the last.
 fn Lows.recent(self, start: Moment) -> List<Reading> {
+  claim every low in result { @readings.has(low) }
+
   last = @readings.last() else return []
   lowest = @readings.get(@readings.partition_point(low => low.at < start)) else return [last]
   [lowest, last]

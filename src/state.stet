@@ -6,7 +6,7 @@ import ./channel { Channel, Slot }
 import ./gauge { Gauge, Name, Reading }
 import ./river { Reach, River, Travel }
 import ./schedule { Schedule }
-import ./strike { Strike, Struck }
+import ./strike { is_in_any, Strike, Struck }
 
 const max_gauges = 1_000
 const max_reaches = 2_000
@@ -134,8 +134,15 @@ pub fn State.travel_from(self, name: Name) -> List<Travel?> {
   river.travel_from(@position_of(name))
 }
 
+// Whether a reading from this time is in any of the gauge's saved strikes.
+pub spec fn State.is_struck(self, name: Name, at: Moment) -> Bool {
+  any ((gauge, _), strike) in @strikes.entries() { gauge == name and strike.span.takes_in(at) }
+}
+
 // The times at which the gauge's readings are struck.
 pub fn State.struck_at(self, name: Name) -> Struck {
+  claim every at: Moment { is_in_any(result.spans, at) == @is_struck(name, at) }
+
   Struck.of(@strikes.all().under(name).values().map(strike => strike.span))
 }
 
