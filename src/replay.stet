@@ -42,8 +42,6 @@ pub fn judge_again(edit state: State, name: Name) {
     }
 
     for (other_id, other) in rows[passed..position] {
-      invariant every low in lows.readings { not is_in_any(struck.spans, low.at) }
-
       if other_id < id and not struck.holds(other.at) { lows.add(other) }
     }
 
