@@ -1,5 +1,5 @@
 # Flood gauges
-An HTTP service that tells river gauges how often to report over a narrow radio channel. It projects each rise downstream, and speeds up the gauges there before the water arrives. When a gauge falls silent, its neighbors report more often.
+An HTTP service that tells river gauges how often to report over a narrow radio channel. It projects each rise downstream, and speeds up the gauges there before the water arrives. When a gauge falls silent, its neighbors report more often. Hydrologists can strike out bad readings.
 
 ## Running it
     stet build
@@ -18,6 +18,18 @@ Describe a river, give a gauge a radio, and have that report high water. The tow
     api $MILL POST /check-ins '{"level_mm": 2600, "battery_percent": 80, "following": 1}'
     api $TOKEN GET /gauges/town
 
+**To call off a false flood,** find its `source` in `GET /rises`, find the bad reading there, and strike it out by its `at`, exactly as that's listed. The town is calm again at once, and undoing the strike brings the flood back:
+
+    api $TOKEN GET /rises
+    AT=$(api $TOKEN GET '/gauges/mill/readings?limit=1' | sed 's/.*"at":"\([^"]*\)".*/\1/')
+    api $TOKEN PUT /gauges/mill/strikes/spike '{"from": "'$AT'", "through": "'$AT'", "reason": "debris"}'
+    api $TOKEN GET /gauges/town
+    api $TOKEN DELETE /gauges/mill/strikes/spike
+
+If the bad reading was too low, strike that one, and not the good one after it that looked like a rise. For a sensor that's still broken, leave out `through`, and put the strike again with one once it's mended.
+
+**Readings that were saved before the release with strikes can't be struck,** since their thresholds weren't kept. A span that holds one gets 409 `too_old`. They're still compared with, and their rises stay. That earlier release refuses data that this one has written, so take a backup before upgrading.
+
 **Replacing a radio on a full channel may be refused.** Once the old one is confirmed off, other gauges may take its slots, and nobody is slowed to make room. The new one then gets 409 `channel_full`, so try again when some have been released. `GET /channel` shows how many are free.
 
 **After restoring a backup,** switch off and reinstall each radio whose instruction has changed since the backup was taken, or all of them if you can't tell. That means turning it off in the field, confirming that it's off, and loading a new token and instruction. Until then, its check-ins get 409 `unknown_instruction`, and its newer slots can be given to others while it's using them. Do the same for a radio that was installed since, which gets 401, and confirm again any switch-off that the backup doesn't have.
@@ -30,7 +42,7 @@ Hydrologists may use every route but `POST /check-ins`, which is the only one fo
 | `PUT /gauges/:name` | Adds a gauge, or replaces its thresholds: `rise_mm` (300 by default) and an optional `flood_level_mm` |
 | `GET /gauges`, `GET /gauges/:name` | Shows the next flood there, and the radio's `id`, latest reading, slots and next call |
 | `DELETE /gauges/:name` | Removes a gauge that has no radio, reaches, readings or strikes |
-| `GET /gauges/:name/readings` | Lists up to `limit` readings, newest first. For more, pass the reply's `next` as `from` |
+| `GET /gauges/:name/readings` | Lists up to `limit` readings, newest first, each with `is_struck`. For more, pass the reply's `next` as `from` |
 | `PUT /gauges/:name/strikes/:label` | Strikes out the readings from `from` through an optional `through`, for a `reason` of 1 to 200 characters. It adds the strike or replaces it, and a gauge may have 1,000 |
 | `GET /gauges/:name/strikes`, `DELETE /gauges/:name/strikes/:label` | Lists the strikes, each with the hydrologist that it was last put `by`, or undoes one |
 | `GET /rises` | Lists every rise that has yet to clear some gauge, by `began` and then `source`. A flood's `clears` is reckoned from its `until`, and `is_lost` says whether its gauge is lost in it |
@@ -48,10 +60,17 @@ Time is cut into frames, counted from the start of 1970 in UTC, and each frame i
 
 When it hears an instruction with a higher number, it switches at once, and never goes back, even after a restart. It sends that number as `following`, which confirms that it has released any slots that it had before.
 
-## How the pace is set
-A gauge sees a rise when the water is at or above `flood_level_mm`, or is `rise_mm` above any reading of the last 3 hours plus one slot's time, including one that's exactly that old. The extra slot allows for a call that comes late in its own. A rise puts the gauge, and every gauge downstream, in the flood's path until 6 hours after the last of that water is due there.
+## Strikes
+A reading is *struck* if its `at` is in any of its gauge's strikes, both ends included, and otherwise it *stands*. Spans may overlap, hold no readings or lie in the future. A struck reading is kept and listed, and is still a call: it confirms an instruction, reports the battery, gets an instruction back and keeps the radio from being silent. But while a radio's latest reading is struck, its neighbors cover for it as for a silent one.
 
-Floods wash gauges away. A gauge is *lost in a rise* if its latest reading counted as one, and its radio then falls silent or is confirmed off. The rise is then taken to last until 48 hours after that reading, so the flood clears that much later, there and downstream, and arrives when it would have. The gauge stays lost until its next reading, even if it's given another radio. The rise is then taken to have lasted until that reading, or for the 48 hours if they ended sooner, and the reading is judged as any other is.
+A gauge's rises follow any change to its strikes at once. Each standing reading is judged again by the thresholds and the window that applied when it arrived, and past times when the radio was silent or off still count. Radios hear of a new pace at their next call.
+
+That goes through all of the gauge's readings, while other changes wait. It took 0.4 s for a million. It worked for 2 million, which is 28 years at full pace on the default channel, but at 3 million it needed more memory than a request may have, and got 413.
+
+## How the pace is set
+A gauge sees a rise when a standing reading is at or above `flood_level_mm`, or is `rise_mm` above any standing one of the last 3 hours plus one slot's time, including one that's exactly that old. The extra slot allows for a call that comes late in its own. A rise puts the gauge, and every gauge downstream, in the flood's path until 6 hours after the last of that water is due there.
+
+Floods wash gauges away, and break their sensors. A gauge is *lost in a rise* if its latest standing reading counted as one, and its radio then falls silent, is confirmed off or sends a reading that's struck. The rise is then taken to last until 48 hours after that reading, so the flood clears that much later, there and downstream, and arrives when it would have. The gauge stays lost until its next standing reading, even if it's given another radio. The rise is then taken to have lasted until that reading, or for the 48 hours if they ended sooner, and the reading is judged as any other is.
 
 | Urgency | When | Calls in a frame | Beside a silent gauge | The same, with under 20% battery |
 |-|-|-|-|-|
@@ -83,20 +102,27 @@ That they're given the right facts about each radio, and that their answers are 
 - A gauge has a predicted flood just when a saved rise, there or upstream, has yet to clear it. The flood has that rise's times, arriving by the fastest way and clearing by the slowest, and no other that has yet to clear is due sooner. A lost gauge's last rise counts as 48 hours longer, and no other rise is changed.
 - While a gauge is lost, neither it nor any gauge downstream is calm until 48 hours after its last saved rise was seen. Every flood comes from a gauge that saved a rise, there or upstream.
 - A gauge with a predicted flood is left on `watch` just when a call two frames later would still be over an hour ahead of it.
-- A gauge covers just when the nearest radio on some branch, above or below it, was found to be silent. Finding that a radio is silent is only tested.
+- A gauge covers just when the nearest radio on some branch, above or below it, was found to be silent, or has its latest reading marked as struck. Finding that a radio is silent is only tested.
 
 **Rises (8 and 9).** These are proved:
-- The function that saves a reading always marks high water as a rise. When it marks a reading as one, the gauge's last rise lasts at least until that reading.
+- The function that saves a reading always marks high water as a rise, unless it's struck. When it marks a standing reading as one, the gauge's last rise lasts at least until that reading.
 - The function that adds a rise drops no other that has yet to clear a gauge, in the travel times that it's given.
-- The function that prolongs a rise ends it at the time that it's given, or after 48 hours if that's sooner, and never shortens it. That a lost gauge's next reading does so is only tested.
+- The function that prolongs a rise ends it at the time that it's given, or after 48 hours if that's sooner, and never shortens it. That a lost gauge's next standing reading does so is only tested.
 - The window for earlier readings starts early enough for any call whose slot is up to 3 hours before, wherever in their slots the two arrived. Finding the readings in that window, and that it starts no earlier than it should, are only tested.
 
-Noticing a rise by `rise_mm`, dating its start, that any other reading clears the mark, marking gauges in an earlier release's data, and that no other change loses a rise are only tested.
+Noticing a rise by `rise_mm`, dating its start, that any other standing reading clears the mark, marking gauges in an earlier release's data, and that no other change loses a rise are only tested.
 
-**Checked on every change:** the river has no loop and is within its quotas, and the channel isn't changed under a radio.
+**Strikes (10 and 11).** These are proved:
+- A reading that arrives is marked as struck just when its time is in a saved strike at its gauge, and it then leaves the saved rises as they were.
+- A struck reading is never judged, and never compared with, either as a reading arrives or as a gauge's readings are judged again.
+
+That they're judged again whenever a strike changes, that this gives the right rises and marks the latest reading rightly, and so that undoing a strike loses no flood and invents none, are only tested. So are the `too_old` refusal and the list of rises.
+
+**Checked on every change:** the river has no loop and is within its quotas, no gauge has over 1,000 strikes, and the channel isn't changed under a radio.
 
 **The rest is only tested.** That includes accepting every river that has no loop, that slots are inside the frame and spread over it, what the routes show, who may call each one, and what survives a crash.
-- src/pacing.tests runs generated rivers, floods, silences, lost gauges and lost replies, without HTTP, and compares the service with a plain account in src/field.tests. On a channel with room for all, it also has radios call in their own slots. Given two frames' notice, each has to be at full pace an hour before the water, even if it loses every other call, and a dead radio's neighbors have to cover for it.
+- src/pacing.tests runs generated rivers, floods, silences, lost gauges, lost replies and strikes, without HTTP, and compares the service with a plain account in src/field.tests. On a channel with room for all, it also has radios call in their own slots. Given two frames' notice, each has to be at full pace an hour before the water, even if it loses every other call, and a dead radio's neighbors have to cover for it.
 - src/levels.tests tries calls at any point in slots of any length.
+- src/replay.tests checks that judging readings again gives what they gave as they came, that undoing every strike gives the rises of a gauge that had none, and that struck levels make no difference. It changes thresholds, radios and channels, sets the clock back, and starts from old readings.
 - src/main.tests runs the real server on a simulated network and disk, with crashes and callers that overlap.
-- test/largest.py floods a river of 1,000 gauges on the built server, and then loses them all.
+- test/largest.py floods a river of 1,000 gauges on the built server, loses them all, and then gives one 1,000 strikes and undoes them.
