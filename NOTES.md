@@ -1,11 +1,12 @@
 # Notes
 
 ## Open questions
-- Should a strike bring back a rise that was forgotten before the reaches were made longer? Strikes go by the present reaches, so for now it does, if that water has yet to clear a gauge, and undoing the strike leaves it there. Rule 11 is taken to mean that the reaches haven't changed since the gauge's rises were seen.
+- May a spare take over the slots of a radio that hasn't been confirmed off? For now it can't, since the old one may still be sending in them, and rule 2 outranks keeping the pace. So a swap without `is_off=true` starts the gauge again from one free slot, even in a flood, and is refused if there's none for it.
+- Should a calm gauge's extra slots pass to its new radio while a flood is waiting for them? For now they do, with `is_off=true`. That slows nobody, and the new radio is told to give them back at its first call, as the old one would have been.
 
 ## Rules that must always hold
 1. No two gauges are given the same transmission slot.
-2. A slot is reused only after its release is confirmed.
+2. A slot is reused only after its release is confirmed, even by another radio at the same gauge.
 3. A gauge in a flood's predicted path is never slowed to benefit a calm one.
 4. Rises are projected only downstream, and to every gauge that is downstream.
 5. A gauge is told to speed up at a call before the flood arrives, if it makes one and there are slots for it.
@@ -15,13 +16,15 @@
 9. Where in its slot a call arrives never hides a rise of `rise_mm` between standing readings whose slots are up to 3 hours apart.
 10. The level in a struck reading never counts toward a rise.
 11. While the reaches stay as they are, making a strike and later undoing it loses no flood, and invents none.
+12. A swap with `is_off=true` is never refused for lack of slots.
+13. A refused swap changes nothing, and the old radio goes on working.
 
 ## Other rules
 - A reading is dated when it reaches the server, and is kept for good.
 - If a gauge has no standing reading from the last 3 hours plus one slot's time, a new one is compared with its last standing one, however old.
 - A rise is taken to have begun at the standing reading before it, so `arrives` is the earliest that it could. Where the river splits, a flood arrives by the fastest way and clears by the slowest.
 - Rises at one gauge that are within 6 hours of each other count as one. One that has cleared every gauge is forgotten at the next rise there, and no change to the reaches brings it back by itself after that.
-- Putting or undoing a strike works out that gauge's rises afresh, by the present reaches, unless the spans involved hold no readings. Readings are judged in the order that they arrived, even if the clock was set back between them.
+- Putting or undoing a strike works out that gauge's rises afresh, by the present reaches, unless the spans involved hold no readings. Readings are judged in the order that they arrived, even if the clock was set back between them. So after reaches are lengthened, a strike may bring back a forgotten rise, and undoing it leaves that there.
 - Nobody covers for a new radio that has yet to call and isn't silent, even if the gauge's latest reading is struck.
 - If a radio's calls are over 2.4 hours apart, its flood can clear before it counts as silent. The flood is back once it does, if the prolonged rise has yet to clear.
 - If several floods are headed for a gauge, it shows the first that has yet to clear. `GET /rises` has them all.
@@ -37,7 +40,10 @@
 - Silence never frees a slot, however long it lasts. For a radio that will never call again, a hydrologist confirms the release, by stating that the radio with that id is off. That frees its slots at once.
 - A gauge's neighbors are the nearest with a radio, upstream and downstream, on each branch. Nobody covers for a gauge that has no radio.
 - A new radio gets 409 `channel_full` if no slot is free, or if more urgent gauges are waiting for those that are. At a calm gauge, it's also refused unless enough stay free for every radio in a flood's path to have 8.
-- Nobody is slowed to make room for a new radio, even in a flood, and a switched-off radio's slots aren't kept for its replacement.
+- Nobody is slowed to make room for a new radio, even in a flood. A switched-off radio's slots pass to its replacement only in a swap with `is_off=true`, which frees any that it was releasing.
+- A radio that's swapped out without `is_off=true` keeps all of its slots, including any that it was releasing, until it's confirmed off by its own id. That frees them for any gauge. Until then the gauge can't be removed and the channel can't be changed, even if no other radio is left.
+- For floods and for cover, a swap counts as removing one radio and installing another, whether or not the old one is off. That includes judging whether there's a slot for the new one.
+- A radio that takes over slots is known to use them all from the moment of the swap, so one with 8 is silent if it hasn't called in about 20 minutes on the default channel.
 - No slots are frozen after a backup is restored. README.md says what has to be done then.
 - `is_late` means that a gauge hasn't been given the pace that it wants, and the flood is due before its next call.
 - A check-in that follows an instruction which was never issued, such as 0, gets 409 `unknown_instruction`, and saves nothing.
