@@ -148,15 +148,19 @@ fn instruction_in(reply: Reply) -> Instruction {
 
 // A radio in the field, which knows only what it has been told.
 type FieldRadio {
+  id: Text,
   client: TestClient,
   instruction: Instruction,
   level_mm: Int = 1_000,
   battery_percent: Int = 90,
 }
 
-fn FieldRadio.new(name: Str) -> FieldRadio {
-  reply = install(name)
+fn FieldRadio.new(name: Str) -> FieldRadio { FieldRadio.loaded(name, install(name)) }
+
+fn FieldRadio.loaded(name: Str, reply: Reply) -> FieldRadio {
+  expect reply.status() == 201
   FieldRadio {
+    id: reply.text_at("id"),
     client: with_token(name, reply.text_at("token")),
     instruction: instruction_in(reply),
   }
@@ -1061,6 +1065,135 @@ test "whatever fails, a strike and a reading that come at once leave a flood jus
     if replies[0].end is :status(201) { expect struck[0] }
     if replies[1].end is :status(200) { expect struck.size == 2 }
     expect is_in_flood_path("mill") == (struck == [false, false])
+  })
+}
+
+fn free_slots() -> Int { forecaster().get("/channel").int_at("free_slots") }
+
+fn swap_path(name: Str, id: Str, is_off: Bool) -> Text {
+  "/gauges/{name}/radio/{id}/swap" + if is_off { "?is_off=true" } else { "" }
+}
+
+fn swap_radio(name: Str, id: Str, is_off: Bool) -> Reply {
+  hydrologist().post(swap_path(name, id, is_off), "")
+}
+
+fn confirm_off(name: Str, id: Str) -> Reply {
+  hydrologist().delete("/gauges/{name}/radio/{id}?is_off=true")
+}
+
+// Swaps the mill's radio, and returns the old one.
+fn Valley.swap_mill(edit self, is_off: Bool) -> FieldRadio {
+  spare = FieldRadio.loaded("mill", swap_radio("mill", @mill.id, is_off))
+  expect spare.id != @mill.id and spare.instruction.number == 1
+  replace(edit @mill, spare)
+}
+
+// The mill reports this level, and follows the reply.
+fn Valley.mill_calls(edit self, level_mm: Int) -> Instruction {
+  @mill.level_mm = level_mm
+  _ = @mill.call()
+  @mill.instruction
+}
+
+test "a swap gives a gauge a new radio in the same slot, and revokes the old token" {
+  with_server(() => {
+    var valley = Valley()
+    _ = valley.mill_calls(1_000)
+    replaced = valley.swap_mill(is_off: true)
+    expect valley.mill.instruction.slots == [0] and free_slots() == 718
+
+    start([])
+    valley.mill.level_mm = 1_010
+    expect replaced.send().status() == 401 and valley.mill.send().status() == 200
+    expect listed_readings().size == 2
+  })
+}
+
+test "a swap keeps a flooded gauge's pace, and numbers its instructions afresh" {
+  with_server(() => {
+    var valley = Valley()
+    told = valley.mill_calls(2_600)
+    expect told.number == 2 and told.slots.size == 8
+    _ = valley.swap_mill(is_off: true)
+    first = Instruction { ..told, number: 1 }
+    expect valley.mill.instruction == first and free_slots() == 711
+
+    refusal = FieldRadio { ..valley.mill, instruction: told, level_mm: 2_600 }.send()
+    expect refusal.status() == 409 and refusal.text_at("error") == "unknown_instruction"
+    expect valley.mill_calls(2_600) == first
+  })
+}
+
+test "a gauge that's swapped in a rise is lost until its new radio's first reading" {
+  with_server(() => {
+    var valley = Valley()
+    valley.mill_reports(2_600, monday(12h))
+    valley.wait_until(monday(12h + 5m))
+    expect flood_at("town") == (monday(17h), monday(23h))
+
+    _ = valley.swap_mill(is_off: true)
+    expect flood_at("town") == (monday(17h), wednesday(23h))
+    expect listed_rises() == [("mill", monday(12h), wednesday(12h), true)]
+    valley.mill_reports(1_000, monday(12h + 10m))
+    expect flood_at("town") == (monday(17h), monday(23h + 10m))
+  })
+}
+
+test "a radio that's off can be swapped on a full channel" {
+  with_server(() => {
+    expect set_channel(8, 450) == 200
+    var valley = Valley()
+    told = valley.mill_calls(2_600)
+    expect told.slots.size == 7 and free_slots() == 0
+    town = shown("town").json_at("radio.slots")
+    _ = valley.swap_mill(is_off: true)
+    expect valley.mill.instruction.slots == told.slots
+    expect shown("town").json_at("radio.slots") == town
+  })
+}
+
+// A valley whose mill has been told to give up 7 of its 8 slots, since its flood was struck.
+fn Valley.releasing() -> Valley {
+  var valley = Valley()
+  _ = valley.mill_calls(2_600)
+  spike = listed_readings()[0].0
+  expect strike_mill("spike", spike, spike) == 201
+  wait(1s)
+  told = valley.mill_calls(1_000)
+  expect told.number == 3 and told.slots == [0]
+  expect shown("mill").int_at("radio.releasing.size") == 7 and free_slots() == 711
+  valley
+}
+
+test "swapping a radio that's off frees the slots that it was releasing, and keeps the strikes" {
+  with_server(() => {
+    var valley = Valley.releasing()
+    _ = valley.swap_mill(is_off: true)
+    expect valley.mill.instruction.slots == [0] and free_slots() == 718
+    expect shown("mill").json_at("radio.releasing") == "[]" and strike_labels() == ["spike"]
+  })
+}
+
+test "only a hydrologist swaps a radio, and only the gauge's present one" {
+  with_server(() => {
+    var valley = Valley()
+    replaced = valley.swap_mill(is_off: true)
+    for refusal in [swap_radio("mill", replaced.id, true), confirm_off("mill", replaced.id)] {
+      expect refusal.status() == 409 and refusal.text_at("error") == "other_radio"
+    }
+
+    for client in [forecaster(), valley.mill.client] {
+      expect client.post(swap_path("mill", valley.mill.id, true), "").status() == 403
+    }
+
+    add_gauges(["bare"])
+    for name in ["nowhere", "bare"] {
+      expect swap_radio(name, valley.mill.id, true).status() == 404
+    }
+
+    expect swap_radio("town", valley.mill.id, true).text_at("error") == "other_radio"
+    expect valley.mill.send().status() == 200
   })
 }
 

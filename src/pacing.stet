@@ -1,8 +1,8 @@
-// The changes that give slots to radios.
+// The changes that give slots to radios, and take them back.
 import error
 import json { Json }
 import ./channel { Channel, Slot }
-import ./gauge { Name, Radio, Reading }
+import ./gauge { Gauge, Name, Radio, Reading }
 import ./outlook { Outlook, survey }
 import ./schedule { Schedule }
 import ./sharing { Demand }
@@ -54,6 +54,42 @@ pub fn install_radio(
   // First slots are spread out, so that every part of the frame has free ones for a flood.
   slot = state.channel.farthest_from(state.held_slots().keys(), free) else panic("a slot is free")
   schedule = Schedule(slot)
+  gauge.radio = Radio { id, token_hash, schedule, installed_at: now }
+  state.gauges.put(name, gauge)
+  Instruction.of(schedule, state.channel)
+}
+
+// A hydrologist names the radio that they mean, since the gauge may have another by the time that
+// their word arrives.
+fn present_radio(gauge: Gauge, id: Str) -> Radio {
+  radio = error.found(gauge.radio)
+  if radio.id != id {
+    fail error.conflict("The gauge has a different radio.", code: "other_radio")
+  }
+
+  radio
+}
+
+// Takes a hydrologist's word that a radio is off, which frees its slots.
+pub fn remove_radio(edit state: State, name: Name, id: Str) {
+  var gauge = error.found(state.gauges.get(name))
+  gauge.confirmed_off = present_radio(gauge, id).id
+  gauge.radio = none
+  state.gauges.put(name, gauge)
+}
+
+// Gives the gauge a new radio in place of one that's off, and returns its first instruction.
+pub fn swap_radio(
+  edit state: State,
+  name: Name,
+  old_id: Str,
+  id: Str,
+  token_hash: Str,
+  now: Moment,
+) -> Instruction {
+  var gauge = error.found(state.gauges.get(name))
+  schedule = present_radio(gauge, old_id).schedule.handed_over()
+  gauge.confirmed_off = old_id
   gauge.radio = Radio { id, token_hash, schedule, installed_at: now }
   state.gauges.put(name, gauge)
   Instruction.of(schedule, state.channel)

@@ -34,6 +34,15 @@ test "a radio gets back the slots that it was releasing" {
   expect schedule.slots() == [0, 8] and schedule.issued == 4
 }
 
+test "a radio that takes over is sure to use all of its slots, and they stay spread as it slows" {
+  var replaced = Schedule(3)
+  for pace in [8, 4] { replaced.change_to(pace) }
+  var schedule = replaced.handed_over()
+  expect schedule.held == replaced.slots() and schedule.sure_slots() == replaced.slots()
+  schedule.change_to(2)
+  expect schedule.issued == 2 and narrow.longest_gap(schedule.slots()) == 8m
+}
+
 // The numbers choose among all the messages so far, so any may be lost, late or repeated.
 type Step = issue(Pace) | radio_hears(u8) | server_hears(u8)
 

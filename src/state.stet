@@ -169,7 +169,8 @@ pub State is saved_state.Stored {
     // A radio that's gone can't confirm anything, so a hydrologist has to have said that it's off.
     only_confirmed = gauges.all_changes(before.gauges, (_, old_gauge, new_gauge) => {
       old_radio = old_gauge?.radio else return true
-      new_radio = new_gauge?.radio else return new_gauge?.confirmed_off == old_radio.id
+      if new_gauge?.confirmed_off == old_radio.id { return true }
+      new_radio = new_gauge?.radio else return false
       new_radio.id == old_radio.id
         and releases_are_confirmed(old_radio.schedule, new_radio.schedule)
     })

@@ -37,6 +37,7 @@ test "a radio is dropped only on a hydrologist's word that it's off" {
   expect may_become(Gauge { ..bare, confirmed_off: "a" })
   expect not may_become(bare) and not may_become(Gauge { ..bare, confirmed_off: "earlier" })
   expect not may_become(none) and not may_become(gauge_with("another", releasing()))
+  expect may_become(Gauge { ..gauge_with("another", releasing()), confirmed_off: "a" })
 }
 
 test "a slot that's being released can't be saved for another gauge" {

@@ -1,4 +1,4 @@
-// The routes that size the channel, and put radios on it or take them off.
+// The routes that size the channel, and put radios on it, swap them or take them off.
 import codec
 import error
 import format { Flat }
@@ -16,6 +16,7 @@ pub fn add_routes(edit router: http.Router<Text>) {
   router.read("GET /channel", show_channel)
   router.write("PUT /channel", put_channel)
   router.write("POST /gauges/:name/radio", install)
+  router.write("POST /gauges/:name/radio/:id/swap", swap)
   router.write("DELETE /gauges/:name/radio/:id", remove)
 }
 
@@ -45,35 +46,49 @@ fn put_channel(by: Hydrologist, request: Request, sent: NewChannel) -> Response 
 
 data Installed is Json { id: Text, instruction: Flat<Instruction> }
 
-fn install(by: Hydrologist, request: Request, name: Name) -> Response {
+// Makes an id and a token for a new radio. `fit` is given the id and the token's hash, and has to
+// save the radio and return its first instruction.
+fn issue_radio(
+  by: Hydrologist,
+  request: Request,
+  fit: fn(edit State, Str, Str, Moment) -> Instruction fails error.Error,
+) -> Response {
   token = auth.new_token()
   response = database.write(request, by.caller, (state, tx) => {
     id = "radio:{tx.new_id()}"  // The prefix keeps it apart from people's names.
-    instruction = pacing.install_radio(edit state, name, id, codec.hex(token.hash), tx.now)
+    instruction = fit(edit state, id, codec.hex(token.hash), tx.now)
     http.json_of(201, Installed { id, instruction: Flat(instruction) })
   })
 
   if response.status == 201 { response.with_token("token", token) } else { response }
 }
 
+fn install(by: Hydrologist, request: Request, name: Name) -> Response {
+  issue_radio(by, request, (state, id, token_hash, now) => {
+    pacing.install_radio(edit state, name, id, token_hash, now)
+  })
+}
+
+// A radio that's off can't confirm that it has released its slots, so the hydrologist has to.
 data Removal is http.Query { is_off: Bool = false }
 
-// A radio that's off can't confirm that it has released its slots, so the hydrologist has to. They
-// name the radio, since the gauge may have another by the time that their word arrives.
+fn swap(by: Hydrologist, request: Request, name: Name, id: Str, removal: Removal) -> Response {
+  if not removal.is_off {
+    fail error.bad_request("Confirm that the radio is off, with ?is_off=true.", code: "unconfirmed")
+  }
+
+  issue_radio(by, request, (state, new_id, token_hash, now) => {
+    pacing.swap_radio(edit state, name, id, new_id, token_hash, now)
+  })
+}
+
 fn remove(by: Hydrologist, request: Request, name: Name, id: Str, removal: Removal) -> Response {
   if not removal.is_off {
     fail error.bad_request("Confirm that the radio is off, with ?is_off=true.", code: "unconfirmed")
   }
 
   database.write(request, by.caller, (state, _) => {
-    var gauge = error.found(state.gauges.get(name))
-    if error.found(gauge.radio).id != id {
-      fail error.conflict("The gauge has a different radio.", code: "other_radio")
-    }
-
-    gauge.confirmed_off = id
-    gauge.radio = none
-    state.gauges.put(name, gauge)
+    pacing.remove_radio(edit state, name, id)
     http.empty(204)
   })
 }
