@@ -60,6 +60,11 @@ pub fn Radio.has_low_battery(self) -> Bool {
   @latest is some(reading) and reading.battery_percent < 20
 }
 
+// A radio that was replaced before it was confirmed off. It may still be sending in these slots.
+pub data SwappedOut { id: Text, held: List<Slot> }
+
+pub fn Radio.swapped_out(self) -> SwappedOut { SwappedOut { id: @id, held: @schedule.held } }
+
 pub data Gauge {
   thresholds: Thresholds,
   radio: Radio? = none,
@@ -71,7 +76,8 @@ pub data Gauge {
   is_rising: Bool? = none,
 
   is_latest_struck: Bool = false,
-  inherited: Inherited? = none,  // It's none until the gauge has a reading with terms.
+  inherited: Inherited? = none,        // It's none until the gauge has a reading with terms.
+  swapped_out: List<SwappedOut> = [],  // oldest first
 }
 
 // What the readings that have no terms came to. They can't be judged again, so a replay starts from
@@ -114,6 +120,11 @@ pub fn Gauge.needs_cover(self, channel: Channel, now: Moment) -> Bool {
   radio.is_silent(channel, now) or (radio.latest is not none and @is_latest_struck)
 }
 
-pub fn Gauge.held_slots(self) -> [Slot] {
-  if @radio is some(radio) { radio.schedule.held[..] } else { [] }
+pub fn Gauge.has_any_radio(self) -> Bool { @radio is not none or not @swapped_out.is_empty() }
+
+// Every slot that one of its radios may be using.
+pub fn Gauge.held_slots(self) -> List<Slot> {
+  var held = @swapped_out.flat_map(radio => radio.held)
+  if @radio is some(radio) { held.extend(radio.schedule.held) }
+  held
 }

@@ -1082,6 +1082,11 @@ fn confirm_off(name: Str, id: Str) -> Reply {
   hydrologist().delete("/gauges/{name}/radio/{id}?is_off=true")
 }
 
+fn swapped_out(name: Str) -> List<Text> {
+  view = shown(name)
+  List.filled_by(view.int_at("swapped_out.size"), i => view.text_at("swapped_out.{i}"))
+}
+
 // Swaps the mill's radio, and returns the old one.
 fn Valley.swap_mill(edit self, is_off: Bool) -> FieldRadio {
   spare = FieldRadio.loaded("mill", swap_radio("mill", @mill.id, is_off))
@@ -1102,6 +1107,7 @@ test "a swap gives a gauge a new radio in the same slot, and revokes the old tok
     _ = valley.mill_calls(1_000)
     replaced = valley.swap_mill(is_off: true)
     expect valley.mill.instruction.slots == [0] and free_slots() == 718
+    expect swapped_out("mill").is_empty()
 
     start([])
     valley.mill.level_mm = 1_010
@@ -1132,7 +1138,7 @@ test "a gauge that's swapped in a rise is lost until its new radio's first readi
     valley.wait_until(monday(12h + 5m))
     expect flood_at("town") == (monday(17h), monday(23h))
 
-    _ = valley.swap_mill(is_off: true)
+    _ = valley.swap_mill(is_off: each(true, false))
     expect flood_at("town") == (monday(17h), wednesday(23h))
     expect listed_rises() == [("mill", monday(12h), wednesday(12h), true)]
     valley.mill_reports(1_000, monday(12h + 10m))
@@ -1194,6 +1200,110 @@ test "only a hydrologist swaps a radio, and only the gauge's present one" {
 
     expect swap_radio("town", valley.mill.id, true).text_at("error") == "other_radio"
     expect valley.mill.send().status() == 200
+  })
+}
+
+test "a radio that may still be on keeps its slots until it's confirmed off" {
+  with_server(() => {
+    var valley = Valley()
+    told = valley.mill_calls(2_600)
+    replaced = valley.swap_mill(is_off: false)
+    expect valley.mill.instruction.slots.size == 1 and free_slots() == 710
+
+    power_loss()
+    start([])
+    expect replaced.send().status() == 401 and swapped_out("mill") == [replaced.id]
+    faster = valley.mill_calls(2_600)
+    expect Set.of(told.slots + faster.slots).size == 16 and free_slots() == 703
+
+    radio = shown("mill").json_at("radio")
+    expect hydrologist().delete("/gauges/mill/radio/{replaced.id}").status() == 400
+    expect swap_radio("mill", replaced.id, true).text_at("error") == "other_radio"
+    expect confirm_off("town", replaced.id).text_at("error") == "other_radio"
+    expect confirm_off("mill", replaced.id).status() == 204
+    expect confirm_off("mill", replaced.id).text_at("error") == "other_radio"
+    expect swapped_out("mill").is_empty() and free_slots() == 711
+    expect shown("mill").json_at("radio") == radio and valley.mill.send().status() == 200
+  })
+}
+
+test "a swapped-out radio also keeps the slots that it was releasing" {
+  with_server(() => {
+    var valley = Valley.releasing()
+    replaced = valley.swap_mill(is_off: false)
+    expect free_slots() == 710 and shown("mill").json_at("radio.releasing") == "[]"
+    expect confirm_off("mill", replaced.id).status() == 204 and free_slots() == 718
+  })
+}
+
+test "swapped-out radios are listed oldest first, and each is confirmed off by itself" {
+  with_server(() => {
+    var valley = Valley()
+    ids = List.filled_by(3, _ => valley.swap_mill(is_off: false).id)
+    spare = valley.swap_mill(is_off: true)
+    expect valley.mill.instruction.slots == spare.instruction.slots
+    expect swapped_out("mill") == ids and free_slots() == 715
+    expect confirm_off("mill", ids[0]).status() == 204
+    expect swapped_out("mill") == ids[1..] and free_slots() == 716
+  })
+}
+
+test "a swapped-out radio outlasts its replacement, and keeps its gauge and the channel in use" {
+  with_server(() => {
+    expect set_channel(2, 60) == 200
+    add_gauges(["a", "b"])
+    first = FieldRadio("a")
+    expect swap_radio("a", first.id, false).json_at("slots") == "[1]" and switch_off("a") == 204
+    expect swapped_out("a") == [first.id] and swap_radio("a", first.id, true).status() == 404
+    expect hydrologist().delete("/gauges/a").text_at("error") == "in_use"
+    expect set_channel(3, 60) == 409
+
+    expect install("b").json_at("slots") == "[1]" and install("a").status() == 409
+    expect confirm_off("a", first.id).status() == 204 and confirm_off("a", first.id).status() == 404
+    expect install("a").json_at("slots") == "[0]"
+  })
+}
+
+test "a swap that's refused for lack of slots changes nothing" {
+  with_server(() => {
+    expect set_channel(8, 450) == 200
+    var valley = Valley()
+    told = valley.mill_calls(2_600)
+    paths = ["/gauges", "/rises", "/channel"]
+    before = paths.map(path => forecaster().get(path).body)
+
+    query = each("", "?is_off=false")
+    refusal = hydrologist().post("/gauges/mill/radio/{valley.mill.id}/swap{query}", "")
+    expect refusal.status() == 409 and refusal.text_at("error") == "channel_full"
+    for is_restarted in [false, true] {
+      if is_restarted { start([]) }
+      expect paths.map(path => forecaster().get(path).body) == before
+    }
+
+    expect valley.mill_calls(2_600) == told
+  })
+}
+
+test "a calm gauge's spare can't take a slot that a flood needs, but can take over its own" {
+  with_server(() => {
+    expect set_channel(17, 225) == 200
+    var radios = chain(["a", "b"], 10) + chain(["calm"], 10)
+    expect radios[0].see_rise() == 8 and free_slots() == 7
+    expect swap_radio("calm", radios[2].id, false).text_at("error") == "channel_full"
+    expect swap_radio("calm", radios[2].id, true).status() == 201 and radios[1].call() == 8
+  })
+}
+
+test "a calm gauge's new radio takes over its extra slots, and gives them back to a flood" {
+  with_server(() => {
+    expect set_channel(10, 360) == 200
+    var radios = chain(["silent", "covering"], 60) + chain(["flooded"], 60)
+    wait(3h)
+    expect radios[1].call() == 4 and radios[2].see_rise() == 5
+
+    var spare = FieldRadio.loaded("covering", swap_radio("covering", radios[1].id, true))
+    expect spare.instruction.slots == radios[1].instruction.slots and radios[2].call() == 5
+    expect spare.call() == 1 and spare.call() == 1 and radios[2].call() == 8
   })
 }
 
@@ -1301,7 +1411,8 @@ fn set_up_stretch(name: Str) -> Customer {
   var radios = chain([upper, lower], 60)
   add_gauges([spare])
   expect install(spare).status() == 201 and switch_off(spare) == 204
-  expect install(spare).status() == 201
+  var id = FieldRadio(spare).id
+  for is_off in [true, false] { id = swap_radio(spare, id, is_off).text_at("id") }
   _ = radios[0].see_rise()
   expect hydrologist()
       .put("/gauges/{upper}/strikes/ice", strike_body(Clock.now() + 1m, none))

@@ -73,22 +73,40 @@ fn present_radio(gauge: Gauge, id: Str) -> Radio {
 // Takes a hydrologist's word that a radio is off, which frees its slots.
 pub fn remove_radio(edit state: State, name: Name, id: Str) {
   var gauge = error.found(state.gauges.get(name))
-  gauge.confirmed_off = present_radio(gauge, id).id
-  gauge.radio = none
+  if gauge.swapped_out.find_where(radio => radio.id == id) is some(position) {
+    _ = gauge.swapped_out.remove(position)
+  } else {
+    _ = present_radio(gauge, id)
+    gauge.radio = none
+  }
+
+  gauge.confirmed_off = id
   state.gauges.put(name, gauge)
 }
 
-// Gives the gauge a new radio in place of one that's off, and returns its first instruction.
+// Gives the gauge a new radio in place of its present one, and returns its first instruction.
 pub fn swap_radio(
   edit state: State,
   name: Name,
   old_id: Str,
+  is_off: Bool,
   id: Str,
   token_hash: Str,
   now: Moment,
 ) -> Instruction {
   var gauge = error.found(state.gauges.get(name))
-  schedule = present_radio(gauge, old_id).schedule.handed_over()
+  replaced = present_radio(gauge, old_id)
+
+  // A radio that's still on may send in any slot that it holds, so the new one can have none of
+  // them.
+  if not is_off {
+    gauge.swapped_out.push(replaced.swapped_out())
+    gauge.radio = none
+    state.gauges.put(name, gauge)
+    return install_radio(edit state, name, id, token_hash, now)
+  }
+
+  schedule = replaced.schedule.handed_over()
   gauge.confirmed_off = old_id
   gauge.radio = Radio { id, token_hash, schedule, installed_at: now }
   state.gauges.put(name, gauge)

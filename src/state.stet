@@ -34,12 +34,12 @@ pub data GaugeIndexes {
 
 GaugeIndexes is store.Indexes<Name, Gauge> {
   fn add_keys(edit self, _name: Name, gauge: Gauge) {
+    // The store refuses any change that would give one slot to two gauges.
+    for slot in gauge.held_slots() { @slot.add_unique(slot) }
+
     radio = gauge.radio else return
     @radio.add_unique(radio.id)
     @token_hash.add_unique(radio.token_hash)
-
-    // The store refuses any change that would give one slot to two gauges.
-    for slot in radio.schedule.held { @slot.add_unique(slot) }
   }
 }
 
@@ -152,6 +152,21 @@ fn releases_are_confirmed(before: Schedule, after: Schedule) -> Bool {
   in_use.all(slot => after.held.has(slot))
 }
 
+// Whether each of a gauge's radios keeps its slots, other than one that's confirmed off. A radio
+// that's gone can't confirm anything itself.
+fn radios_keep_slots(before: Gauge, after: Gauge) -> Bool {
+  var waiting = before.swapped_out
+  if before.radio is some(old_radio) {
+    is_kept = after.radio is some(new_radio)
+      and new_radio.id == old_radio.id
+      and releases_are_confirmed(old_radio.schedule, new_radio.schedule)
+
+    if not is_kept { waiting.push(old_radio.swapped_out()) }
+  }
+
+  waiting.all(radio => after.confirmed_off == radio.id or after.swapped_out.has(radio))
+}
+
 pub State is saved_state.Stored {
   // A radio may be removed while its call is on the way.
   fn check_caller(self, user: saved_state.AppUser, _now: Moment) {
@@ -166,13 +181,9 @@ pub State is saved_state.Stored {
     // A new table won't compile until it's listed here. Give it a rule, or write `name: _`.
     State { channel, gauges, reaches, readings: _, strikes } = after
 
-    // A radio that's gone can't confirm anything, so a hydrologist has to have said that it's off.
     only_confirmed = gauges.all_changes(before.gauges, (_, old_gauge, new_gauge) => {
-      old_radio = old_gauge?.radio else return true
-      if new_gauge?.confirmed_off == old_radio.id { return true }
-      new_radio = new_gauge?.radio else return false
-      new_radio.id == old_radio.id
-        and releases_are_confirmed(old_radio.schedule, new_radio.schedule)
+      was = old_gauge else return true
+      if new_gauge is some(gauge) { radios_keep_slots(was, gauge) } else { not was.has_any_radio() }
     })
 
     kept_slots = tx.keeps_rule("a slot is held until its release is confirmed", only_confirmed)

@@ -64,6 +64,7 @@ data GaugeView {
   urgency: Urgency,
   flood: FloodView?,
   radio: RadioView?,
+  swapped_out: List<Text>,
 }
 
 GaugeView is Json { writes_null = true }
@@ -81,6 +82,7 @@ fn views(state: State, now: Moment) -> List<GaugeView> {
       clears: flood.clears,
     }),
     radio: radio_view(here, state.channel, now),
+    swapped_out: here.gauge.swapped_out.map(radio => radio.id),
   })
 }
 
@@ -114,7 +116,7 @@ fn put(by: Hydrologist, request: Request, name: Name, sent: Description) -> Resp
 fn remove(by: Hydrologist, request: Request, name: Name) -> Response {
   database.write(request, by.caller, (state, _) => {
     gauge = error.found(state.gauges.get(name))
-    is_in_use = gauge.radio is not none
+    is_in_use = gauge.has_any_radio()
       or state.reaches.all().keys().any(((from, to)) => from == name or to == name)
       or state.readings.all().under(name).limit(1).count() > 0
       or state.strikes.all().under(name).limit(1).count() > 0

@@ -73,12 +73,8 @@ fn install(by: Hydrologist, request: Request, name: Name) -> Response {
 data Removal is http.Query { is_off: Bool = false }
 
 fn swap(by: Hydrologist, request: Request, name: Name, id: Str, removal: Removal) -> Response {
-  if not removal.is_off {
-    fail error.bad_request("Confirm that the radio is off, with ?is_off=true.", code: "unconfirmed")
-  }
-
   issue_radio(by, request, (state, new_id, token_hash, now) => {
-    pacing.swap_radio(edit state, name, id, new_id, token_hash, now)
+    pacing.swap_radio(edit state, name, id, removal.is_off, new_id, token_hash, now)
   })
 }
 
