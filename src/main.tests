@@ -1307,6 +1307,52 @@ test "a calm gauge's new radio takes over its extra slots, and gives them back t
   })
 }
 
+// This runs many times, with a crash, a power failure or a bad disk at each write in turn.
+test "whatever fails, of two swaps and a call at once, no two radios that may be on share a slot" {
+  with_server(() => {
+    expect set_channel(12, 300) == 200
+    add_gauges(["mill"])
+    var mill = FieldRadio("mill")
+    _ = mill.call()
+    mill.level_mm += 1_000
+
+    replies = simulate(() => tasks.map_index(3, i => {
+      if i == 2 { mill.send() } else { swap_radio("mill", mill.id, is_off: i == 0) }
+    }))
+
+    present = shown("mill").text_at("radio.id")
+    for swap in replies[..2] {
+      if swap.end is not :status(201) { continue }
+      expect swap.text_at("id") == present
+      expect swap.json_at("slots") == shown("mill").json_at("radio.slots")
+    }
+
+    if replies[2].end is :status(200) { mill.instruction = instruction_in(replies[2]) }
+    expect mill.send().status() == if present == mill.id { 200 } else { 401 }
+    if replies[0].end is :status(201) { expect swapped_out("mill").is_empty() }
+    if replies[1].end is :status(201) {
+      expect swapped_out("mill") == [mill.id]
+      var spare = FieldRadio.loaded("mill", replies[1])
+      _ = spare.see_rise()
+      expect not spare.instruction.slots.any(slot => mill.instruction.slots.has(slot))
+    }
+  })
+}
+
+// The release before swaps wrote these. They have the valley's two radios, and one reading.
+const data_before_swaps = embed "../test/before_swaps/"
+
+test "a radio that an earlier release saved can be swapped" {
+  paths = data_before_swaps.map(((name, _)) => "data/{name}")
+  files = List.filled_by(paths.size, i => (paths[i][..], data_before_swaps[i].1))
+  scenarios.run(main, settings: tokens, files: files, () => {
+    expect swapped_out("mill").is_empty() and swapped_out("town").is_empty()
+    swap = swap_radio("mill", shown("mill").text_at("radio.id"), true)
+    expect swap.status() == 201 and swap.json_at("slots") == "[0]"
+    expect forecaster().get("/gauges/mill/readings").int_at("readings.0.level_mm") == 1_000
+  })
+}
+
 // The server, on data as a release that kept no terms with its readings would have left it.
 fn main_on_old_readings() -> u8 {
   forget_terms() catch e { panic("the store didn't open: {e}") }
