@@ -12,14 +12,15 @@ pub const flood_level_mm = 1_000
 pub data Link { from: Spot, to: Spot, minutes: Int }
 
 pub data FieldRadio {
+  id: Text,
   heard: Instruction,
   unconfirmed: List<Instruction>,  // the last that it confirmed, and all that were sent since
   last_call: Moment,
   battery_percent: Int = 90,
 }
 
-pub fn FieldRadio.new(first: Instruction, now: Moment) -> FieldRadio {
-  FieldRadio { heard: first, unconfirmed: [first], last_call: now }
+pub fn FieldRadio.new(id: Str, first: Instruction, now: Moment) -> FieldRadio {
+  FieldRadio { id, heard: first, unconfirmed: [first], last_call: now }
 }
 
 pub fn FieldRadio.last_sent(self) -> Instruction { @unconfirmed[@unconfirmed.size - 1] }
@@ -62,6 +63,7 @@ pub data Sighting { began: Moment, seen: Moment, ended: Moment? = none }
 
 pub data Site {
   radio: FieldRadio? = none,
+  swapped_out: List<FieldRadio> = [],  // These may still be on.
   samples: List<Sample> = [],
   strikes: Map<Text, (Moment, Moment?)> = Map(),  // from and through, by label
   sightings: List<Sighting> = [],
@@ -116,6 +118,21 @@ pub fn Field.ways(self, from: Spot, to: Spot) -> List<Int> {
   }
 
   times
+}
+
+// The slots that each radio may be sending in, whether or not it has been swapped out.
+pub fn Field.slots_on_air(self) -> List<Int> {
+  radios = @sites.flat_map(site => site.swapped_out) + @sites.filter_map(site => site.radio)
+  radios.flat_map(radio => radio.held().keys())
+}
+
+pub fn Field.free(self) -> Int { @slot_count - @slots_on_air().size }
+
+// Takes the site's radio out of service, and returns it.
+pub fn Field.retire(edit self, spot: Spot) -> FieldRadio? {
+  radio = try @sites[spot].radio.take()
+  @sites[spot].was_switched_off = true
+  radio
 }
 
 fn Field.is_unheard(self, spot: Spot) -> Bool { @sites[spot].was_switched_off or @is_silent(spot) }

@@ -5,7 +5,7 @@ import random
 import ./field {
   Field, FieldRadio, flood_level_mm, Link, rise_mm, Site, site_count, Spot, Standing,
 }
-import ./gauge { Gauge, Thresholds }
+import ./gauge { Thresholds }
 import ./levels
 import ./strike { Span, Strike }
 import ./striking
@@ -23,7 +23,7 @@ const usual_reaches: List<(Spot, Spot, Int)> = [
 // These may join the two rivers, make an island or shorten a reach.
 type MoreReaches = List<(Spot, Spot, u8)> where it.size <= 3
 
-type World { state: State, field: Field, calls: Int = 0 }
+type World { state: State, field: Field, calls: Int = 0, ids: Int = 0 }
 
 fn World.new(slot_count: Int, slot_time: Duration, more_reaches: MoreReaches) -> World {
   var state = State { channel: Channel { slot_count, slot_seconds: slot_time.seconds() } }
@@ -49,9 +49,8 @@ fn World.new(slot_count: Int, slot_time: Duration, more_reaches: MoreReaches) ->
   World { state, field }
 }
 
-fn World.install(edit self, spot: Spot) {
-  others = @field.standings()
-  free = @field.slot_count - others.sum(other => other.held)
+fn Field.has_room_at(self, spot: Spot) -> Bool {
+  others = @standings()
   for_floods = others.sum(other => if other.urgency is :calm { 0 } else { 8 - other.held })
   awaited = others.sum(other => if other.urgency is :flood and not other.is_silent {
     8 - other.held
@@ -59,18 +58,26 @@ fn World.install(edit self, spot: Spot) {
     0
   })
 
-  has_room = match @field.urgency(spot) {
-    :flood => free > 0
-    :watch => free > awaited
-    :calm => free > for_floods
+  match @urgency(spot) {
+    :flood => @free() > 0
+    :watch => @free() > awaited
+    :calm => @free() > for_floods
   }
+}
 
-  is_allowed = has_room and @field.sites[spot].radio is none
+fn World.new_id(edit self) -> Text {
+  @ids += 1
+  "radio:{@ids}"
+}
+
+fn World.install(edit self, spot: Spot) {
+  is_allowed = @field.has_room_at(spot) and @field.sites[spot].radio is none
+  id = @new_id()
   first = install_radio(
     edit @state,
     "{spot}",
-    "{spot}",
-    "{spot}",
+    id,
+    id,
     @field.now,
   ) catch error.Error { status: 409, .. } {
     expect not is_allowed
@@ -78,13 +85,44 @@ fn World.install(edit self, spot: Spot) {
   }
 
   expect is_allowed
-  @field.sites[spot].radio = FieldRadio(first, @field.now)
+  @field.sites[spot].radio = FieldRadio(id, first, @field.now)
 }
 
 fn World.switch_off(edit self, spot: Spot) {
-  expect @state.gauges.update("{spot}", gauge => { gauge.radio = none })
-  @field.sites[spot].radio = none
-  @field.sites[spot].was_switched_off = true
+  radio = @field.retire(spot) else return
+  remove_radio(edit @state, "{spot}", radio.id)
+}
+
+fn World.swap(edit self, spot: Spot, is_off: Bool) {
+  var field = @field, state = copy @state  // A request that's refused saves nothing.
+  replaced = field.retire(spot) else return
+  if not is_off { field.sites[spot].swapped_out.push(replaced) }
+  is_allowed = is_off or field.has_room_at(spot)
+  id = @new_id()
+  first = swap_radio(
+    edit state,
+    "{spot}",
+    replaced.id,
+    is_off,
+    id,
+    id,
+    field.now,
+  ) catch error.Error { status: 409, .. } {
+    expect not is_allowed
+    return
+  }
+
+  expect is_allowed and first.number == 1
+  expect if is_off { first.slots == replaced.last_sent().slots } else { first.slots.size == 1 }
+  field.sites[spot].radio = FieldRadio(id, first, field.now)
+  @field = field
+  @state = state
+}
+
+fn World.switch_off_swapped(edit self, spot: Spot, choice: u8) {
+  edit waiting = @field.sites[spot].swapped_out
+  if waiting.is_empty() { return }
+  remove_radio(edit @state, "{spot}", waiting.remove(Int(choice) % waiting.size).id)
 }
 
 // With only a few labels, strikes are often replaced and undone.
@@ -136,7 +174,8 @@ fn World.check_pace(self, spot: Spot, pace: Int) {
   all = @field.standings()
   caller = all.first_where(each => each.spot == spot) else panic("the caller has a radio")
   others = all.filter(each => each.spot != spot)
-  free = @field.slot_count - all.sum(each => each.held)
+  free = @field.free()
+  shared = free + all.sum(each => each.held)  // Swapped-out radios have the rest.
 
   // Rules 5 and 6: it gets the pace that it wants, if there are slots for it.
   for_rivals = others.sum(other => {
@@ -155,16 +194,16 @@ fn World.check_pace(self, spot: Spot, pace: Int) {
   })
 
   if caller.urgency is :calm {
-    expect pace <= caller.wanted and (pace == 1 or pace + for_floods <= @field.slot_count)
+    expect pace <= caller.wanted and (pace == 1 or pace + for_floods <= shared)
   } else {
     expect pace <= max(caller.wanted, caller.held)
-    expect pace >= min(caller.held, @field.slot_count - for_floods)
+    expect pace >= min(caller.held, shared - for_floods)
   }
 
   // If every gauge in a flood's path could have had 8 before this call, they still can.
   for_crest = others.sum(other => if other.urgency is :calm { other.held } else { 8 })
-  if caller.urgency is :calm and caller.held + for_crest <= @field.slot_count {
-    expect pace + for_crest <= @field.slot_count
+  if caller.urgency is :calm and caller.held + for_crest <= shared {
+    expect pace + for_crest <= shared
   }
 }
 
@@ -183,18 +222,17 @@ fn World.check_lost_gauges(self) {
 
 fn World.check_rules(self) {
   @check_lost_gauges()
-  var in_use = Set<Int>()
   for spot, outlook in survey(@state, @field.now) {
     expect outlook.flood.map(flood => max(flood.arrives, @field.now)) == @field.flood_due(spot)
     expect outlook.urgency == @field.urgency(spot)
     expect outlook.is_silent == @field.is_silent(spot)
     expect outlook.is_covering == @field.is_covering(spot)
-
-    radio = @field.sites[spot].radio else continue
-    slots = radio.held()
-    expect not in_use.has_any(slots) and slots.all(slot => slot < @field.slot_count)
-    in_use.add_all(slots)
+    expect outlook.gauge.swapped_out.map(radio => radio.id)
+      == @field.sites[spot].swapped_out.map(radio => radio.id)
   }
+
+  in_use = @field.slots_on_air()
+  expect Set.of(in_use).size == in_use.size and in_use.all(slot => slot < @field.slot_count)
 
   // The slots are shared out on the same facts that the field has.
   demands = survey(@state, @field.now).filter_map(outlook => outlook.demand())
@@ -220,6 +258,8 @@ type Step =
   | pass_hours(Hours)
   | install(Spot)
   | switch_off(Spot)
+  | swap(spot: Spot, is_off: Bool)
+  | switch_off_swapped(spot: Spot, choice: u8)
   | strike(spot: Spot, label: Label, age: u8, minutes: u8?)
   | undo(Spot, Label)
 
@@ -238,6 +278,8 @@ fn run_steps(slot_count: FewSlots, more_reaches: MoreReaches, steps: [Step]) {
       :pass_hours(hours) => world.field.now += 1h * hours
       :install(spot) => world.install(spot)
       :switch_off(spot) => world.switch_off(spot)
+      :swap(spot, is_off) => world.swap(spot, is_off)
+      :switch_off_swapped(spot, choice) => world.switch_off_swapped(spot, choice)
       :strike(spot, label, age, minutes) => world.strike(spot, label, age, minutes)
       :undo(spot, label) => world.undo(spot, label)
     }
@@ -308,6 +350,29 @@ test "the rules hold through days in which strikes are made, replaced and undone
       11..=13 => :strike(spot, label, u8(rng.below(6)), minutes)
       14..=16 => :undo(spot, label)
       else => :call(spot, Water.all[rng.below(Water.all.size)], 20, rng.below(2) > 0)
+    })
+  }
+
+  run_steps(8 + rng.below(25), more_reaches, steps)
+}
+
+test "the rules hold through days in which radios are swapped, and switched off later" (
+  more_reaches: MoreReaches,
+  seed: u64,
+) {
+  var rng = random.new(seed), steps = List<Step>()
+  for _ in 0..120 {
+    spot = rng.below(4)
+    water = if rng.below(8) == 0 { Water.all[rng.below(Water.all.size)] } else { :low }
+    steps.push(match rng.below(30) {
+      0 => :switch_off(spot)
+      1..=2 => :install(spot)
+      3..=8 => :swap(spot, rng.below(2) == 0)
+      9..=11 => :switch_off_swapped(spot, u8(rng.below(4)))
+      12 => :pass_hours(rng.below(60))
+      13..=15 => :pass_minutes(u8(rng.below(120)))
+      16 => :all_call_but(spot)
+      else => :call(spot, water, 20, rng.below(4) > 0)
     })
   }
 
