@@ -164,7 +164,8 @@ fn radios_keep_slots(before: Gauge, after: Gauge) -> Bool {
     if not is_kept { waiting.push(old_radio.swapped_out()) }
   }
 
-  waiting.all(radio => after.confirmed_off == radio.id or after.swapped_out.has(radio))
+  still_waiting = Set.of(after.swapped_out)
+  waiting.all(radio => after.confirmed_off == radio.id or still_waiting.has(radio))
 }
 
 pub State is saved_state.Stored {

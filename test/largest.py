@@ -87,34 +87,50 @@ def strike_out_top_gauge():
     assert call("GET", "/rises")["rises"] == before
 
 
-server = start()
-try:
-    describe_river()
-    radios = [call("POST", f"/gauges/{name}/radio", status=201) for name in NAMES]
+def swap_on_full_channel(radios, told):
+    """Swaps every radio while no slot is free, and returns the new ones."""
+    paths = [f"/gauges/{name}/radio/{radio['id']}/swap" for name, radio in zip(NAMES, radios)]
+    assert call("POST", paths[0], status=409)["error"] == "channel_full"
+    spares = [call("POST", f"{path}?is_off=true", status=201) for path in paths]
+    assert [spare["slots"] for spare in spares] == told
+    return spares
 
-    began = time.monotonic()
-    with ThreadPoolExecutor(4) as pool:
-        told = list(pool.map(report_flood, radios))
-    print(f"{GAUGES} check-ins took {time.monotonic() - began:.1f} s")
 
-    # Every slot is in use, and none twice.
-    assert sorted(slot for slots in told for slot in slots) == list(range(SLOTS))
-
-    server.kill()
-    server.wait()
+def main():
     server = start()
-    assert [gauge["radio"]["slots"] for gauge in call("GET", "/gauges")["gauges"]] == told
-    assert len(call("GET", f"/gauges/{NAMES[-1]}/readings?limit=1000")["readings"]) == 1
+    try:
+        describe_river()
+        radios = [call("POST", f"/gauges/{name}/radio", status=201) for name in NAMES]
 
-    # Once every gauge is lost, each one's flood clears 48 hours later.
-    before = flood_ends()
-    for name, radio in zip(NAMES, radios):
-        call("DELETE", f"/gauges/{name}/radio/{radio['id']}?is_off=true", status=204)
-    assert flood_ends() == [end + timedelta(hours=48) for end in before]
+        began = time.monotonic()
+        with ThreadPoolExecutor(4) as pool:
+            told = list(pool.map(report_flood, radios))
+        print(f"{GAUGES} check-ins took {time.monotonic() - began:.1f} s")
 
-    strike_out_top_gauge()
+        # Every slot is in use, and none twice.
+        assert sorted(slot for slots in told for slot in slots) == list(range(SLOTS))
 
-    server.terminate()
-    assert server.wait(20) == 0, "the server didn't stop cleanly"
-finally:
-    server.kill()
+        server.kill()
+        server.wait()
+        server = start()
+        assert [gauge["radio"]["slots"] for gauge in call("GET", "/gauges")["gauges"]] == told
+        assert len(call("GET", f"/gauges/{NAMES[-1]}/readings?limit=1000")["readings"]) == 1
+
+        # Once every gauge is lost, each one's flood clears 48 hours later.
+        before = flood_ends()
+        radios = swap_on_full_channel(radios, told)
+        assert flood_ends() == [end + timedelta(hours=48) for end in before]
+        for name, radio in zip(NAMES, radios):
+            call("DELETE", f"/gauges/{name}/radio/{radio['id']}?is_off=true", status=204)
+        assert flood_ends() == [end + timedelta(hours=48) for end in before]
+
+        strike_out_top_gauge()
+
+        server.terminate()
+        assert server.wait(20) == 0, "the server didn't stop cleanly"
+    finally:
+        server.kill()
+
+
+if __name__ == "__main__":
+    main()
