@@ -124,6 +124,14 @@ pub fn Gauge.has_any_radio(self) -> Bool { @radio is not none or not @swapped_ou
 
 // Every slot that one of its radios may be using.
 pub fn Gauge.held_slots(self) -> List<Slot> {
+  claim every radio in @swapped_out {
+    every slot in radio.held { result.has(slot) }
+  }
+
+  claim if @radio is some(radio) {
+    every slot in radio.schedule.held { result.has(slot) }
+  }
+
   var held = @swapped_out.flat_map(radio => radio.held)
   if @radio is some(radio) { held.extend(radio.schedule.held) }
   held

@@ -37,6 +37,7 @@ pub fn record(edit state: State, name: Name, reading: Reading, id: Str) {
   // It leaves every radio, and so every slot, as it was.
   claim every each: Name {
     state.gauges.row(each)?.radio == (old state).gauges.row(each)?.radio
+      and state.gauges.row(each)?.swapped_out == (old state).gauges.row(each)?.swapped_out
   }
 
   var gauge = state.gauges.get(name) else panic("the caller's gauge exists")
@@ -145,6 +146,7 @@ pub fn judge_old_readings(edit state: State) {
   // It leaves every radio, and so every slot, as it was.
   claim every name: Name {
     state.gauges.row(name)?.radio == (old state).gauges.row(name)?.radio
+      and state.gauges.row(name)?.swapped_out == (old state).gauges.row(name)?.swapped_out
   }
 
   for name in unjudged_gauges(state) {

@@ -37,7 +37,7 @@ pub fn install_radio(
 ) -> Instruction {
   claim if (old state).shares_no_slot() { state.shares_no_slot() }
   claim if succeeds {
-    result.slots.size == 1 and every slot in result.slots { state.holds(name, slot) }
+    result.slots.size == 1 and every slot in result.slots { state.radio_holds(name, slot) }
   }
 
   var gauge = error.found(state.gauges.get(name))
@@ -72,6 +72,13 @@ fn present_radio(gauge: Gauge, id: Str) -> Radio {
 
 // Takes a hydrologist's word that a radio is off, which frees its slots.
 pub fn remove_radio(edit state: State, name: Name, id: Str) {
+  claim if (old state).shares_no_slot() { state.shares_no_slot() }
+
+  // Word about a swapped-out radio is always taken, and leaves any newer radio as it is.
+  claim if (old state).gauges.row(name) is some(was) and was.swapped_out.any(it => it.id == id) {
+    succeeds and state.gauges.row(name)?.radio == was.radio
+  }
+
   var gauge = error.found(state.gauges.get(name))
   if gauge.swapped_out.find_where(radio => radio.id == id) is some(position) {
     _ = gauge.swapped_out.remove(position)
@@ -94,6 +101,39 @@ pub fn swap_radio(
   token_hash: Str,
   now: Moment,
 ) -> Instruction {
+  spec was = (old state).gauges.row(name)?.radio
+
+  claim if (old state).shares_no_slot() { state.shares_no_slot() }
+  claim if succeeds {
+    result.slots.size >= 1 and every slot in result.slots { state.radio_holds(name, slot) }
+  }
+
+  // It replaces only the radio that's named, and by one that has yet to call.
+  claim if succeeds {
+    was?.id == old_id
+      and state.gauges.row(name)?.radio is some(saved)
+      and saved.token_hash == token_hash
+      and saved.latest is none
+  }
+
+  // A radio that's off can always be swapped, and the gauge keeps its pace.
+  claim if is_off and was is some(radio) and radio.id == old_id {
+    succeeds and result.number == 1 and is_permutation(result.slots, radio.schedule.slots())
+  }
+
+  // One that may still be on loses no slot, and the new one has none that anybody was using.
+  claim if succeeds and not is_off {
+    every slot: Slot {
+      if (old state).holds(name, slot) { state.swapped_out_holds(name, slot) }
+    }
+  }
+
+  claim if succeeds and not is_off {
+    every anyone: Name {
+      every slot in result.slots { not (old state).holds(anyone, slot) }
+    }
+  }
+
   var gauge = error.found(state.gauges.get(name))
   replaced = present_radio(gauge, old_id)
 
@@ -117,7 +157,7 @@ pub fn swap_radio(
 pub fn check_in(edit state: State, name: Name, reading: Reading, following: Int) -> Instruction {
   claim if (old state).shares_no_slot() { state.shares_no_slot() }
   claim if succeeds {
-    result.slots.size >= 1 and every slot in result.slots { state.holds(name, slot) }
+    result.slots.size >= 1 and every slot in result.slots { state.radio_holds(name, slot) }
   }
 
   // The reply is the instruction that was saved, so its number means the same at both ends.
@@ -135,7 +175,7 @@ pub fn check_in(edit state: State, name: Name, reading: Reading, following: Int)
   // A slot is let go only if the radio says that it's following the latest instruction, and that
   // leaves the slot out.
   claim every slot: Slot {
-    if (old state).holds(name, slot) and not state.holds(name, slot) {
+    if (old state).radio_holds(name, slot) and not state.radio_holds(name, slot) {
       (old state).gauges.row(name)?.radio is some(was)
         and following == was.schedule.issued
         and not was.schedule.slots().has(slot)

@@ -44,15 +44,26 @@ GaugeIndexes is store.Indexes<Name, Gauge> {
 }
 
 // Whether the gauge's radio has been given the slot, and hasn't confirmed its release.
-pub spec fn State.holds(self, name: Name, slot: Slot) -> Bool {
+pub spec fn State.radio_holds(self, name: Name, slot: Slot) -> Bool {
   @gauges.row(name) is some(gauge) and gauge.radio is some(radio) and radio.schedule.held.has(slot)
 }
 
+// Whether a radio that was swapped out of the gauge may still be sending in the slot.
+pub spec fn State.swapped_out_holds(self, name: Name, slot: Slot) -> Bool {
+  @gauges.row(name) is some(gauge) and any radio in gauge.swapped_out { radio.held.has(slot) }
+}
+
+pub spec fn State.holds(self, name: Name, slot: Slot) -> Bool {
+  @radio_holds(name, slot) or @swapped_out_holds(name, slot)
+}
+
+// No two gauges share a slot, and no radio shares one with a radio that was swapped out.
 pub spec fn State.shares_no_slot(self) -> Bool {
   every one: Name {
     every other: Name {
       every slot: Slot {
-        if @holds(one, slot) and @holds(other, slot) { one == other }
+        (if @holds(one, slot) and @holds(other, slot) { one == other })
+          and not (@radio_holds(one, slot) and @swapped_out_holds(other, slot))
       }
     }
   }
