@@ -1,5 +1,5 @@
 # Flood gauges
-An HTTP service that tells river gauges how often to report over a narrow radio channel. It projects each rise downstream, and speeds up the gauges there before the water arrives. When a gauge falls silent, its neighbors report more often. Hydrologists can strike out bad readings.
+An HTTP service that tells river gauges how often to report over a narrow radio channel. It projects each rise downstream, and speeds up the gauges there before the water arrives. When a gauge falls silent, its neighbors report more often. Hydrologists can strike out bad readings, and swap a gauge's radio in one request.
 
 ## Running it
     stet build
@@ -30,9 +30,20 @@ If the bad reading was too low, strike that one, and not the good one after it t
 
 **Readings that were saved before the release with strikes can't be struck,** since their thresholds weren't kept. A span that holds one gets 409 `too_old`. They're still compared with, and their rises stay. That earlier release refuses data that this one has written, so take a backup before upgrading.
 
-**Replacing a radio on a full channel may be refused.** Once the old one is confirmed off, other gauges may take its slots, and nobody is slowed to make room. The new one then gets 409 `channel_full`, so try again when some have been released. `GET /channel` shows how many are free.
+**To swap a radio,** turn the old one off, and say so. The reply has a new `id`, `token` and instruction 1, with the slots of the old radio's latest instruction. So the gauge keeps its pace, even on a full channel:
 
-**After restoring a backup,** switch off and reinstall each radio whose instruction has changed since the backup was taken, or all of them if you can't tell. That means turning it off in the field, confirming that it's off, and loading a new token and instruction. Until then, its check-ins get 409 `unknown_instruction`, and its newer slots can be given to others while it's using them. Do the same for a radio that was installed since, which gets 401, and confirm again any switch-off that the backup doesn't have.
+    radio_id() { api $TOKEN GET /gauges/$1 | sed 's/.*"id":"\([^"]*\)".*/\1/'; }
+    api $TOKEN POST "/gauges/mill/radio/$(radio_id mill)/swap?is_off=true"
+
+To load a spare before driving out, leave out `is_off`, and confirm it once the old radio is off. Until then, its id is in the gauge's `swapped_out`:
+
+    OLD=$(radio_id mill)
+    api $TOKEN POST /gauges/mill/radio/$OLD/swap
+    api $TOKEN DELETE "/gauges/mill/radio/$OLD?is_off=true"
+
+**The old token gets 401 at once, so the gauge reports nothing until the spare is in place.** The old radio may still be sending, so it keeps all of its slots until it's confirmed off. The spare starts with one free slot, and speeds up at its first call if there's room. If there's none for it, the swap gets 409 `channel_full` and changes nothing. So in a flood, swap on site with `is_off=true`. The release before swaps refuses data that this one has written, so take a backup before upgrading.
+
+**After restoring a backup,** switch off and reinstall each radio whose instruction has changed since the backup was taken, or all of them if you can't tell. That means turning it off in the field, confirming that it's off, and loading a new token and instruction. Until then, its check-ins get 409 `unknown_instruction`, and its newer slots can be given to others while it's using them. Do the same for a radio that was installed or swapped in since, which gets 401, and confirm again any switch-off that the backup doesn't have.
 
 ## Routes
 Hydrologists may use every route but `POST /check-ins`, which is the only one for radios. Forecasters may use those that `GET`.
@@ -40,17 +51,18 @@ Hydrologists may use every route but `POST /check-ins`, which is the only one fo
 | Route | What it does |
 |-|-|
 | `PUT /gauges/:name` | Adds a gauge, or replaces its thresholds: `rise_mm` (300 by default) and an optional `flood_level_mm` |
-| `GET /gauges`, `GET /gauges/:name` | Shows the next flood there, and the radio's `id`, latest reading, slots and next call |
-| `DELETE /gauges/:name` | Removes a gauge that has no radio, reaches, readings or strikes |
+| `GET /gauges`, `GET /gauges/:name` | Shows the next flood there, the radio's `id`, latest reading, slots and next call, and the ids that are `swapped_out`, oldest first |
+| `DELETE /gauges/:name` | Removes a gauge that has no radio, swapped-out radios, reaches, readings or strikes |
 | `GET /gauges/:name/readings` | Lists up to `limit` readings, newest first, each with `is_struck`. For more, pass the reply's `next` as `from` |
 | `PUT /gauges/:name/strikes/:label` | Strikes out the readings from `from` through an optional `through`, for a `reason` of 1 to 200 characters. It adds the strike or replaces it, and a gauge may have 1,000 |
 | `GET /gauges/:name/strikes`, `DELETE /gauges/:name/strikes/:label` | Lists the strikes, each with the hydrologist that it was last put `by`, or undoes one |
 | `GET /rises` | Lists every rise that has yet to clear some gauge, by `began` and then `source`. A flood's `clears` is reckoned from its `until`, and `is_lost` says whether its gauge is lost in it |
 | `PUT /reaches/:from/:to` | Says that water flows from one gauge to another in `travel_minutes`. Branches may join and split, but not loop |
 | `GET /reaches`, `DELETE /reaches/:from/:to` | Lists the reaches, or removes one |
-| `GET /channel`, `PUT /channel` | Shows the channel, or sets `slot_count` and `slot_seconds` while it has no radios |
+| `GET /channel`, `PUT /channel` | Shows the channel, or sets `slot_count` and `slot_seconds` while it has no radios, even swapped-out ones |
 | `POST /gauges/:name/radio` | Returns a `token`, shown only once, and a first instruction. Load both into the radio, and label it with the reply's `id` |
-| `DELETE /gauges/:name/radio/:id?is_off=true` | Confirms that this radio is off for good, which frees its slots and revokes its token. If the gauge has another by now, that stays, and the reply is 409 `other_radio` |
+| `POST /gauges/:name/radio/:id/swap` | Replaces this radio, revokes its token, and replies as installing one does. `?is_off=true` confirms that it's off. If it isn't the gauge's present radio, the reply is 409 `other_radio` |
+| `DELETE /gauges/:name/radio/:id?is_off=true` | Confirms that this radio, present or swapped out, is off for good, which frees its slots and revokes its token. Any other radio stays. If the id is neither and the gauge has a radio, the reply is 409 `other_radio` |
 | `POST /check-ins` | Takes `level_mm`, `battery_percent` and `following`, and returns an instruction |
 
 ## What a radio has to do
@@ -70,7 +82,7 @@ That goes through all of the gauge's readings, while other changes wait. It took
 ## How the pace is set
 A gauge sees a rise when a standing reading is at or above `flood_level_mm`, or is `rise_mm` above any standing one of the last 3 hours plus one slot's time, including one that's exactly that old. The extra slot allows for a call that comes late in its own. A rise puts the gauge, and every gauge downstream, in the flood's path until 6 hours after the last of that water is due there.
 
-Floods wash gauges away, and break their sensors. A gauge is *lost in a rise* if its latest standing reading counted as one, and its radio then falls silent, is confirmed off or sends a reading that's struck. The rise is then taken to last until 48 hours after that reading, so the flood clears that much later, there and downstream, and arrives when it would have. The gauge stays lost until its next standing reading, even if it's given another radio. The rise is then taken to have lasted until that reading, or for the 48 hours if they ended sooner, and the reading is judged as any other is.
+Floods wash gauges away, and break their sensors. A gauge is *lost in a rise* if its latest standing reading counted as one, and its radio then falls silent, is confirmed off, is swapped or sends a reading that's struck. The rise is then taken to last until 48 hours after that reading, so the flood clears that much later, there and downstream, and arrives when it would have. The gauge stays lost until its next standing reading, even if it's given another radio. The rise is then taken to have lasted until that reading, or for the 48 hours if they ended sooner, and the reading is judged as any other is.
 
 | Urgency | When | Calls in a frame | Beside a silent gauge | The same, with under 20% battery |
 |-|-|-|-|-|
@@ -84,15 +96,23 @@ A gauge only hears when it calls, so the two frames let it lose one call and sti
 The numbers are those of the rules in NOTES.md. The proofs take the store's library on trust. They say nothing of a request that panics, which saves nothing, or of instructions that were lost by restoring a backup.
 
 **Slots (1, 2 and 7).** These are proved:
-- Whatever requests are made, no two gauges hold the same slot. An instruction names at least one slot, and only those that its gauge holds. A check-in's is the instruction that was saved.
+- Whatever requests are made, no two gauges hold the same slot, and no gauge's present radio holds one that a swapped-out radio does. An instruction names at least one slot, and only those that its radio holds. A check-in's is the instruction that was saved.
 - A radio that stays installed lets go of a slot only when it says that it's following the latest instruction, and that leaves the slot out.
-- No route removes or replaces a radio without recording that this very radio was confirmed off. That the record comes only from a hydrologist's `id` and `is_off=true` is only tested, and their word is taken on trust.
+- No route removes or replaces a radio without recording that this very radio was confirmed off, or else keeping it as swapped out, with all of its slots, until that's recorded. That the record comes only from a hydrologist's `id` and `is_off=true` is only tested, and their word is taken on trust.
 - The function that takes in a call refuses it just when it follows an instruction that was never issued. That a refused call saves no reading and starts no flood is only tested.
 
-**Sharing (3, 5 and 6).** These are proved of the functions that share out slots:
+**Swaps (2, 12 and 13).** These are proved of the functions that swap and remove a radio:
+- A swap replaces only the radio that it names, by one that has the new token and has yet to call.
+- If that radio is off, the swap is never refused, and instruction 1 has just the slots of its latest instruction.
+- Otherwise, all of the gauge's slots stay held, and the new radio has none that any radio was holding.
+- Word that a swapped-out radio is off is never refused, and leaves the gauge's present radio as it is.
+
+That a refused swap changes nothing, that the old token stops working, that a spare is given a slot just when a new radio would be, that confirming a radio off frees its slots, and that readings, strikes and rises stay are only tested.
+
+**Sharing (3, 5 and 6).** These are proved of the functions that share out slots. A swap with `is_off=true` doesn't use them, since it passes on slots that the gauge already has:
 - A gauge in a flood's path is slowed only if the slots would run short even with every calm gauge that isn't silent down to one. A calm gauge is told to use more than one only if that leaves 8 for every radio in a flood's path, once the other calm ones that aren't silent are down to one.
 - A calm gauge may have a new radio just when that leaves 8 slots for every radio in a flood's path, silent or not.
-- Once there's room for all of those to have 8, none is slowed or gets less than it wants at any later call, whoever falls silent. That's proved up to the time when a radio is added or removed, or a calm gauge comes into a flood's path.
+- Once there's room for all of those to have 8, none is slowed or gets less than it wants at any later call, whoever falls silent. That's proved up to the time when a radio is added, swapped or removed, or a calm gauge comes into a flood's path.
 - A gauge gets at least the pace that it wants, if the free slots are enough for it and for all that are as urgent or more, and aren't silent. For a calm gauge, that counts 8 for every radio in a flood's path, silent or not. A gauge beside a silent one wants more than it otherwise would, unless it already wants 8.
 
 That they're given the right facts about each radio, and that their answers are the ones acted on, is only tested. So is how evenly a crowded channel is shared.
@@ -121,8 +141,9 @@ That they're judged again whenever a strike changes, that this gives the right r
 **Checked on every change:** the river has no loop and is within its quotas, no gauge has over 1,000 strikes, and the channel isn't changed under a radio.
 
 **The rest is only tested.** That includes accepting every river that has no loop, that slots are inside the frame and spread over it, what the routes show, who may call each one, and what survives a crash.
-- src/pacing.tests runs generated rivers, floods, silences, lost gauges, lost replies and strikes, without HTTP, and compares the service with a plain account in src/field.tests. On a channel with room for all, it also has radios call in their own slots. Given two frames' notice, each has to be at full pace an hour before the water, even if it loses every other call, and a dead radio's neighbors have to cover for it.
+- src/pacing.tests runs generated rivers, floods, silences, lost gauges, lost replies, strikes and swaps, without HTTP, and compares the service with a plain account in src/field.tests. On a channel with room for all, it also has radios call in their own slots. Given two frames' notice, each has to be at full pace an hour before the water, even if it loses every other call, and a dead radio's neighbors have to cover for it.
 - src/levels.tests tries calls at any point in slots of any length.
 - src/replay.tests checks that judging readings again gives what they gave as they came, that undoing every strike gives the rises of a gauge that had none, and that struck levels make no difference. It changes thresholds, radios and channels, sets the clock back, and starts from old readings.
-- src/main.tests runs the real server on a simulated network and disk, with crashes and callers that overlap.
-- test/largest.py floods a river of 1,000 gauges on the built server, loses them all, and then gives one 1,000 strikes and undoes them.
+- src/main.tests runs the real server on a simulated network and disk, with crashes and callers that overlap. It also starts on test/before_swaps/, which is data that the release before swaps wrote.
+- test/largest.py floods a river of 1,000 gauges on the built server, swaps every radio, loses them all, and then gives one 1,000 strikes and undoes them.
+- slow/swapped_out.py fills all 3,600 slots with one gauge's swapped-out radios. It's run by hand.
