@@ -103,26 +103,32 @@ The numbers are those of the rules in NOTES.md. The proofs take the store's libr
 
 **Swaps (2, 12 and 13).** These are proved of the functions that swap and remove a radio:
 - A swap replaces only the radio that it names, by one that has the new token and has yet to call.
-- If that radio is off, the swap is never refused, and instruction 1 has just the slots of its latest instruction.
+- If that radio is confirmed off, the swap is never refused, and the new one gets just the slots of the old one's latest instruction.
 - Otherwise, all of the gauge's slots stay held, and the new radio has none that any radio was holding.
 - Word that a swapped-out radio is off is never refused, and leaves the gauge's present radio as it is.
 
 That a refused swap changes nothing, that the old token stops working, that a spare is given a slot just when a new radio would be, that confirming a radio off frees its slots, and that readings, strikes and rises stay are only tested.
 
-**Sharing (3, 5 and 6).** These are proved of the functions that share out slots. A swap with `is_off=true` doesn't use them, since it passes on slots that the gauge already has:
+**Sharing (3, 5 and 6).** These are proved of the functions that share out slots, when a radio checks in or is installed:
 - A gauge in a flood's path is slowed only if the slots would run short even with every calm gauge that isn't silent down to one. A calm gauge is told to use more than one only if that leaves 8 for every radio in a flood's path, once the other calm ones that aren't silent are down to one.
 - A calm gauge may have a new radio just when that leaves 8 slots for every radio in a flood's path, silent or not.
 - Once there's room for all of those to have 8, none is slowed or gets less than it wants at any later call, whoever falls silent. That's proved up to the time when a radio is added, swapped or removed, or a calm gauge comes into a flood's path.
 - A gauge gets at least the pace that it wants, if the free slots are enough for it and for all that are as urgent or more, and aren't silent. For a calm gauge, that counts 8 for every radio in a flood's path, silent or not. A gauge beside a silent one wants more than it otherwise would, unless it already wants 8.
 
-That they're given the right facts about each radio, and that their answers are the ones acted on, is only tested. So is how evenly a crowded channel is shared.
+Those rules leave out swaps, so a gauge in a flood's path can be slowed while a calm one holds extra slots:
+- A swapped-out radio's slots aren't shared out until it's confirmed off, even at a calm gauge.
+- With `is_off=true`, a calm gauge's new radio takes over its extra slots, even if a flood is waiting for them.
 
-**Forecasts (4, 5, 6 and 8).** These are proved of the survey that every check-in, new radio and forecast goes by:
-- The river has just the reaches that were saved. Their order is checked on every call.
+That the sharing functions are given the right facts about each radio, and that their answers are the ones acted on, is only tested. So is how evenly a crowded channel is shared.
+
+**Forecasts (4, 5, 6 and 8).** These are proved of the function that works out each gauge's flood, its urgency and whether it should cover:
+- The river has just the reaches that were saved. That they're followed from upstream to downstream is checked on every call.
 - A gauge has a predicted flood just when a saved rise, there or upstream, has yet to clear it. The flood has that rise's times, arriving by the fastest way and clearing by the slowest, and no other that has yet to clear is due sooner. A lost gauge's last rise counts as 48 hours longer, and no other rise is changed.
 - While a gauge is lost, neither it nor any gauge downstream is calm until 48 hours after its last saved rise was seen. Every flood comes from a gauge that saved a rise, there or upstream.
 - A gauge with a predicted flood is left on `watch` just when a call two frames later would still be over an hour ahead of it.
-- A gauge covers just when the nearest radio on some branch, above or below it, was found to be silent, or has its latest reading marked as struck. Finding that a radio is silent is only tested.
+- A gauge is picked to cover just when the nearest radio on some branch, above or below it, is silent or has its latest reading marked as struck. It gets more slots only if the sharing rules allow.
+
+Finding that a radio is silent is only tested. Both cover and the 48 hours for a silent gauge depend on it.
 
 **Rises (8 and 9).** These are proved:
 - The function that saves a reading always marks high water as a rise, unless it's struck. When it marks a standing reading as one, the gauge's last rise lasts at least until that reading.
@@ -130,7 +136,7 @@ That they're given the right facts about each radio, and that their answers are 
 - The function that prolongs a rise ends it at the time that it's given, or after 48 hours if that's sooner, and never shortens it. That a lost gauge's next standing reading does so is only tested.
 - The window for earlier readings starts early enough for any call whose slot is up to 3 hours before, wherever in their slots the two arrived. Finding the readings in that window, and that it starts no earlier than it should, are only tested.
 
-Noticing a rise by `rise_mm`, dating its start, that any other standing reading clears the mark, marking gauges in an earlier release's data, and that no other change loses a rise are only tested.
+These are only tested: noticing a rise by `rise_mm`, dating its start, that an ordinary reading isn't taken for a rise, that no check-in or other request loses a rise, and finding which gauges an earlier release left in one.
 
 **Strikes (10 and 11).** These are proved:
 - A reading that arrives is marked as struck just when its time is in a saved strike at its gauge, and it then leaves the saved rises as they were.
