@@ -29,3 +29,26 @@ These gaps are already rules in NOTES.md, and behave as it says:
 - Three radios on 3 slots left a flood with no faster readings, and a fourth gauge in its path couldn't have a radio.
 - After a backup was restored, two radios had been told 7 of the same slots.
 - With a frame of 4 hours, a gauge that died at 2600 was calm 7 hours later, since it wasn't yet silent.
+
+## 2027-01-08, at 5b44779
+No bug found. The gaps below are new, and are for the owner to decide. Those above still stand, since the code is the same.
+
+### What was tried
+All on the built server. Where a case takes hours or weeks, its clock was set from outside.
+- 130,000 check-ins on 60 rivers, over 2 to 128 days each, against a separate model. Radios called in their own slots, lost calls and replies, died and were swapped, amid strikes, new thresholds and outages. Every rise, flood, silence, cover, wanted pace, next call and `is_late` matched, and no slot was shared or leaked. No gauge in a flood's path was slowed while there was room, other than in silent and swapped-out radios' slots.
+- Data from four earlier releases, back to the first, upgraded directly and through each in turn, and then struck and swapped. The forecasts held. Each of those releases refused the newer data, and left it usable.
+- 40 kills while 12 callers checked in and struck. All 149,537 accepted readings were kept, once each. Eight copies taken meanwhile opened with every earlier reading. With each data file missing, it either refused to start or had them all. A write that the disk refused saved nothing.
+- Strikes with time zones, leap seconds and odd reasons, misspelled and repeated fields, escaped paths, one idempotency key from two radios, and README.md's commands as written.
+- The largest river in flood, with 24 forecasters polling. No request failed, and the slowest check-in took 0.24 s.
+
+### For the owner to decide
+Each was seen, and the worst are first. Unless it says otherwise, the channel is the default, `rise_mm` is 300 and `flood_level_mm` is 2500.
+
+1. **A gauge that loses every other call can miss a steady climb altogether.** The mill has no flood level, and the water climbs 140 mm an hour. With calls every 1, 3 or 4 hours, that's a rise within 4 hours. With calls every 2 hours, it had climbed 3,360 mm in a day with no rise, the town was `calm`, and the mill never counted as silent. That's as README.md has it, since the window then holds one reading, which is only 280 lower. Should the last reading before the window count too?
+2. **After a long gap in standing readings, an ordinary change of level is a flood that has already arrived, and it hides a real one.** NOTES.md compares with the last standing reading "however old", and dates the rise from it. Should there be a limit?
+   - The channel has 12 slots of 300 seconds. The town is 3 days below the mill, and 10 hours below the weir. The mill reports 1000 on March 8, and its radio is removed. On June 6 the weir reports 2600, and the mill's new radio reports 1300. The town's flood, which was due at 10:00 that day, now `arrives` on March 11, and the weir is slowed from 8 slots to 4. The town's view no longer has the real time.
+   - Mending a sensor as README.md says can do the same. After 30 days under a strike, 1300 against the earlier 1000 made the town `flood` at once, with an arrival 27 days in the past.
+3. **Redrawing the river can lose a flood that's on its way.** The town is 24 hours below the mill, which reports 2600 on Monday at 00:00, and then 1000. The reach is deleted at 08:00, as it might be to put a gauge in between. The mill reports 1300 at 09:00, and the reach is put back. The town now expects water on Tuesday at 08:00, and the flood that's due at 00:00 is gone. Putting and undoing a strike while a reach was missing lost one too. NOTES.md allows both. Should README.md say to add new reaches before deleting old ones?
+4. **A bad battery figure throws away high water.** A check-in of 2600 with `battery_percent` 101 or null gets 400, and starts no flood. Should the level be kept?
+5. **High water that arrives under a slow clock is lost.** The mill reports 1000. The server restarts with its clock in 1970, and the mill reports 2600, which gets 200, and falls silent. Once the clock is right, 2 hours after the first reading, both gauges are `calm`, where the mill would have been lost in a rise for 48 hours. This is the other side of item 5 above.
+6. **`GET /healthz` says `ok` while no reading can be saved.** When the disk refused writes, a check-in of 2600 got 507, and that route still gave 200. Will anything be watching it?
