@@ -1339,17 +1339,50 @@ test "whatever fails, of two swaps and a call at once, no two radios that may be
   })
 }
 
+fn with_saved_data(data: [(Str, [u8])], scene: fn()) {
+  paths = data.map(((name, _)) => "data/{name}")
+  files = List.filled_by(paths.size, i => (paths[i][..], data[i].1))
+  scenarios.run(main, settings: tokens, files: files, scene)
+}
+
 // The release before swaps wrote these. They have the valley's two radios, and one reading.
 const data_before_swaps = embed "../test/before_swaps/"
 
 test "a radio that an earlier release saved can be swapped" {
-  paths = data_before_swaps.map(((name, _)) => "data/{name}")
-  files = List.filled_by(paths.size, i => (paths[i][..], data_before_swaps[i].1))
-  scenarios.run(main, settings: tokens, files: files, () => {
+  with_saved_data(data_before_swaps, () => {
     expect swapped_out("mill").is_empty() and swapped_out("town").is_empty()
     swap = swap_radio("mill", shown("mill").text_at("radio.id"), true)
     expect swap.status() == 201 and swap.json_at("slots") == "[0]"
     expect forecaster().get("/gauges/mill/readings").int_at("readings.0.level_mm") == 1_000
+  })
+}
+
+// The release before baselines wrote these. The valley's mill reported 1000, 1280 and 1560 on
+// Monday at 00:00, 02:00 and 04:00. A weir with no reaches reported 1000 on the Friday before at
+// 04:00, and 1300 on Monday at 04:00, when a spare was also loaded for a ford.
+const data_before_baselines = embed "../test/before_baselines/"
+
+test "readings that an earlier release saved are judged again by its rules" {
+  with_saved_data(data_before_baselines, () => {
+    set_clock(monday(4h + 5m))
+    rises: List<(Text, Moment, Moment, Bool)> = [("weir", monday(4h - 72h), monday(4h), false)]
+    expect listed_rises() == rises
+    for name in ["mill", "weir"] {
+      latest = time.parse(shown(name).text_at("radio.latest.at")) else panic("that's a time")
+      path = "/gauges/{name}/strikes/latest"
+      expect hydrologist().put(path, strike_body(latest, latest)).status() == 201
+      expect listed_rises().is_empty() == (name == "weir")
+      expect hydrologist().delete(path).status() == 204 and listed_rises() == rises
+    }
+  })
+}
+
+test "a spare that an earlier release loaded is silent only once it has missed two calls" {
+  with_saved_data(data_before_baselines, () => {
+    set_clock(monday(6h + 29m))
+    expect swapped_out("ford").size == 1 and shown("ford").json_at("radio.is_silent") == "false"
+    set_clock(monday(6h + 31m))
+    expect shown("ford").json_at("radio.is_silent") == "true"
   })
 }
 

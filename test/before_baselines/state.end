@@ -1,0 +1,2 @@
+
+3247033786 9577 32 2 4550
