@@ -1,6 +1,6 @@
 // These go to the millisecond, which a scene can't.
 import ./channel { SlotSeconds }
-import ./forecast { Flood }
+import ./forecast { Flood, Rise }
 import ./gauge { Gauge, Level, Thresholds }
 import ./outlook { survey }
 import ./pacing
@@ -46,6 +46,29 @@ test "a reading is compared with those of the last 3 hours and one slot, and no 
   var state = valley(Channel { slot_count, slot_seconds })
   expect not mill_reports(edit state, 1_000, 9h) and not mill_reports(edit state, 1_200, 11h)
   expect mill_reports(edit state, 1_300, 12h + 1s * slot_seconds + beyond) == (beyond == 0ms)
+}
+
+test "a slow climb is never a rise, even if every other call comes late in its slot" {
+  delay = each(0s, 4s)
+  var state = valley()
+  for hour in 0..=12 {
+    expect not mill_reports(edit state, 1_000 + 99 * hour, 1h * hour + delay * (hour % 2))
+  }
+}
+
+fn mill_rises(state: State) -> List<Rise> {
+  state.gauges.get("mill")?.rises else panic("there's a mill")
+}
+
+test "a reading's baseline is the last that's at least 3 hours less one slot old" {
+  late = each(0ms, 1ms, 1s)
+  var state = valley()
+  expect not mill_reports(edit state, 1_000, 0h)
+  expect not mill_reports(edit state, 1_100, 1h + 5s + late)
+  expect mill_reports(edit state, 1_300, 4h) == (late > 0ms)
+  if late > 0ms {
+    expect mill_rises(state) == [Rise { began: at(1h + 5s + late), last_seen: at(4h) }]
+  }
 }
 
 type Thousandths = Int where 0 <= it < 1_000

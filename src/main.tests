@@ -651,8 +651,8 @@ fn set_clock(to: Moment) { move_clock(to - Clock.now().round_down(1ms)) }
 // A mill that calls only when a scene says so, and a town 5 hours below that calls in its slots.
 type Valley { mill: FieldRadio, town: FieldRadio }
 
-fn Valley.new() -> Valley {
-  set_clock(monday(5h))
+fn Valley.new(time_of_day: Duration = 5h) -> Valley {
+  set_clock(monday(time_of_day))
   radios = chain(["mill", "town"], 300)
   expect hydrologist().put("/gauges/mill", `{"flood_level_mm":2500}`).status() == 200
   Valley { mill: radios[0], town: radios[1] }
@@ -1046,6 +1046,21 @@ test "a reading is struck for as long as any strike holds it" {
   })
 }
 
+test "a climb is seen though every other call is lost, unless its baseline is struck" {
+  with_server(() => {
+    var valley = Valley(-1h)
+    times = valley.mill_reports_all([(1_000, 0h), (1_280, 2h)])
+    expect are_calm(["town"])
+    valley.mill_reports(1_560, monday(4h))
+    expect listed_rises() == [("mill", monday(2h), monday(4h), false)]
+    expect flood_at("town") == (monday(7h), monday(15h))
+
+    flood = shown("town").json_at("flood")
+    expect strike_mill("first", times[0], times[0]) == 201 and are_calm(["town"])
+    expect undo_strike("first") == 204 and shown("town").json_at("flood") == flood
+  })
+}
+
 // This runs many times, with a crash, a power failure or a bad disk at each write in turn.
 test "whatever fails, a strike and a reading that come at once leave a flood just if both levels stand" {
   with_server(() => {
@@ -1361,6 +1376,7 @@ test "a radio that an earlier release saved can be swapped" {
 // Monday at 00:00, 02:00 and 04:00. A weir with no reaches reported 1000 on the Friday before at
 // 04:00, and 1300 on Monday at 04:00, when a spare was also loaded for a ford.
 const data_before_baselines = embed "../test/before_baselines/"
+const saved_mill_token = "d008dce87a116cb5bee7b2d88dcbfafe"
 
 test "readings that an earlier release saved are judged again by its rules" {
   with_saved_data(data_before_baselines, () => {
@@ -1374,6 +1390,15 @@ test "readings that an earlier release saved are judged again by its rules" {
       expect listed_rises().is_empty() == (name == "weir")
       expect hydrologist().delete(path).status() == 204 and listed_rises() == rises
     }
+  })
+}
+
+test "a reading that an earlier release saved can be a new one's baseline" {
+  with_saved_data(data_before_baselines, () => {
+    set_clock(monday(6h))
+    body = `{"level_mm":1840,"battery_percent":90,"following":1}`
+    expect with_token("mill", saved_mill_token).post("/check-ins", body).status() == 200
+    expect listed_rises().last() == ("mill", monday(4h), monday(6h), false)
   })
 }
 
