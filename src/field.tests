@@ -78,7 +78,7 @@ fn Site.is_struck(self, sample: Sample) -> Bool {
 
 fn Site.ends_struck(self) -> Bool { @samples.last() is some(last) and @is_struck(last) }
 
-fn Site.add(edit self, sample: Sample, window: Duration) {
+fn Site.add(edit self, sample: Sample, slot_time: Duration) {
   if not @is_struck(sample) {
     (now, level) = (sample.at, sample.level)
     was_lost = sample.was_unheard or @ends_struck()
@@ -88,9 +88,12 @@ fn Site.add(edit self, sample: Sample, window: Duration) {
     }
 
     standing = @samples.filter(earlier => not @is_struck(earlier))
-    is_rise = level >= flood_level_mm
-      or standing.any(earlier => earlier.at >= now - window and level - earlier.level >= rise_mm)
-      or (standing.last() is some(last) and level - last.level >= rise_mm)
+    var compared = standing.filter(earlier => now - earlier.at <= 3h + slot_time)
+    if standing.last_where(earlier => now - earlier.at >= 3h - slot_time) is some(baseline) {
+      compared.push(baseline)
+    }
+
+    is_rise = level >= flood_level_mm or compared.any(earlier => level - earlier.level >= rise_mm)
 
     if is_rise {
       @sightings.push(Sighting { began: standing.last()?.at else now, seen: now })
@@ -143,21 +146,21 @@ pub fn Field.lost_after(self, spot: Spot) -> Moment? {
   if @is_unheard(spot) or @sites[spot].ends_struck() { latest.seen } else { none }
 }
 
-fn Field.window(self) -> Duration { 3h + @frame / @slot_count }
+fn Field.slot_time(self) -> Duration { @frame / @slot_count }
 
 pub fn Field.measure(edit self, spot: Spot, level: Int) {
-  (sample, window) = (Sample { at: @now, level, was_unheard: @is_unheard(spot) }, @window())
-  @sites[spot].add(sample, window)
+  (sample, slot_time) = (Sample { at: @now, level, was_unheard: @is_unheard(spot) }, @slot_time())
+  @sites[spot].add(sample, slot_time)
   @sites[spot].was_switched_off = false
 }
 
 // Puts a strike, or undoes it if the span is none. It's then as if that had always been so.
 pub fn Field.set_strike(edit self, spot: Spot, label: Str, span: (Moment, Moment?)?) {
-  window = @window()
+  slot_time = @slot_time()
   edit site = @sites[spot]
   if span is some(ends) { site.strikes[label] = ends } else { _ = site.strikes.swap_remove(label) }
   site.sightings.clear()
-  for sample in replace(edit site.samples, []) { site.add(sample, window) }
+  for sample in replace(edit site.samples, []) { site.add(sample, slot_time) }
 }
 
 // Water that has yet to clear a site. `seen` is when the gauge at its source reported it.

@@ -1,4 +1,5 @@
 // These go to the millisecond, which a scene can't.
+import random
 import ./channel { SlotSeconds }
 import ./forecast { Flood, Rise }
 import ./gauge { Gauge, Level, Thresholds }
@@ -23,7 +24,7 @@ fn valley(channel: Channel = State {}.channel) -> State {
 // Returns whether the mill is then in a flood's path.
 fn mill_reports(edit state: State, level_mm: Level, time: Duration) -> Bool {
   reading = Reading { at: at(time), level_mm, battery_percent: 90 }
-  record(edit state, "mill", reading, "{level_mm}")
+  record(edit state, "mill", reading, state.readings.size().zero_pad(9))
   _ = pacing.check_in(edit state, "mill", reading, 1)
   survey(state, reading.at)[0].flood is not none
 }
@@ -87,4 +88,46 @@ test "where in their slots calls arrive never hides a rise between slots up to 3
   expect not mill_reports(edit state, 1_000, slot_time * first_delay / 1_000)
   expect not mill_reports(edit state, 1_001, slot_time)
   expect mill_reports(edit state, 1_300, slot_time * slots_apart + slot_time * last_delay / 1_000)
+}
+
+data Call { time: Duration, level_mm: Level }
+
+// Calls with any number lost between them, all below the flood level. Many come just as an earlier
+// one reaches an age that matters, or a millisecond to either side.
+fn patchy_calls(slot_time: Duration, seed: u64) -> List<Call> {
+  var rng = random.new(seed), calls = List<Call>(), time = 0s
+  ages = [3h - slot_time, 3h + slot_time, 48h]
+  for _ in 0..40 {
+    calls.push(Call { time, level_mm: 100 * rng.below(5) })
+    earlier = calls[max(calls.size - 1 - rng.below(3), 0)]
+    time = match rng.below(8) {
+      0..=2 => max(time, earlier.time + ages[rng.below(3)] + 1ms * (rng.below(3) - 1))
+      3 => time + 1h * rng.below(100)
+      else => time + 30m * rng.below(7)
+    }
+  }
+
+  calls
+}
+
+// Returns whether the reading counted as a rise.
+fn mill_sees_rise(edit state: State, call: Call) -> Bool {
+  _ = mill_reports(edit state, call.level_mm, call.time)
+  state.gauges.get("mill")?.is_rising == true
+}
+
+test "however many calls are lost, 300 mm above a baseline of up to 48 hours ago is a rise" (
+  slot_seconds: SlotSeconds,
+  seed: u64,
+) {
+  var state = valley(Channel { slot_count: 720, slot_seconds })
+  calls = patchy_calls(1s * slot_seconds, seed)
+  for i, call in calls {
+    is_rise = mill_sees_rise(edit state, call)
+    baseline =
+      calls[..i].last_where(it => call.time - it.time >= 3h - 1s * slot_seconds) else continue
+    if call.time - baseline.time <= 48h and call.level_mm - baseline.level_mm >= 300 {
+      expect is_rise
+    }
+  }
 }
