@@ -28,6 +28,10 @@ pub data Terms {
   thresholds: Thresholds,
   window_start: Moment,
   was_unheard: Bool,  // whether the radio had been silent or off since the reading before
+
+  // Its baseline is the last standing reading from this time or before. A release that kept none
+  // had no baselines.
+  baseline_by: Moment? = none,
 }
 
 // What counts as a rise at one gauge.

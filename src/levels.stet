@@ -45,17 +45,19 @@ pub fn record(edit state: State, name: Name, reading: Reading, id: Str) {
     gauge.inherited = Inherited { rises: gauge.rises, is_rising: gauge.is_rising }
   }
 
+  baseline_by = reading.at - rise_window + state.channel.slot_time()
   terms = Terms {
     thresholds: gauge.thresholds,
     window_start: window_start(state.channel, reading.at),
     was_unheard: gauge.is_unheard(state.channel, reading.at),
+    baseline_by,
   }
 
   struck = state.struck_at(name)
   if struck.holds(reading.at) {
     gauge.is_latest_struck = true
   } else {
-    recent = recent_readings(state, name, struck, terms.window_start, reading.at)
+    recent = recent_readings(state, name, struck, terms.window_start, baseline_by, reading.at)
     judge(edit gauge, reading, terms, recent, () => state.travel_from(name))
   }
 
@@ -99,13 +101,14 @@ pub fn judge(
   }
 }
 
-// The standing readings that a new one is compared with, oldest first. If the window has none,
-// that's the last one before it.
+// The standing readings that a new one is compared with, oldest first. Lost calls can leave the
+// window with only its newest, so these always go back as far as the baseline.
 fn recent_readings(
   state: State,
   name: Name,
   struck: Struck,
   start: Moment,
+  baseline_by: Moment,
   now: Moment,
 ) -> List<Reading> {
   claim every reading in result { not is_in_any(struck.spans, reading.at) }
@@ -113,7 +116,7 @@ fn recent_readings(
   var recent = List<Reading>()
   for row in state.readings.all().under(name).through((name, now)).reversed() {
     reading = row.value()
-    if reading.at < start and not recent.is_empty() { break }
+    if reading.at < start and recent.last() is some(oldest) and oldest.at <= baseline_by { break }
     if not struck.holds(reading.at) { recent.push(reading) }
   }
 

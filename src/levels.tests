@@ -41,11 +41,11 @@ test "a steady climb is seen at the fourth hourly call, whether calls drift late
     == Flood { source: 0, arrives: at(16h + drift * 2), clears: at(48h + 23h + drift * 3) }
 }
 
-test "a reading is compared with those of the last 3 hours and one slot, and no older ones" {
+test "a reading is compared with those of the last 3 hours and one slot, and none before its baseline" {
   (slot_count, slot_seconds) = each((720, 5), (60, 60))
   beyond = each(0ms, 1ms, 1s)
   var state = valley(Channel { slot_count, slot_seconds })
-  expect not mill_reports(edit state, 1_000, 9h) and not mill_reports(edit state, 1_200, 11h)
+  expect not mill_reports(edit state, 1_000, 9h) and not mill_reports(edit state, 1_200, 9h + 1s)
   expect mill_reports(edit state, 1_300, 12h + 1s * slot_seconds + beyond) == (beyond == 0ms)
 }
 

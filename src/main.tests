@@ -332,12 +332,13 @@ fn ends_in_rise(name: Str, levels: [Int], apart: Duration) -> Bool {
   is_in_flood_path(name)
 }
 
-test "a rise is 300 mm in three hours or since the last reading, or else high water" {
+test "a rise is 300 mm in three hours or since the baseline, or else high water" {
   with_server(() => {
     expect ends_in_rise("sudden", [1_000, 1_300], 1h)
     expect not ends_in_rise("slight", [1_000, 1_299], 1h)
     expect ends_in_rise("steady", [1_000, 1_100, 1_200, 1_300], 55m)
-    expect not ends_in_rise("slow", [1_000, 1_100, 1_200, 1_300], 65m)
+    expect ends_in_rise("steady-and-late", [1_000, 1_100, 1_200, 1_300], 65m)
+    expect not ends_in_rise("slow", [1_000, 1_075, 1_150, 1_225, 1_300], 65m)
     expect ends_in_rise("after-silence", [1_000, 1_300], 10h)
     expect ends_in_rise("after-dip", [2_000, 1_000, 1_300], 10h)
     expect not ends_in_rise("falling", [4_999, 1_000], 1h)

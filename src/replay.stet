@@ -25,9 +25,11 @@ pub fn judge_again(edit state: State, name: Name) {
   rows = state.readings.all().under(name).map(row => (row.key().2, row.value()))
   arrivals = List.filled_by(rows.size, i => i).sorted_by(i => rows[i].0[..])
 
-  var lows = Lows {}, passed = 0  // `lows` is about the rows before `passed`.
+  // These are about the rows before `passed`. `standing` has the positions of those that stand.
+  var lows = Lows {}, standing = List<Size>(), passed = 0
   for position in arrivals {
     invariant every low in lows.readings { not is_in_any(struck.spans, low.at) }
+    invariant every i in standing { i < rows.size and not is_in_any(struck.spans, rows[i].1.at) }
 
     (id, reading) = rows[position]
     terms = reading.terms else continue
@@ -38,15 +40,26 @@ pub fn judge_again(edit state: State, name: Name) {
 
     if position < passed {  // The clock was set back.
       lows = Lows {}
+      standing.clear()
       passed = 0
     }
 
-    for (other_id, other) in rows[passed..position] {
-      if other_id < id and not struck.holds(other.at) { lows.add(other) }
+    for i in passed..position {
+      (other_id, other) = rows[i]
+      if other_id < id and not struck.holds(other.at) {
+        lows.add(other)
+        standing.push(i)
+      }
     }
 
     passed = position
-    levels.judge(edit gauge, reading, terms, lows.recent(terms.window_start), () => [slowest])
+    var recent = lows.recent(terms.window_start)
+    if terms.baseline_by is some(by) {
+      old_enough = standing.partition_point(i => rows[i].1.at <= by)
+      if old_enough > 0 { recent.insert(0, rows[standing[old_enough - 1]].1) }
+    }
+
+    levels.judge(edit gauge, reading, terms, recent, () => [slowest])
   }
 
   state.gauges.put(name, gauge)
