@@ -72,6 +72,16 @@ test "a reading's baseline is the last that's at least 3 hours less one slot old
   }
 }
 
+test "a reading is compared with one that's 48 hours old, and with none that's older" {
+  beyond = each(0ms, 1ms, 1s)
+  var state = valley()
+  expect not mill_reports(edit state, 1_000, 0h)
+  expect mill_reports(edit state, 1_300, 48h + beyond) == (beyond == 0ms)
+  if beyond == 0ms {
+    expect mill_rises(state) == [Rise { began: at(0h), last_seen: at(48h) }]
+  }
+}
+
 type Thousandths = Int where 0 <= it < 1_000
 
 // The call in the middle leaves the first as the only one that's low enough.

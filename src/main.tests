@@ -1062,6 +1062,56 @@ test "a climb is seen though every other call is lost, unless its baseline is st
   })
 }
 
+test "an ordinary change after 90 days is no flood, and doesn't hide or slow a real one" {
+  with_server(() => {
+    set_clock(monday(0h))
+    expect set_channel(12, 300) == 200
+    var radios = chain(["mill", "town"], 3 * 24 * 60) + chain(["weir"], 1)
+    expect link("weir", "town", 600) == 201
+    expect hydrologist().put("/gauges/weir", `{"flood_level_mm":2500}`).status() == 200
+    _ = radios[0].call()
+
+    midnight = monday(24h * 90)
+    set_clock(midnight)
+    radios[2].level_mm = 2_600
+    radios[0].level_mm = 1_300
+    expect radios[2].call() == 8
+    _ = [radios[1].call(), radios[0].call()]
+    expect are_calm(["mill"]) and listed_rises() == [("weir", midnight, midnight, false)]
+    expect shown("town").text_at("flood.source") == "weir" and flood_at("town").0 == midnight + 10h
+    expect radios[2].call() == 8
+  })
+}
+
+test "mending a sensor that was struck for 30 days raises no flood" {
+  with_server(() => {
+    var valley = Valley()
+    valley.mill_reports(1_000, monday(6h))
+    expect strike_mill("broken", monday(7h), none) == 201
+    for day in 1..=30 {
+      set_clock(monday(6h + 24h * day))
+      _ = valley.mill_calls(0)
+    }
+
+    // The strike is ended either before the first good reading, or after it.
+    (mended, is_ended_first) = (monday(7h + 24h * 30), each(true, false))
+    if is_ended_first { expect strike_mill("broken", monday(7h), mended) == 200 }
+    set_clock(mended + 1h)
+    _ = valley.mill_calls(1_300)
+    expect strike_mill("broken", monday(7h), mended) == 200 and are_calm(["mill", "town"])
+  })
+}
+
+test "high water after a long gap is a rise that began 48 hours before" {
+  with_server(() => {
+    var valley = Valley(-1h)
+    valley.mill_reports(1_000, monday(0h))
+    valley.mill_reports(2_600, thursday(24h))
+    expect listed_rises() == [("mill", wednesday(0h), thursday(24h), false)]
+    expect flood_at("town") == (wednesday(5h), thursday(24h + 11h))
+  })
+}
+
 // This runs many times, with a crash, a power failure or a bad disk at each write in turn.
 test "whatever fails, a strike and a reading that come at once leave a flood just if both levels stand" {
   with_server(() => {
