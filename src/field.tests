@@ -89,14 +89,15 @@ fn Site.add(edit self, sample: Sample, slot_time: Duration) {
 
     standing = @samples.filter(earlier => not @is_struck(earlier))
     var compared = standing.filter(earlier => now - earlier.at <= 3h + slot_time)
-    if standing.last_where(earlier => now - earlier.at >= 3h - slot_time) is some(baseline) {
+    if standing.last_where(earlier => now - earlier.at >= 3h - slot_time) is some(baseline)
+        and now - baseline.at <= 48h {
       compared.push(baseline)
     }
 
     is_rise = level >= flood_level_mm or compared.any(earlier => level - earlier.level >= rise_mm)
 
     if is_rise {
-      @sightings.push(Sighting { began: standing.last()?.at else now, seen: now })
+      @sightings.push(Sighting { began: max(standing.last()?.at else now, now - 48h), seen: now })
     }
   }
 

@@ -34,6 +34,9 @@ pub fn record(edit state: State, name: Name, reading: Reading, id: Str) {
 
   claim before judge(_, judged, _, compared, _) { all_stand(old state, name, judged, compared) }
 
+  // No reading that arrives now is judged by an earlier release's rules.
+  claim before judge(_, _, judged_by, _, _) { judged_by.baseline_by is not none }
+
   // It leaves every radio, and so every slot, as it was.
   claim every each: Name {
     state.gauges.row(each)?.radio == (old state).gauges.row(each)?.radio
@@ -85,6 +88,21 @@ pub fn judge(
     is_rising: gauge.is_rising,
     is_latest_struck: false,
   })
+
+  // Unless an earlier release saved the reading, it's a rise just when it's high water, or is
+  // `rise_mm` above one that's at most 48 hours old. That rise begins no further back.
+  claim if terms.baseline_by is not none {
+    gauge.is_rising
+      == ((terms.thresholds.flood_level_mm is some(level) and reading.level_mm >= level)
+        or any earlier in recent {
+          reading.at - earlier.at <= 48h
+            and reading.level_mm - earlier.level_mm >= terms.thresholds.rise_mm
+        })
+  }
+
+  claim before forecast.add_rise(_, rise, _) {
+    terms.baseline_by is none or reading.at - rise.began <= 48h
+  }
 
   // Water that passed unseen is still on its way down, whatever this reading shows.
   if gauge.is_rising == true and (terms.was_unheard or gauge.is_latest_struck) {

@@ -141,3 +141,12 @@ test "however many calls are lost, 300 mm above a baseline of up to 48 hours ago
     }
   }
 }
+
+test "a rise rests on a reading of the last 48 hours" (slot_seconds: SlotSeconds, seed: u64) {
+  var state = valley(Channel { slot_count: 720, slot_seconds })
+  calls = patchy_calls(1s * slot_seconds, seed)
+  for i, call in calls {
+    if not mill_sees_rise(edit state, call) { continue }
+    expect calls[..i].any(it => call.time - it.time <= 48h and call.level_mm - it.level_mm >= 300)
+  }
+}
