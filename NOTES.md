@@ -18,12 +18,14 @@
 11. While the reaches stay as they are, making a strike and later undoing it loses no flood, and invents none.
 12. A swap with `is_off=true` is never refused for lack of slots.
 13. A refused swap changes nothing, and the old radio goes on working.
-14. However many calls are lost, a level that's `rise_mm` above the last standing reading at least 3 hours less a slot old is a rise.
+14. However many calls are lost, a level that's `rise_mm` above the last standing reading at least 3 hours less a slot old is a rise, unless that reading is over 48 hours old.
+15. No rise that's seen from now on rests on a reading that's over 48 hours old.
 
 ## Other rules
 - A reading is dated when it reaches the server, and is kept for good.
-- When a strike changes, a reading that was saved before the release with baselines is judged by its own release's rules. It has no baseline, but if its window is empty, it's compared with the last standing reading, however old.
-- A rise is taken to have begun at the standing reading before it, so `arrives` is the earliest that it could. Where the river splits, a flood arrives by the fastest way and clears by the slowest.
+- When a strike changes, a reading that was saved before the release with baselines is judged by its own release's rules. It has no baseline, but if its window is empty, it's compared with the last standing reading, however old, and its rise may begin that far back.
+- A gauge's first standing reading can only be a rise as high water, and that rise begins at once.
+- Where the river splits, a flood arrives by the fastest way and clears by the slowest.
 - Rises at one gauge that are within 6 hours of each other count as one. One that has cleared every gauge is forgotten at the next rise there, and no change to the reaches brings it back by itself after that.
 - Putting or undoing a strike works out that gauge's rises afresh, by the present reaches, unless the spans involved hold no readings. Readings are judged in the order that they arrived, even if the clock was set back between them. So after reaches are lengthened, a strike may bring back a forgotten rise, and undoing it leaves that there.
 - Nobody covers for a new radio that has yet to call and isn't silent, even if the gauge's latest reading is struck.

@@ -80,7 +80,9 @@ A gauge's rises follow any change to its strikes at once. Each standing reading 
 That goes through all of the gauge's readings, while other changes wait. It took 0.4 s for a million. It worked for 2 million, which is 28 years at full pace on the default channel, but at 3 million it needed more memory than a request may have, and got 413.
 
 ## How the pace is set
-A gauge sees a rise when a standing reading is at or above `flood_level_mm`, or is `rise_mm` above any standing one of the last 3 hours plus one slot's time, including one that's exactly that old. The extra slot allows for a call that comes late in its own. So that lost calls can't hide a climb, it's also compared with its *baseline*, which is the last standing reading that's at least 3 hours less one slot's time old. A rise puts the gauge, and every gauge downstream, in the flood's path until 6 hours after the last of that water is due there.
+A gauge sees a rise when a standing reading is at or above `flood_level_mm`, or is `rise_mm` above any standing one of the last 3 hours plus one slot's time, including one that's exactly that old. The extra slot allows for a call that comes late in its own. So that lost calls can't hide a climb, it's also compared with its *baseline*, which is the last standing reading that's at least 3 hours less one slot's time old.
+
+**A reading that's over 48 hours old is never compared with,** so after a longer gap, only high water is a rise. A rise is taken to have begun at the standing reading before it, since a warning is better early than late, but 48 hours back at most. It puts the gauge, and every gauge downstream, in the flood's path until 6 hours after the last of that water is due there.
 
 Floods wash gauges away, and break their sensors. A gauge is *lost in a rise* if its latest standing reading counted as one, and its radio then falls silent, is confirmed off, is swapped or sends a reading that's struck. The rise is then taken to last until 48 hours after that reading, so the flood clears that much later, there and downstream, and arrives when it would have. The gauge stays lost until its next standing reading, even if it's given another radio. The rise is then taken to have lasted until that reading, or for the 48 hours if they ended sooner, and the reading is judged as any other is.
 

@@ -30,7 +30,7 @@ pub data Terms {
   was_unheard: Bool,  // whether the radio had been silent or off since the reading before
 
   // Its baseline is the last standing reading from this time or before. A release that kept none
-  // had no baselines.
+  // had no baselines, and no limit on how old a reading it compared with.
   baseline_by: Moment? = none,
 }
 

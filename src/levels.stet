@@ -8,6 +8,9 @@ import ./strike { is_in_any, Struck }
 
 const rise_window = 3h
 
+// Over a longer time than this, a change of level says nothing about a flood.
+const max_age = 48h
+
 // `id` has to sort after those of earlier readings. It keeps apart two that have the same time, and
 // tells a replay the order in which they arrived.
 pub fn record(edit state: State, name: Name, reading: Reading, id: Str) {
@@ -74,7 +77,8 @@ pub spec fn all_stand(state: State, name: Name, judged: Reading, compared: [Read
 }
 
 // Brings the gauge's rises up to date with its next standing reading. `recent` has to have the
-// lowest reading that it's compared with, and end with the last. `travel` is from this gauge.
+// lowest reading that it's compared with, and end with the last, however old. `travel` is from this
+// gauge.
 pub fn judge(
   edit gauge: Gauge,
   reading: Reading,
@@ -109,18 +113,22 @@ pub fn judge(
     forecast.prolong_last(edit gauge.rises, reading.at)
   }
 
-  is_rise = terms.thresholds.is_rise(reading.level_mm, recent)
+  age_limit = if terms.baseline_by is none { forever } else { max_age }
+  compared = recent.filter(earlier => reading.at - earlier.at <= age_limit)
+  is_rise = terms.thresholds.is_rise(reading.level_mm, compared)
   gauge.is_rising = is_rise
   gauge.is_latest_struck = false
   if is_rise {
     // The water rose at some time since the last reading, and a warning is better early than late.
-    rise = Rise { began: recent.last()?.at else reading.at, last_seen: reading.at }
+    gap = reading.at - (recent.last()?.at else reading.at)
+    rise = Rise { began: reading.at - min(gap, age_limit), last_seen: reading.at }
     forecast.add_rise(edit gauge.rises, rise, travel())
   }
 }
 
 // The standing readings that a new one is compared with, oldest first. Lost calls can leave the
-// window with only its newest, so these always go back as far as the baseline.
+// window with only its newest, so these go back as far as the baseline. If none is recent enough to
+// be compared with, it's just the last, which may date a rise.
 fn recent_readings(
   state: State,
   name: Name,
@@ -134,7 +142,10 @@ fn recent_readings(
   var recent = List<Reading>()
   for row in state.readings.all().under(name).through((name, now)).reversed() {
     reading = row.value()
-    if reading.at < start and recent.last() is some(oldest) and oldest.at <= baseline_by { break }
+    if reading.at < start and recent.last() is some(oldest) {
+      if oldest.at <= baseline_by or now - reading.at > max_age { break }
+    }
+
     if not struck.holds(reading.at) { recent.push(reading) }
   }
 
