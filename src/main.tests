@@ -1134,6 +1134,53 @@ test "whatever fails, a strike and a reading that come at once leave a flood jus
   })
 }
 
+// The mill reports high water, with this JSON as its battery figure, or with none.
+fn Valley.mill_sends_battery(self, figure: Str?) -> Reply {
+  member = if figure is some(sent) { "\"battery_percent\":{sent}," } else { "" }
+  @mill.client.post("/check-ins", "\{{member}\"level_mm\":2600,\"following\":1\}")
+}
+
+fn listed_battery() -> Text {
+  forecaster().get("/gauges/mill/readings").json_at("readings.0.battery_percent")
+}
+
+test "high water counts though the battery figure is missing or out of range" {
+  with_server(() => {
+    figure: Str? = each("101", "-1", "null", none)
+    reply = Valley().mill_sends_battery(figure)
+    expect reply.status() == 200 and reply.int_at("slots.size") == 8
+    for is_restarted in [false, true] {
+      if is_restarted { start([]) }
+      expect is_in_flood_path("town") and listed_battery() == "null"
+      expect shown("mill").json_at("radio.latest.battery_percent") == "null"
+    }
+  })
+}
+
+test "a battery figure that isn't a whole number is refused, and nothing is saved" {
+  with_server(() => {
+    valley = Valley()
+    for figure in [`"full"`, `"80"`, "80.5", "101.5", "1.0e1", "8e1", "true", "[]", "\{\}"] {
+      refusal = valley.mill_sends_battery(figure)
+      expect refusal.status() == 400 and refusal.text_at("field") == "battery_percent"
+    }
+
+    expect listed_readings().is_empty() and are_calm(["mill", "town"])
+  })
+}
+
+test "an unknown battery doesn't count as low" {
+  with_server(() => {
+    var radios = chain(["mill", "town"], 300)
+    wait(3h)
+    radios[1].battery_percent = 10
+    expect radios[1].call() == 2 and shown("town").int_at("radio.wanted_pace") == 2
+    body = `{"level_mm":1000,"battery_percent":null,"following":2}`
+    expect radios[1].client.post("/check-ins", body).status() == 200
+    expect shown("town").int_at("radio.wanted_pace") == 4
+  })
+}
+
 fn free_slots() -> Int { forecaster().get("/channel").int_at("free_slots") }
 
 fn swap_path(name: Str, id: Str, is_off: Bool) -> Text {
