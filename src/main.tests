@@ -1157,6 +1157,26 @@ test "high water counts though the battery figure is missing or out of range" {
   })
 }
 
+type Digits = Int where 0 <= it <= 40
+
+// A garbled figure may well be too large for 64 bits.
+test "any whole number will do as a battery figure, and only a percentage is kept" (
+  leading: i16,
+  zeros: Digits,
+  has_point: Bool,
+) {
+  with_server(() => {
+    valley = Valley()
+    huge = if leading == 0 { "0" } else { "{leading}{"0".repeat(zeros)}" }
+    for digits in ["{leading % 103}", huge] {
+      reply = valley.mill_sends_battery(digits + if has_point { ".0" } else { "" })
+      expect reply.status() == 200 and reply.int_at("slots.size") == 8 and is_in_flood_path("town")
+      is_percentage = digits.to_int() is some(percent) and 0 <= percent <= 100
+      expect listed_battery() == if is_percentage { digits } else { "null" }
+    }
+  })
+}
+
 test "a battery figure that isn't a whole number is refused, and nothing is saved" {
   with_server(() => {
     valley = Valley()
