@@ -50,5 +50,6 @@
 - No slots are frozen after a backup is restored. README.md says what has to be done then.
 - `is_late` means that a gauge hasn't been given the pace that it wants, and the flood is due before its next call.
 - A check-in that follows an instruction which was never issued, such as 0, gets 409 `unknown_instruction`, and saves nothing.
+- A battery figure is written as the other whole numbers are, with at most `.0` after its digits, though it may be of any size. One with an exponent, such as `1e3`, is malformed, and gets 400.
 - A list of readings starts again from the newest if `from` isn't a `next` from that gauge's list.
 - A name or a label is 1 to 64 lower-case letters, digits or hyphens, and a path with any other gets 404. There may be 1,000 gauges, 2,000 reaches of up to 30 days each, and 3,600 slots of up to an hour each. A radio may check in 120 times a minute.

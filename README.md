@@ -63,7 +63,7 @@ Hydrologists may use every route but `POST /check-ins`, which is the only one fo
 | `POST /gauges/:name/radio` | Returns a `token`, shown only once, and a first instruction. Load both into the radio, and label it with the reply's `id` |
 | `POST /gauges/:name/radio/:id/swap` | Replaces this radio, revokes its token, and replies as installing one does. `?is_off=true` confirms that it's off. If it isn't the gauge's present radio, the reply is 409 `other_radio` |
 | `DELETE /gauges/:name/radio/:id?is_off=true` | Confirms that this radio, present or swapped out, is off for good, which frees its slots and revokes its token. Any other radio stays. If the id is neither and the gauge has a radio, the reply is 409 `other_radio` |
-| `POST /check-ins` | Takes `level_mm`, `battery_percent` and `following`, and returns an instruction |
+| `POST /check-ins` | Takes `level_mm`, `battery_percent` and `following`, and returns an instruction. A battery figure that's left out, null or a whole number outside 0 to 100 is saved as null, which doesn't count as low |
 
 ## What a radio has to do
 Time is cut into frames, counted from the start of 1970 in UTC, and each frame into slots, counted from 0. By default a frame is an hour, in 720 slots of 5 seconds. A radio checks in once in each slot of its instruction:

@@ -17,7 +17,7 @@ pub type Percent = Int where 0 <= it <= 100
 pub data Reading {
   at: Moment,
   level_mm: Level,
-  battery_percent: Percent,
+  battery_percent: Percent?,  // It's none if the radio sent no figure, or an impossible one.
 
   // `levels.record` adds these as it saves the reading. Earlier releases kept none.
   terms: Terms? = none,
@@ -61,7 +61,7 @@ pub fn Radio.is_silent(self, channel: Channel, now: Moment) -> Bool {
 }
 
 pub fn Radio.has_low_battery(self) -> Bool {
-  @latest is some(reading) and reading.battery_percent < 20
+  @latest?.battery_percent is some(percent) and percent < 20
 }
 
 // A radio that was replaced before it was confirmed off. It may still be sending in these slots.

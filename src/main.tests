@@ -280,7 +280,7 @@ test "a radio that has gone wrong is refused" {
   with_server(() => {
     add_gauges(["a"])
     var a = FieldRadio("a")
-    expect FieldRadio { ..a, battery_percent: 101 }.send().status() == 400
+    expect FieldRadio { ..a, level_mm: 10_000_001 }.send().status() == 400
     for _ in 0..120 { expect a.send().status() == 200 }
     expect a.send().status() == 429
 
@@ -1180,7 +1180,18 @@ test "any whole number will do as a battery figure, and only a percentage is kep
 test "a battery figure that isn't a whole number is refused, and nothing is saved" {
   with_server(() => {
     valley = Valley()
-    for figure in [`"full"`, `"80"`, "80.5", "101.5", "1.0e1", "8e1", "true", "[]", "\{\}"] {
+    for figure in [
+      `"full"`,
+      `"80"`,
+      "80.5",
+      "101.5",
+      "80.00",
+      "1.0e1",
+      "8e1",
+      "true",
+      "[]",
+      "\{\}",
+    ] {
       refusal = valley.mill_sends_battery(figure)
       expect refusal.status() == 400 and refusal.text_at("field") == "battery_percent"
     }

@@ -16,8 +16,19 @@ pub fn add_routes(edit router: http.Router<Text>) {
   router.read("GET /gauges/:name/readings", list)
 }
 
+// This is written as JSON's other whole numbers are, but may be too large for an Int.
+type WholeNumber = json.Number
+  where it.source.trim_prefix("-").trim_suffix(".0").bytes.all(c => c.is_digit()),
+    "must be a whole number"
+
+// A bad battery figure is no reason to lose the level that came with it.
+fn percent_in(figure: WholeNumber?) -> Percent? {
+  number = try figure
+  Percent.of(try number.source.trim_suffix(".0").to_int())
+}
+
 // `following` is the number of the instruction that the radio is using.
-data CheckIn is Json { level_mm: Level, battery_percent: Percent, following: Size }
+data CheckIn is Json { level_mm: Level, battery_percent: WholeNumber? = none, following: Size }
 
 // This is twice what the shortest slots allow, so it only stops a radio that has gone wrong.
 const call_rate = rate.Rate { name: "check-ins", n: 120, per: 1m }
@@ -26,7 +37,8 @@ fn check_in(by: RadioCaller, request: Request, sent: CheckIn) -> Response {
   rate.enforce(call_rate, by.caller.id)
   database.write(request, by.caller, (state, tx) => {
     name = by.gauge_name(state)
-    reading = Reading { at: tx.now, level_mm: sent.level_mm, battery_percent: sent.battery_percent }
+    battery_percent = percent_in(sent.battery_percent)
+    reading = Reading { at: tx.now, level_mm: sent.level_mm, battery_percent }
     levels.record(edit state, name, reading, tx.new_id())
     http.json_of(200, pacing.check_in(edit state, name, reading, sent.following))
   })
@@ -35,8 +47,8 @@ fn check_in(by: RadioCaller, request: Request, sent: CheckIn) -> Response {
 type PageSize = Int where 1 <= it <= 1_000
 data Wanted is http.Query { from: Text = "", limit: PageSize = 100 }
 
-pub data ReadingView { at: Moment, level_mm: Level, battery_percent: Percent, is_struck: Bool }
-pub ReadingView is Json
+pub data ReadingView { at: Moment, level_mm: Level, battery_percent: Percent?, is_struck: Bool }
+pub ReadingView is Json { writes_null = true }
 
 pub fn ReadingView.of(reading: Reading, is_struck: Bool) -> ReadingView {
   ReadingView {
