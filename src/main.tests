@@ -1451,6 +1451,37 @@ test "a calm gauge's new radio takes over its extra slots, and gives them back t
   })
 }
 
+// Adds a gauge whose radio is left with 8 slots by a flood that was struck.
+fn calm_with_eight_slots(name: Str) -> FieldRadio {
+  expect hydrologist().put("/gauges/{name}", `{"flood_level_mm":2500}`).status() == 201
+  var radio = FieldRadio { ..FieldRadio(name), level_mm: 2_600 }
+  expect radio.call() == 8
+  spike = time.parse(shown(name).text_at("radio.latest.at")) else panic("that's a time")
+  strike = hydrologist().put("/gauges/{name}/strikes/spike", strike_body(spike, spike))
+  expect strike.status() == 201 and are_calm([name])
+  radio
+}
+
+test "a calm gauge's new radio takes over only the slots that a flood doesn't need" {
+  with_server(() => {
+    (slot_count, slot_seconds, taken, free) =
+      each((17, 200, 1, 7), (20, 200, 4, 7), (720, 5, 8, 703))
+    expect set_channel(slot_count, slot_seconds) == 200
+    var radios = chain(["a", "b"], 10)
+    replaced = calm_with_eight_slots("c")
+    expect radios[0].see_rise() == 8
+
+    slots = FieldRadio.loaded("c", swap_radio("c", replaced.id, true)).instruction.slots
+    expect slots.size == taken and slots.all(slot => replaced.instruction.slots.has(slot))
+    expect free_slots() == free and radios[1].call() == 8 and radios[0].call() == 8
+
+    // They keep that pace even if the new radio never calls.
+    wait(3h)
+    expect shown("c").json_at("radio.is_silent") == "true"
+    for _ in 0..2 { expect radios[1].call() == 8 and radios[0].call() == 8 }
+  })
+}
+
 // This runs many times, with a crash, a power failure or a bad disk at each write in turn.
 test "whatever fails, of two swaps and a call at once, no two radios that may be on share a slot" {
   with_server(() => {
