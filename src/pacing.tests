@@ -65,6 +65,23 @@ fn Field.has_room_at(self, spot: Spot) -> Bool {
   }
 }
 
+// The most slots that a new radio may take over at this site, once the old one is gone. At a calm
+// site, that leaves 8 for each radio in a flood's path, with the calm ones that can hear down to
+// one.
+fn Field.most_to_take_over(self, spot: Spot) -> Int {
+  if @urgency(spot) is not :calm { return 8 }
+  var left = @free()
+  for other in @standings() {
+    if other.urgency is not :calm {
+      left -= 8 - other.held
+    } else if not other.is_silent {
+      left += other.held - 1
+    }
+  }
+
+  max(left, 1)
+}
+
 fn World.new_id(edit self) -> Text {
   @ids += 1
   "radio:{@ids}"
@@ -113,7 +130,14 @@ fn World.swap(edit self, spot: Spot, is_off: Bool) {
   }
 
   expect is_allowed and first.number == 1
-  expect if is_off { first.slots == replaced.last_sent().slots } else { first.slots.size == 1 }
+  if is_off {
+    offered = replaced.last_sent().slots
+    expect first.slots.all(slot => offered.has(slot))
+    expect first.slots.size == min(offered.size, field.most_to_take_over(spot))
+  } else {
+    expect first.slots.size == 1
+  }
+
   field.sites[spot].radio = FieldRadio(id, first, field.now)
   @field = field
   @state = state
@@ -377,6 +401,25 @@ test "the rules hold through days in which radios are swapped, and switched off 
   }
 
   run_steps(8 + rng.below(25), more_reaches, steps)
+}
+
+// Floods that are struck or have cleared leave calm gauges with extra slots, for a swap to pass on.
+test "the rules hold as radios with slots left over are swapped amid floods" (seed: u64) {
+  var rng = random.new(seed), steps = List<Step>()
+  for _ in 0..25 {
+    spot = rng.below(site_count)
+    steps.push(:call(spot, :high, 20, true))
+    match rng.below(6) {
+      0 => steps.push(:pass_hours(rng.below(60)))
+      1 => steps.push(:pass_minutes(u8(rng.below(120))))
+      2..=4 => steps.push(:strike(spot, rng.below(3), 0, 0))
+      else => steps.push(:all_call_but(spot))
+    }
+
+    steps.push(:swap(rng.below(site_count), rng.below(8) > 0))
+  }
+
+  run_steps(12 + rng.below(21), [], steps)
 }
 
 test "a flooded gauge's calls are spread over the hour, even among 600 radios" {
