@@ -1,8 +1,7 @@
 # Notes
 
 ## Open questions
-- May a spare take over the slots of a radio that hasn't been confirmed off? For now it can't, since the old one may still be sending in them, and rule 2 outranks keeping the pace. So a swap without `is_off=true` starts the gauge again from one free slot, even in a flood, and is refused if there's none for it.
-- Should a calm gauge's extra slots pass to its new radio while a flood is waiting for them? For now they do, with `is_off=true`. That slows nobody, and the new radio is told to give them back at its first call, as the old one would have been.
+- When a swap leaves 8 slots for every radio in a flood's path, may it count on other calm gauges to give back their extra ones? For now it does, unless they're silent, since that's how the slots are counted when a calm gauge calls. If one of them then falls silent, a flood can go short, as it can after such a call.
 
 ## Rules that must always hold
 1. No two gauges are given the same transmission slot.
@@ -20,6 +19,7 @@
 13. A refused swap changes nothing, and the old radio goes on working.
 14. However many calls are lost, a level that's `rise_mm` above the last standing reading at least 3 hours less a slot old is a rise, unless that reading is over 48 hours old.
 15. No rise that's seen from now on rests on a reading that's over 48 hours old.
+16. A swap gives a calm gauge more than one slot only if that leaves 8 for every radio in a flood's path.
 
 ## Other rules
 - A reading is dated when it reaches the server, and is kept for good.
@@ -43,7 +43,7 @@
 - Silence never frees a slot, however long it lasts. For a radio that will never call again, a hydrologist confirms the release, by stating that the radio with that id is off. That frees its slots at once.
 - A gauge's neighbors are the nearest with a radio, upstream and downstream, on each branch. Nobody covers for a gauge that has no radio.
 - A new radio gets 409 `channel_full` if no slot is free, or if more urgent gauges are waiting for those that are. At a calm gauge, it's also refused unless enough stay free for every radio in a flood's path to have 8.
-- Nobody is slowed to make room for a new radio, even in a flood. A switched-off radio's slots pass to its replacement only in a swap with `is_off=true`, which frees any that it was releasing.
+- Nobody is slowed to make room for a new radio, even in a flood. A switched-off radio's slots pass to its replacement only in a swap with `is_off=true`, which frees any that it was releasing. A spare never takes over the slots of a radio that isn't confirmed off, even in a flood.
 - A radio that's swapped out without `is_off=true` keeps all of its slots, including any that it was releasing, until it's confirmed off by its own id. That frees them for any gauge. Until then the gauge can't be removed and the channel can't be changed, even if no other radio is left.
 - For floods and for cover, a swap counts as removing one radio and installing another, whether or not the old one is off. That includes judging whether there's a slot for the new one.
 - A radio that takes over slots is known to use them all from the moment of the swap, so one with 8 is silent if it hasn't called in about 20 minutes on the default channel.

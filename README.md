@@ -30,7 +30,7 @@ If the bad reading was too low, strike that one, and not the good one after it t
 
 **Readings that were saved before the release with strikes can't be struck,** since their thresholds weren't kept. A span that holds one gets 409 `too_old`. They're still compared with, and their rises stay. That earlier release refuses data that this one has written, so take a backup before upgrading.
 
-**To swap a radio,** turn the old one off, and say so. The reply has a new `id`, `token` and instruction 1, with the slots of the old radio's latest instruction. So the gauge keeps its pace, even on a full channel:
+**To swap a radio,** turn the old one off, and say so. The reply has a new `id`, `token` and instruction 1, with the slots of the old radio's latest instruction. So a gauge in a flood's path keeps its pace, even on a full channel. One that's calm after the swap takes over only as many as leave 8 for every radio in a flood's path, but always at least one, and the rest are free at once:
 
     radio_id() { api $TOKEN GET /gauges/$1 | sed 's/.*"id":"\([^"]*\)".*/\1/'; }
     api $TOKEN POST "/gauges/mill/radio/$(radio_id mill)/swap?is_off=true"

@@ -1438,7 +1438,7 @@ test "a calm gauge's spare can't take a slot that a flood needs, but can take ov
   })
 }
 
-test "a calm gauge's new radio takes over its extra slots, and gives them back to a flood" {
+test "a covering gauge's extra slots are free for a flood as soon as its radio is swapped" {
   with_server(() => {
     expect set_channel(10, 360) == 200
     var radios = chain(["silent", "covering"], 60) + chain(["flooded"], 60)
@@ -1446,8 +1446,7 @@ test "a calm gauge's new radio takes over its extra slots, and gives them back t
     expect radios[1].call() == 4 and radios[2].see_rise() == 5
 
     var spare = FieldRadio.loaded("covering", swap_radio("covering", radios[1].id, true))
-    expect spare.instruction.slots == radios[1].instruction.slots and radios[2].call() == 5
-    expect spare.call() == 1 and spare.call() == 1 and radios[2].call() == 8
+    expect spare.instruction.slots.size == 1 and radios[2].call() == 8 and spare.call() == 1
   })
 }
 

@@ -116,9 +116,12 @@ pub fn swap_radio(
       and saved.latest is none
   }
 
-  // A radio that's off can always be swapped, and the gauge keeps its pace.
+  // A radio that's off can always be swapped, and the new one takes over some or all of its slots.
   claim if is_off and was is some(radio) and radio.id == old_id {
-    succeeds and result.number == 1 and is_permutation(result.slots, radio.schedule.slots())
+    succeeds
+      and result.number == 1
+      and result.slots.size <= radio.schedule.pace
+      and is_permutation(result.slots, radio.schedule.slots()[..result.slots.size])
   }
 
   // One that may still be on loses no slot, and the new one has none that anybody was using.
@@ -136,18 +139,24 @@ pub fn swap_radio(
 
   var gauge = error.found(state.gauges.get(name))
   replaced = present_radio(gauge, old_id)
+  gauge.radio = none
 
   // A radio that's still on may send in any slot that it holds, so the new one can have none of
   // them.
   if not is_off {
     gauge.swapped_out.push(replaced.swapped_out())
-    gauge.radio = none
     state.gauges.put(name, gauge)
     return install_radio(edit state, name, id, token_hash, now)
   }
 
-  schedule = replaced.schedule.handed_over()
+  // Save that it's gone first, since that can leave the gauge lost in a rise.
   gauge.confirmed_off = old_id
+  state.gauges.put(name, gauge)
+
+  (here, others) = survey_from(state, name, now)
+  free = state.free_slots()
+  pace = sharing.pace_to_take_over(here.urgency, replaced.schedule.pace, others, free.size)
+  schedule = replaced.schedule.handed_over(pace)
   gauge.radio = Radio { id, token_hash, schedule, installed_at: now }
   state.gauges.put(name, gauge)
   Instruction.of(schedule, state.channel)

@@ -27,10 +27,12 @@ pub fn Schedule.new(slot: Slot) -> Schedule {
   Schedule { held: [slot], issued: 1, confirmed: 0, pace: 1, sure_pace: 1 }
 }
 
-// The schedule of a radio that takes over from this one. Its first instruction has the slots of
-// this one's latest.
-pub fn Schedule.handed_over(self) -> Schedule {
-  Schedule { held: @slots(), issued: 1, confirmed: 0, pace: @pace, sure_pace: @pace }
+// The schedule of a radio that takes over from this one. Its first instruction has this many of
+// the slots in this one's latest.
+pub fn Schedule.handed_over(self, pace: Pace) -> Schedule {
+  require pace <= @pace
+
+  Schedule { held: @held[..pace], issued: 1, confirmed: 0, pace, sure_pace: pace }
 }
 
 // The slots in the latest instruction.

@@ -37,10 +37,11 @@ test "a radio gets back the slots that it was releasing" {
 test "a radio that takes over is sure to use all of its slots, and they stay spread as it slows" {
   var replaced = Schedule(3)
   for pace in [8, 4] { replaced.change_to(pace) }
-  var schedule = replaced.handed_over()
+  var schedule = replaced.handed_over(4)
   expect schedule.held == replaced.slots() and schedule.sure_slots() == replaced.slots()
   schedule.change_to(2)
   expect schedule.issued == 2 and narrow.longest_gap(schedule.slots()) == 8m
+  expect replaced.handed_over(2).sure_slots() == schedule.slots()
 }
 
 // The numbers choose among all the messages so far, so any may be lost, late or repeated.

@@ -124,6 +124,25 @@ pub fn pace_for(caller: Demand, others: [Demand], free: Size) -> Pace {
   pace
 }
 
+// Returns how many of the `offered` slots a new radio takes over from one that's off. They're among
+// the `free` ones by now.
+pub fn pace_to_take_over(urgency: Urgency, offered: Pace, others: [Demand], free: Size) -> Pace {
+  spec total = free + others.sum(other => Int(other.held))
+  spec for_crest = others.sum(other => with_crest_served(other))
+
+  claim result <= offered
+  claim if urgency is not :calm { result == offered }
+
+  // A calm gauge gets more than one slot only if that leaves a full pace for every gauge in a
+  // flood's path, and it goes without only those that wouldn't.
+  claim if urgency is :calm and result > 1 { result + for_crest <= total }
+  claim if result < offered { result + 1 + for_crest > total }
+
+  if urgency is not :calm { return offered }
+  left = free + others.sum(other => other.held - other.comes_before(:calm, 1))
+  left.clamp(1, offered)
+}
+
 // A radio's slots if every gauge in a flood's path had all it wants, and the calm ones had one
 // each.
 spec fn with_floods_served(demand: Demand) -> Int {

@@ -39,6 +39,16 @@ test "a new radio at a gauge on watch only has to leave what flooded gauges are 
   expect not has_room_for_radio(:calm, others, 10) and has_room_for_radio(:calm, others, 11)
 }
 
+test "a swap counts on other calm gauges to give slots back, as a call does, unless they're silent" {
+  (flooded, leftover) = (demand(:flood, 8, 1), demand(:calm, 1, 8))
+  expect pace_to_take_over(:calm, 4, [flooded, leftover], 4) == 4
+  expect pace_for(demand(:calm, 4, 4), [flooded, leftover], 0) == 4
+
+  stuck = Demand { ..leftover, is_silent: true }
+  expect pace_to_take_over(:calm, 4, [flooded, stuck], 4) == 1
+  expect pace_to_take_over(:watch, 4, [flooded, stuck], 4) == 4
+}
+
 // Each radio that can calls in turn, and confirms its last instruction. Returns whether anything
 // changed.
 fn call_round(edit radios: List<Demand>, slot_count: Int) -> Bool {
