@@ -1450,6 +1450,34 @@ test "a covering gauge's extra slots are free for a flood as soon as its radio i
   })
 }
 
+test "a spare is silent until its first call, so the town goes on covering for the mill" {
+  with_server(() => {
+    var valley = Valley()
+    valley.wait_until(monday(9h))
+    expect valley.town.call() == 4
+    replaced = valley.swap_mill(is_off: false)
+    for stage in ["swapped", "restarted", "confirmed off"] {
+      if stage == "restarted" { start([]) }
+      if stage == "confirmed off" { expect confirm_off("mill", replaced.id).status() == 204 }
+      expect shown("mill").json_at("radio.is_silent") == "true" and valley.town.call() == 4
+    }
+
+    _ = valley.mill_calls(1_000)
+    expect shown("mill").json_at("radio.is_silent") == "false"
+    expect shown("town").int_at("radio.wanted_pace") == 1
+  })
+}
+
+test "no flooded gauge is slowed for a spare that's still on the road" {
+  with_server(() => {
+    expect set_channel(17, 200) == 200
+    var radios = chain(["a", "b"], 10)
+    expect radios[0].see_rise() == 8 and radios[1].call() == 8
+    expect swap_radio("a", radios[0].id, false).int_at("slots.size") == 1 and free_slots() == 0
+    expect radios[1].call() == 8
+  })
+}
+
 // Adds a gauge whose radio is left with 8 slots by a flood that was struck.
 fn calm_with_eight_slots(name: Str) -> FieldRadio {
   expect hydrologist().put("/gauges/{name}", `{"flood_level_mm":2500}`).status() == 201
