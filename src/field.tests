@@ -17,6 +17,7 @@ pub data FieldRadio {
   unconfirmed: List<Instruction>,  // the last that it confirmed, and all that were sent since
   last_call: Moment,
   battery_percent: Int = 90,
+  is_on_the_road: Bool = false,  // as a spare is, until its first call
 }
 
 pub fn FieldRadio.new(id: Str, first: Instruction, now: Moment) -> FieldRadio {
@@ -33,6 +34,7 @@ pub fn FieldRadio.held(self) -> Set<Int> {
 // What the service learns from a call, before it replies.
 pub fn FieldRadio.report(edit self, now: Moment, battery_percent: Int) {
   @last_call = now
+  @is_on_the_road = false
   @battery_percent = battery_percent
   if @heard.number == @last_sent().number { @unconfirmed = [@heard] }
 }
@@ -43,6 +45,7 @@ pub fn FieldRadio.reply(edit self, reply: Instruction, is_heard: Bool) {
 }
 
 fn FieldRadio.is_silent(self, now: Moment) -> Bool {
+  if @is_on_the_road { return true }
   sure = @heard.slots.filter(slot => @unconfirmed.all(sent => sent.slots.has(slot)))
   slot_count = @heard.frame_seconds / @heard.slot_seconds
   gaps = sure.map(slot => {

@@ -116,6 +116,12 @@ pub fn swap_radio(
       and saved.latest is none
   }
 
+  // A spare is silent for as long as it's left as it's saved here, which is until its first call.
+  claim if succeeds and not is_off {
+    state.gauges.row(name)?.radio is some(spare)
+      and every time: Moment { spare.is_silent(state.channel, time) }
+  }
+
   // A radio that's off can always be swapped, and the new one takes over some or all of its slots.
   claim if is_off and was is some(radio) and radio.id == old_id {
     succeeds

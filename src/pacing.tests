@@ -138,7 +138,11 @@ fn World.swap(edit self, spot: Spot, is_off: Bool) {
     expect first.slots.size == 1
   }
 
-  field.sites[spot].radio = FieldRadio(id, first, field.now)
+  field.sites[spot].radio = FieldRadio {
+    ..FieldRadio(id, first, field.now),
+    is_on_the_road: not is_off,
+  }
+
   @field = field
   @state = state
 }
