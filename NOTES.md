@@ -45,7 +45,7 @@
 - A new radio gets 409 `channel_full` if no slot is free, or if more urgent gauges are waiting for those that are. At a calm gauge, it's also refused unless enough stay free for every radio in a flood's path to have 8.
 - Nobody is slowed to make room for a new radio, even in a flood. A switched-off radio's slots pass to its replacement only in a swap with `is_off=true`, which frees any that it was releasing. A spare never takes over the slots of a radio that isn't confirmed off, even in a flood.
 - A radio that's swapped out without `is_off=true` keeps all of its slots, including any that it was releasing, until it's confirmed off by its own id. That frees them for any gauge. Until then the gauge can't be removed and the channel can't be changed, even if no other radio is left.
-- For floods and for cover, a swap counts as removing one radio and installing another, whether or not the old one is off. That includes judging whether there's a slot for the new one.
+- For floods and for cover, a swap counts as removing one radio and installing another, whether or not the old one is off. That includes judging whether there's a slot for the new one. The one difference is that a spare is silent until its first call. A radio that replaces a spare with `is_off=true` isn't a spare itself, and nor is one that the release before baselines loaded.
 - A radio that takes over slots is known to use them all from the moment of the swap, so one with 8 is silent if it hasn't called in about 20 minutes on the default channel.
 - No slots are frozen after a backup is restored. README.md says what has to be done then.
 - `is_late` means that a gauge hasn't been given the pace that it wants, and the flood is due before its next call.

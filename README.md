@@ -41,7 +41,7 @@ To load a spare before driving out, leave out `is_off`, and confirm it once the 
     api $TOKEN POST /gauges/mill/radio/$OLD/swap
     api $TOKEN DELETE "/gauges/mill/radio/$OLD?is_off=true"
 
-**The old token gets 401 at once, so the gauge reports nothing until the spare is in place.** The old radio may still be sending, so it keeps all of its slots until it's confirmed off. The spare starts with one free slot, and speeds up at its first call if there's room. If there's none for it, the swap gets 409 `channel_full` and changes nothing. So in a flood, swap on site with `is_off=true`. The release before swaps refuses data that this one has written, so take a backup before upgrading.
+**The old token gets 401 at once, so the gauge reports nothing until the spare is in place.** The old radio may still be sending, so it keeps all of its slots until it's confirmed off. The spare counts as silent until its first call, even once the old radio is confirmed off, so its neighbors cover for it. It starts with one free slot, and speeds up at its first call if there's room. If there's none for it, the swap gets 409 `channel_full` and changes nothing. So in a flood, swap on site with `is_off=true`. The release before swaps refuses data that this one has written, so take a backup before upgrading.
 
 **After restoring a backup,** switch off and reinstall each radio whose instruction has changed since the backup was taken, or all of them if you can't tell. That means turning it off in the field, confirming that it's off, and loading a new token and instruction. Until then, its check-ins get 409 `unknown_instruction`, and its newer slots can be given to others while it's using them. Do the same for a radio that was installed or swapped in since, which gets 401, and confirm again any switch-off that the backup doesn't have.
 

@@ -51,11 +51,14 @@ pub data Radio {
   schedule: Schedule,
   installed_at: Moment,
   latest: Reading? = none,
+  is_spare: Bool = false,  // whether it came from a swap in which the old radio might still be on
 }
 
 // A radio is silent once it has surely missed two calls. That goes by the slots that it's known to
-// use, since it may never have heard that it was sped up.
+// use, since it may never have heard that it was sped up. A spare may still be on the road, so it's
+// silent until its first call.
 pub fn Radio.is_silent(self, channel: Channel, now: Moment) -> Bool {
+  if @is_spare and @latest is none { return true }
   last_heard = @latest?.at else @installed_at
   now - last_heard > channel.longest_gap(@schedule.sure_slots()) * 5 / 2
 }

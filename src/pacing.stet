@@ -34,6 +34,7 @@ pub fn install_radio(
   id: Str,
   token_hash: Str,
   now: Moment,
+  is_spare: Bool = false,
 ) -> Instruction {
   claim if (old state).shares_no_slot() { state.shares_no_slot() }
   claim if succeeds {
@@ -54,7 +55,7 @@ pub fn install_radio(
   // First slots are spread out, so that every part of the frame has free ones for a flood.
   slot = state.channel.farthest_from(state.held_slots().keys(), free) else panic("a slot is free")
   schedule = Schedule(slot)
-  gauge.radio = Radio { id, token_hash, schedule, installed_at: now }
+  gauge.radio = Radio { id, token_hash, schedule, installed_at: now, is_spare }
   state.gauges.put(name, gauge)
   Instruction.of(schedule, state.channel)
 }
@@ -152,7 +153,7 @@ pub fn swap_radio(
   if not is_off {
     gauge.swapped_out.push(replaced.swapped_out())
     state.gauges.put(name, gauge)
-    return install_radio(edit state, name, id, token_hash, now)
+    return install_radio(edit state, name, id, token_hash, now, is_spare: true)
   }
 
   // Save that it's gone first, since that can leave the gauge lost in a rise.
