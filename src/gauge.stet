@@ -38,9 +38,12 @@ pub data Terms {
 pub data Thresholds { rise_mm: RiseSize, flood_level_mm: Level? }
 
 // High water counts even once it has stopped rising, since a crest can last for days.
-pub fn Thresholds.is_rise(self, level: Level, recent: [Reading]) -> Bool {
+pub fn Thresholds.is_rise(self, reading: Reading, recent: [Reading], age_limit: Duration) -> Bool {
+  level = reading.level_mm
   if @flood_level_mm is some(flood_level) and level >= flood_level { return true }
-  recent.any(earlier => level - earlier.level_mm >= @rise_mm)
+  recent.any(
+    earlier => level - earlier.level_mm >= @rise_mm and reading.at - earlier.at <= age_limit
+  )
 }
 
 // A gauge's transmitter. It signs in by its own id and not by the gauge's name, so that nothing

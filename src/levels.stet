@@ -114,8 +114,7 @@ pub fn judge(
   }
 
   age_limit = if terms.baseline_by is none { forever } else { max_age }
-  compared = recent.filter(earlier => reading.at - earlier.at <= age_limit)
-  is_rise = terms.thresholds.is_rise(reading.level_mm, compared)
+  is_rise = terms.thresholds.is_rise(reading, recent, age_limit)
   gauge.is_rising = is_rise
   gauge.is_latest_struck = false
   if is_rise {

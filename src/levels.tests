@@ -5,6 +5,7 @@ import ./forecast { Flood, Rise }
 import ./gauge { Gauge, Level, Thresholds }
 import ./outlook { survey }
 import ./pacing
+import ./replay
 
 fn at(time: Duration) -> Moment { Moment.epoch() + time }
 
@@ -148,5 +149,18 @@ test "a rise rests on a reading of the last 48 hours" (slot_seconds: SlotSeconds
   for i, call in calls {
     if not mill_sees_rise(edit state, call) { continue }
     expect calls[..i].any(it => call.time - it.time <= 48h and call.level_mm - it.level_mm >= 300)
+  }
+}
+
+test "judging patchy calls again gives what they gave as they came" (
+  slot_seconds: SlotSeconds,
+  seed: u64,
+) {
+  var state = valley(Channel { slot_count: 720, slot_seconds })
+  for call in patchy_calls(1s * slot_seconds, seed) {
+    _ = mill_sees_rise(edit state, call)
+    var replayed = copy state
+    replay.judge_again(edit replayed, "mill")
+    expect replayed.gauges.get("mill") == state.gauges.get("mill")
   }
 }

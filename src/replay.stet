@@ -1,5 +1,5 @@
 // Works out a gauge's rises afresh, by going through its readings again.
-import ./gauge { Name, Reading }
+import ./gauge { Name, Reading, Terms }
 import ./levels
 import ./state { State }
 import ./strike { is_in_any }
@@ -25,11 +25,9 @@ pub fn judge_again(edit state: State, name: Name) {
   rows = state.readings.all().under(name).map(row => (row.key().2, row.value()))
   arrivals = List.filled_by(rows.size, i => i).sorted_by(i => rows[i].0[..])
 
-  // These are about the rows before `passed`. `standing` has the positions of those that stand.
-  var lows = Lows {}, standing = List<Size>(), passed = 0
+  var lows = Lows {}, passed = 0  // `lows` is about the rows before `passed`.
   for position in arrivals {
-    invariant every low in lows.readings { not is_in_any(struck.spans, low.at) }
-    invariant every i in standing { i < rows.size and not is_in_any(struck.spans, rows[i].1.at) }
+    invariant every low in lows.kept { not is_in_any(struck.spans, low.reading.at) }
 
     (id, reading) = rows[position]
     terms = reading.terms else continue
@@ -40,26 +38,15 @@ pub fn judge_again(edit state: State, name: Name) {
 
     if position < passed {  // The clock was set back.
       lows = Lows {}
-      standing.clear()
       passed = 0
     }
 
-    for i in passed..position {
-      (other_id, other) = rows[i]
-      if other_id < id and not struck.holds(other.at) {
-        lows.add(other)
-        standing.push(i)
-      }
+    for (other_id, other) in rows[passed..position] {
+      if other_id < id and not struck.holds(other.at) { lows.add(other) }
     }
 
     passed = position
-    var recent = lows.recent(terms.window_start)
-    if terms.baseline_by is some(by) {
-      old_enough = standing.partition_point(i => rows[i].1.at <= by)
-      if old_enough > 0 { recent.insert(0, rows[standing[old_enough - 1]].1) }
-    }
-
-    levels.judge(edit gauge, reading, terms, recent, () => [slowest])
+    levels.judge(edit gauge, reading, terms, lows.recent(terms), () => [slowest])
   }
 
   state.gauges.put(name, gauge)
@@ -67,20 +54,40 @@ pub fn judge_again(edit state: State, name: Name) {
 
 // Of the standing readings so far, those that are lower than all that came after them, oldest
 // first. A window can hold thousands, and this finds its lowest without going through them.
-type Lows { readings: List<Reading> = [] }
+type Lows { kept: List<Low> = [] }
+
+// `next_at` is when the next standing reading came, whether or not that one is kept.
+data Low { reading: Reading, next_at: Moment? = none }
 
 fn Lows.add(edit self, reading: Reading) {
-  claim every low in @readings { low == reading or (old @readings).has(low) }
+  claim every low in @kept {
+    low.reading == reading or any was in old @kept { was.reading == low.reading }
+  }
 
-  while @readings.last() is some(last) and last.level_mm >= reading.level_mm { _ = @readings.pop() }
-  @readings.push(reading)
+  if edit @kept.last() is some(last) { last.next_at = reading.at }
+  while @kept.last() is some(last) and last.reading.level_mm >= reading.level_mm { _ = @kept.pop() }
+  @kept.push(Low { reading })
 }
 
-// The lowest reading since `start`, and the last. If there's none since then, it's just the last.
-fn Lows.recent(self, start: Moment) -> List<Reading> {
-  claim every low in result { @readings.has(low) }
+// The lowest reading in the window, and the last, after the baseline if that's lower still. If the
+// window has none, it's just the last.
+fn Lows.recent(self, terms: Terms) -> List<Reading> {
+  claim every reading in result {
+    any low in @kept { low.reading == reading }
+  }
 
-  last = @readings.last() else return []
-  lowest = @readings.get(@readings.partition_point(low => low.at < start)) else return [last]
+  last = @kept.last()?.reading else return []
+  first = @kept.partition_point(low => low.reading.at < terms.window_start)
+  lowest = @kept.get(first)?.reading else return [last]
+
+  // One from before the window is the baseline if the next is too new to be. A baseline that isn't
+  // kept doesn't matter, since the window then has one as low.
+  if terms.baseline_by is some(by)
+      and @kept.get(first - 1) is some(before)
+      and before.next_at is some(next)
+      and next > by {
+    return [before.reading, lowest, last]
+  }
+
   [lowest, last]
 }
