@@ -131,6 +131,17 @@ pub fn swap_radio(
       and is_permutation(result.slots, radio.schedule.slots()[..result.slots.size])
   }
 
+  // It takes over all of them if the survey finds the gauge in a flood's path, and never more than
+  // the sharing rules allow.
+  claim if succeeds and is_off and was is some(radio) {
+    last survey_from returned (here, _)
+      and (here.urgency is :calm or result.slots.size == radio.schedule.pace)
+  }
+
+  claim if succeeds and is_off {
+    last sharing.pace_to_take_over returned allowed and result.slots.size == allowed
+  }
+
   // One that may still be on loses no slot, and the new one has none that anybody was using.
   claim if succeeds and not is_off {
     every slot: Slot {
