@@ -43,6 +43,8 @@ To load a spare before driving out, leave out `is_off`, and confirm it once the 
 
 **The old token gets 401 at once, so the gauge reports nothing until the spare is in place.** The old radio may still be sending, so it keeps all of its slots until it's confirmed off. The spare counts as silent until its first call, even once the old radio is confirmed off, so its neighbors cover for it. It starts with one free slot, and speeds up at its first call if there's room. If there's none for it, the swap gets 409 `channel_full` and changes nothing. So in a flood, swap on site with `is_off=true`. The release before swaps refuses data that this one has written, so take a backup before upgrading.
 
+**Upgrading from the release before baselines** changes no rise. Readings that it saved are still judged by its rules when a strike changes, and a spare that it loaded counts as any new radio does. It refuses data that this one has written, so take a backup first.
+
 **After restoring a backup,** switch off and reinstall each radio whose instruction has changed since the backup was taken, or all of them if you can't tell. That means turning it off in the field, confirming that it's off, and loading a new token and instruction. Until then, its check-ins get 409 `unknown_instruction`, and its newer slots can be given to others while it's using them. Do the same for a radio that was installed or swapped in since, which gets 401, and confirm again any switch-off that the backup doesn't have.
 
 ## Routes
@@ -103,13 +105,14 @@ The numbers are those of the rules in NOTES.md. The proofs take the store's libr
 - No route removes or replaces a radio without recording that this very radio was confirmed off, or else keeping it as swapped out, with all of its slots, until that's recorded. That the record comes only from a hydrologist's `id` and `is_off=true` is only tested, and their word is taken on trust.
 - The function that takes in a call refuses it just when it follows an instruction that was never issued. That a refused call saves no reading and starts no flood is only tested.
 
-**Swaps (2, 12 and 13).** These are proved of the functions that swap and remove a radio:
+**Swaps (2, 12, 13 and 16).** These are proved of the functions that swap and remove a radio:
 - A swap replaces only the radio that it names, by one that has the new token and has yet to call.
-- If that radio is confirmed off, the swap is never refused, and the new one gets just the slots of the old one's latest instruction.
-- Otherwise, all of the gauge's slots stay held, and the new radio has none that any radio was holding.
+- If that radio is confirmed off, the swap is never refused, and the new one gets only slots from the old one's latest instruction. In a flood's path, it gets all of them.
+- A calm gauge's gets at least one, and otherwise just as many as leave 8 for every radio in a flood's path, once the other calm ones that aren't silent are down to one. That this is worked out from the right facts about each radio is only tested.
+- If the old radio isn't confirmed off, all of the gauge's slots stay held, and the spare has none that any radio was holding. It's saved as silent.
 - Word that a swapped-out radio is off is never refused, and leaves the gauge's present radio as it is.
 
-That a refused swap changes nothing, that the old token stops working, that a spare is given a slot just when a new radio would be, that confirming a radio off frees its slots, and that readings, strikes and rises stay are only tested.
+That a refused swap changes nothing, that the old token stops working, that a spare is given a slot just when a new radio would be, that it stays silent just until its first call, that confirming a radio off frees its slots, and that readings, strikes and rises stay are only tested.
 
 **Sharing (3, 5 and 6).** These are proved of the functions that share out slots, when a radio checks in or is installed:
 - A gauge in a flood's path is slowed only if the slots would run short even with every calm gauge that isn't silent down to one. A calm gauge is told to use more than one only if that leaves 8 for every radio in a flood's path, once the other calm ones that aren't silent are down to one.
@@ -117,9 +120,7 @@ That a refused swap changes nothing, that the old token stops working, that a sp
 - Once there's room for all of those to have 8, none is slowed or gets less than it wants at any later call, whoever falls silent. That's proved up to the time when a radio is added, swapped or removed, or a calm gauge comes into a flood's path.
 - A gauge gets at least the pace that it wants, if the free slots are enough for it and for all that are as urgent or more, and aren't silent. For a calm gauge, that counts 8 for every radio in a flood's path, silent or not. A gauge beside a silent one wants more than it otherwise would, unless it already wants 8.
 
-Those rules leave out swaps, so a gauge in a flood's path can be slowed while a calm one holds extra slots:
-- A swapped-out radio's slots aren't shared out until it's confirmed off, even at a calm gauge.
-- With `is_off=true`, a calm gauge's new radio takes over its extra slots, even if a flood is waiting for them.
+Those rules leave out swapped-out radios. Their slots aren't shared out until they're confirmed off, so a gauge in a flood's path can be slowed while a calm one holds extra slots that way.
 
 That the sharing functions are given the right facts about each radio, and that their answers are the ones acted on, is only tested. So is how evenly a crowded channel is shared.
 
@@ -132,13 +133,14 @@ That the sharing functions are given the right facts about each radio, and that 
 
 Finding that a radio is silent is only tested. Both cover and the 48 hours for a silent gauge depend on it.
 
-**Rises (8 and 9).** These are proved:
+**Rises (8, 9, 14 and 15).** These are proved:
 - The function that saves a reading always marks high water as a rise, unless it's struck. When it marks a standing reading as one, the gauge's last rise lasts at least until that reading.
+- The function that judges a new reading marks it as a rise just when it's high water, or is `rise_mm` above one of the readings that it's given which is at most 48 hours old. It dates that rise's start no more than 48 hours back.
 - The function that adds a rise drops no other that has yet to clear a gauge, in the travel times that it's given.
 - The function that prolongs a rise ends it at the time that it's given, or after 48 hours if that's sooner, and never shortens it. That a lost gauge's next standing reading does so is only tested.
 - The window for earlier readings starts early enough for any call whose slot is up to 3 hours before, wherever in their slots the two arrived. Finding the readings in that window, and that it starts no earlier than it should, are only tested.
 
-These are only tested: noticing a rise by `rise_mm`, dating its start, that an ordinary reading isn't taken for a rise, that no check-in or other request loses a rise, and finding which gauges an earlier release left in one.
+These are only tested: finding a reading's baseline, and so that lost calls never hide a climb, that it's compared with no others than that and its window, that a rise begins at the reading before, that no check-in or other request loses a rise, and finding which gauges an earlier release left in one.
 
 **Strikes (10 and 11).** These are proved:
 - A reading that arrives is marked as struck just when its time is in a saved strike at its gauge, and it then leaves the saved rises as they were.
@@ -148,10 +150,10 @@ That they're judged again whenever a strike changes, that this gives the right r
 
 **Checked on every change:** the river has no loop and is within its quotas, no gauge has over 1,000 strikes, and the channel isn't changed under a radio.
 
-**The rest is only tested.** That includes accepting every river that has no loop, that slots are inside the frame and spread over it, what the routes show, who may call each one, and what survives a crash.
+**The rest is only tested.** That includes what's made of a battery figure, accepting every river that has no loop, that slots are inside the frame and spread over it, what the routes show, who may call each one, and what survives a crash.
 - src/pacing.tests runs generated rivers, floods, silences, lost gauges, lost replies, strikes and swaps, without HTTP, and compares the service with a plain account in src/field.tests. On a channel with room for all, it also has radios call in their own slots. Given two frames' notice, each has to be at full pace an hour before the water, even if it loses every other call, and a dead radio's neighbors have to cover for it.
-- src/levels.tests tries calls at any point in slots of any length.
+- src/levels.tests tries calls at any point in slots of any length, with any number lost between them.
 - src/replay.tests checks that judging readings again gives what they gave as they came, that undoing every strike gives the rises of a gauge that had none, and that struck levels make no difference. It changes thresholds, radios and channels, sets the clock back, and starts from old readings.
-- src/main.tests runs the real server on a simulated network and disk, with crashes and callers that overlap. It also starts on test/before_swaps/, which is data that the release before swaps wrote.
+- src/main.tests runs the real server on a simulated network and disk, with crashes and callers that overlap. It also starts on test/before_swaps/ and test/before_baselines/, which are data that earlier releases wrote.
 - test/largest.py floods a river of 1,000 gauges on the built server, swaps every radio, loses them all, and then gives one 1,000 strikes and undoes them.
 - slow/swapped_out.py fills all 3,600 slots with one gauge's swapped-out radios. It's run by hand.
