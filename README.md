@@ -108,7 +108,7 @@ The numbers are those of the rules in NOTES.md. The proofs take the store's libr
 **Swaps (2, 12, 13 and 16).** These are proved of the functions that swap and remove a radio:
 - A swap replaces only the radio that it names, by one that has the new token and has yet to call.
 - If that radio is confirmed off, the swap is never refused, and the new one gets only slots from the old one's latest instruction. In a flood's path, it gets all of them.
-- A calm gauge's gets at least one, and otherwise just as many as leave 8 for every radio in a flood's path, once the other calm ones that aren't silent are down to one. That this is worked out from the right facts about each radio is only tested.
+- At a calm gauge, it gets at least one, and beyond that just as many as leave 8 for every radio in a flood's path, once the other calm ones that aren't silent are down to one. That the swap is given the right facts about this gauge and the other radios is only tested.
 - If the old radio isn't confirmed off, all of the gauge's slots stay held, and the spare has none that any radio was holding. It's saved as silent.
 - Word that a swapped-out radio is off is never refused, and leaves the gauge's present radio as it is.
 
