@@ -105,7 +105,7 @@ The numbers are those of the rules in NOTES.md. The proofs take the store's libr
 - No route removes or replaces a radio without recording that this very radio was confirmed off, or else keeping it as swapped out, with all of its slots, until that's recorded. That the record comes only from a hydrologist's `id` and `is_off=true` is only tested, and their word is taken on trust.
 - The function that takes in a call refuses it just when it follows an instruction that was never issued. That a refused call saves no reading and starts no flood is only tested.
 
-**Swaps (2, 12, 13 and 16).** These are proved of the functions that swap and remove a radio:
+**Swaps (2, 3, 12 and 13).** These are proved of the functions that swap and remove a radio:
 - A swap replaces only the radio that it names, by one that has the new token and has yet to call.
 - If that radio is confirmed off, the swap is never refused, and the new one gets only slots from the old one's latest instruction. In a flood's path, it gets all of them.
 - At a calm gauge, it gets at least one, and beyond that just as many as leave 8 for every radio in a flood's path, once the other calm ones that aren't silent are down to one. That the swap is given the right facts about this gauge and the other radios is only tested.
