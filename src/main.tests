@@ -1,19 +1,25 @@
 // These tests run the real server on a simulated network, disk and clock.
-import json
 import tasks
 import time
 import server/access_test { Customer }
 import server/request_search
-import server/scenarios {
-  Reply, TestClient, anonymous, as_user, kill, move_clock, power_loss, start, wait,
-}
+import server/scenarios { Reply, anonymous, kill, power_loss, start, wait }
 import ./pacing { Instruction }
+import ./scenes/helpers/api {
+  add_gauges, are_calm, confirm_off, flood_at, forecaster, free_slots, hydrologist, install,
+  is_in_flood_path, link, listed_readings, listed_rises, set_channel, shown, strike_body,
+  strike_labels, strike_mill, swap_path, swap_radio, swapped_out, switch_off, undo_strike,
+  with_token, word_that_radio_is_off,
+}
+import ./scenes/helpers/radio { chain, FieldRadio, instruction_in, next_hour }
+import ./scenes/helpers/valley { Valley }
+import ./scenes/helpers/week { monday, set_clock, thursday, tuesday, wednesday }
 
 with scenarios
 
-const hydrologist_token = "hana-0123456789abcdef"
+pub const hydrologist_token = "hana-0123456789abcdef"
 const colleague_token = "hugo-0123456789abcdef"
-const forecaster_token = "finn-0123456789abcdef"
+pub const forecaster_token = "finn-0123456789abcdef"
 
 const tokens: List<Str> = [
   "HYDROLOGIST_TOKENS=hana:{hydrologist_token},hugo:{colleague_token}",
@@ -21,13 +27,6 @@ const tokens: List<Str> = [
 ]
 
 fn with_server(scene: fn()) { scenarios.run(main, settings: tokens, scene) }
-
-fn with_token(name: Str, token: Str) -> TestClient {
-  as_user(name).with_header("authorization", "Bearer {token}")
-}
-
-fn hydrologist() -> TestClient { with_token("hana", hydrologist_token) }
-fn forecaster() -> TestClient { with_token("finn", forecaster_token) }
 
 test "a gauge survives a crash" {
   with_server(() => {
@@ -46,17 +45,6 @@ test "only a hydrologist adds a gauge, and only a sensible one" {
     expect hydrologist().put("/gauges/mill", `{"rise_mm":0}`).status() == 400
     expect hydrologist().put("/gauges/Mill", `{}`).status() == 404
   })
-}
-
-fn add_gauges(names: [Str]) {
-  for name in names {
-    expect hydrologist().put("/gauges/{name}", `{}`).status() == 201
-  }
-}
-
-fn link(from: Str, to: Str, minutes: Int) -> Int {
-  body = json.object().put("travel_minutes", minutes).finish()
-  hydrologist().put("/reaches/{from}/{to}", body).status()
 }
 
 test "reaches join gauges, and never in a loop" {
@@ -84,20 +72,6 @@ test "two reaches that are added at once can't make a loop" {
     expect statuses.sorted() == [201, 409]
   })
 }
-
-fn set_channel(slot_count: Int, slot_seconds: Int) -> Int {
-  body = json.object().put("slot_count", slot_count).put("slot_seconds", slot_seconds).finish()
-  hydrologist().put("/channel", body).status()
-}
-
-fn install(name: Str) -> Reply { hydrologist().post("/gauges/{name}/radio", "") }
-
-// The request by which a hydrologist says that the gauge's present radio is off.
-fn word_that_radio_is_off(name: Str) -> Text {
-  "/gauges/{name}/radio/{shown(name).text_at("radio.id")}?is_off=true"
-}
-
-fn switch_off(name: Str) -> Int { hydrologist().delete(word_that_radio_is_off(name)).status() }
 
 test "a radio's slot is reused only once someone confirms that it's off" {
   with_server(() => {
@@ -140,46 +114,6 @@ test "when two radios want the last slot at once, only one gets it" {
     statuses = simulate(only: [], () => tasks.map_index(2, i => install(names[i]).status()))
     expect statuses.sorted() == [201, 409]
   })
-}
-
-fn instruction_in(reply: Reply) -> Instruction {
-  json.try_decode<Instruction>(reply.body) else panic("the reply isn't an instruction")
-}
-
-// A radio in the field, which knows only what it has been told.
-type FieldRadio {
-  id: Text,
-  client: TestClient,
-  instruction: Instruction,
-  level_mm: Int = 1_000,
-  battery_percent: Int = 90,
-}
-
-fn FieldRadio.new(name: Str) -> FieldRadio { FieldRadio.loaded(name, install(name)) }
-
-fn FieldRadio.loaded(name: Str, reply: Reply) -> FieldRadio {
-  expect reply.status() == 201
-  FieldRadio {
-    id: reply.text_at("id"),
-    client: with_token(name, reply.text_at("token")),
-    instruction: instruction_in(reply),
-  }
-}
-
-// Checks in without hearing the reply.
-fn FieldRadio.send(self) -> Reply {
-  body = json.object()
-    .put("level_mm", @level_mm)
-    .put("battery_percent", @battery_percent)
-    .put("following", @instruction.number)
-
-  @client.post("/check-ins", body.finish())
-}
-
-// Checks in and follows the reply. Returns how many calls that asks for in each frame.
-fn FieldRadio.call(edit self) -> Int {
-  @instruction = instruction_in(@send())
-  @instruction.slots.size
 }
 
 test "readings outlast a power failure, and are listed newest first" {
@@ -290,9 +224,6 @@ test "a radio that has gone wrong is refused" {
   })
 }
 
-fn shown(name: Str) -> Reply { forecaster().get("/gauges/{name}") }
-fn is_in_flood_path(name: Str) -> Bool { shown(name).json_at("flood") != "null" }
-
 test "a check-in that follows an instruction which was never issued saves nothing" {
   with_server(() => {
     var radios = chain(["a", "b"], 10)
@@ -374,13 +305,6 @@ test "only a gauge that isn't in use can be removed" {
     expect hydrologist().delete("/gauges/typo").status() == 204 and shown("typo").status() == 404
     expect forecaster().get("/gauges").int_at("gauges.size") == 4
   })
-}
-
-// Reports a rise of a meter, and returns the pace that the radio is then told.
-fn FieldRadio.see_rise(edit self) -> Int {
-  _ = @call()
-  @level_mm += 1_000
-  @call()
 }
 
 test "new thresholds apply to later readings, and leave the radio and the flood as they were" {
@@ -522,33 +446,6 @@ test "calm radios can't take the slots that a gauge on watch will want when the 
   })
 }
 
-// Adds gauges down one river, and returns their radios.
-fn chain(names: [Str], minutes_apart: Int) -> List<FieldRadio> {
-  add_gauges(names)
-  for i in 1..names.size { expect link(names[i - 1], names[i], minutes_apart) == 201 }
-  names.map(name => FieldRadio(name))
-}
-
-fn FieldRadio.next_call(self) -> Moment {
-  Instruction { slots, slot_seconds, frame_seconds, .. } = @instruction
-  soonest = Clock.now().seconds() + 2  // A wait may end just short of its second.
-  delays = slots.map(slot => (slot * slot_seconds - soonest).floor_mod(frame_seconds))
-  Moment.from_seconds(soonest + (delays.min() else panic("a radio has a slot")))
-}
-
-// An hour passes, in which these radios call in their slots. Returns their paces at the end.
-fn next_hour(edit radios: List<FieldRadio>, callers: [Size]) -> List<Int> {
-  end = Clock.now() + 1h
-  while callers.min_by(i => radios[i].next_call()) is some(next)
-      and radios[next].next_call() <= end {
-    wait(radios[next].next_call() - Clock.now())
-    _ = radios[next].call()
-  }
-
-  wait(end - Clock.now())
-  callers.map(i => radios[i].instruction.slots.size)
-}
-
 test "a silent gauge's neighbors cover for it until it's back, and less so on a low battery" {
   with_server(() => {
     var radios = chain(["a", "b", "c", "d"], 60)
@@ -636,53 +533,6 @@ test "flooded gauges share what's left while a silent calm one holds slots from 
   })
 }
 
-fn second_of(text: Str) -> Moment {
-  (time.parse(text) else panic("that's a time")).round_down(1s)
-}
-
-// These are in the week after a scene begins, so that the whole of Monday is still to come.
-fn monday(time_of_day: Duration) -> Moment { second_of("2027-03-08T00:00:00Z") + time_of_day }
-fn tuesday(time_of_day: Duration) -> Moment { monday(24h + time_of_day) }
-fn wednesday(time_of_day: Duration) -> Moment { monday(48h + time_of_day) }
-fn thursday(time_of_day: Duration) -> Moment { monday(72h + time_of_day) }
-
-// The clock moves by whole milliseconds, and this never stops short.
-fn set_clock(to: Moment) { move_clock(to - Clock.now().round_down(1ms)) }
-
-// A mill that calls only when a scene says so, and a town 5 hours below that calls in its slots.
-type Valley { mill: FieldRadio, town: FieldRadio }
-
-fn Valley.new(time_of_day: Duration = 5h) -> Valley {
-  set_clock(monday(time_of_day))
-  radios = chain(["mill", "town"], 300)
-  expect hydrologist().put("/gauges/mill", `{"flood_level_mm":2500}`).status() == 200
-  Valley { mill: radios[0], town: radios[1] }
-}
-
-fn Valley.wait_until(edit self, end: Moment) {
-  while @town.next_call() < end {
-    set_clock(@town.next_call())
-    _ = @town.call()
-    wait(1s)  // The limit on a radio's calls doesn't go by the date.
-  }
-
-  set_clock(end)
-}
-
-// The mill never hears a reply, so on the default channel it's silent 2.5 hours after each call.
-fn Valley.mill_reports(edit self, level_mm: Int, at: Moment) {
-  @wait_until(at)
-  @mill.level_mm = level_mm
-  expect @mill.send().status() == 200
-}
-
-// When the gauge's flood arrives and when it clears, to the second, since a call in a scene may
-// take a millisecond to reach the store.
-fn flood_at(name: Str) -> (Moment, Moment) {
-  view = shown(name)
-  (second_of(view.text_at("flood.arrives")), second_of(view.text_at("flood.clears")))
-}
-
 test "a flood outlasts the gauge that drowned in it, by 48 hours" {
   with_server(() => {
     var valley = Valley()
@@ -765,20 +615,6 @@ test "a gauge whose latest reading wasn't a rise prolongs nothing" {
   })
 }
 
-// Each rise's source, when it began, its `until`, and whether its gauge is lost in it.
-fn listed_rises() -> List<(Text, Moment, Moment, Bool)> {
-  reply = forecaster().get("/rises")
-  List.filled_by(
-    reply.int_at("rises.size"),
-    i => (
-      reply.text_at("rises.{i}.source"),
-      second_of(reply.text_at("rises.{i}.began")),
-      second_of(reply.text_at("rises.{i}.until")),
-      reply.json_at("rises.{i}.is_lost") == "true",
-    ),
-  )
-}
-
 test "every rise is listed until it has cleared the last gauge, even one that another hides" {
   with_server(() => {
     var valley = Valley()
@@ -803,24 +639,6 @@ test "rises are listed by when they began" {
     for name in ["b", "c", "a"] { expect ends_in_rise(name, [5_000], 1m) }
     expect listed_rises().map(rise => rise.0) == ["b", "c", "a"]
   })
-}
-
-fn strike_body(from: Moment, through: Moment?, reason: Str = "bad sensor") -> Text {
-  body = json.object().put("from", time.format(from)).put("reason", reason)
-  if through is some(end) { body.put("through", time.format(end)).finish() } else { body.finish() }
-}
-
-fn strike_mill(label: Str, from: Moment, through: Moment?) -> Int {
-  hydrologist().put("/gauges/mill/strikes/{label}", strike_body(from, through)).status()
-}
-
-fn undo_strike(label: Str) -> Int {
-  hydrologist().delete("/gauges/mill/strikes/{label}").status()
-}
-
-fn strike_labels() -> List<Text> {
-  reply = forecaster().get("/gauges/mill/strikes")
-  List.filled_by(reply.int_at("strikes.size"), i => reply.text_at("strikes.{i}.label"))
 }
 
 test "a strike is added, replaced and undone, and keeps its gauge from being removed" {
@@ -886,29 +704,7 @@ test "of two strikes at once that would each be a gauge's 1,000th, only one is a
   })
 }
 
-// The mill's readings as they're listed, oldest first.
-fn listed_readings() -> List<(Moment, Bool)> {
-  reply = forecaster().get("/gauges/mill/readings")
-  newest_first = List.filled_by(
-    reply.int_at("readings.size"),
-    i => (
-      time.parse(reply.text_at("readings.{i}.at")) else panic("that's a time"),
-      reply.json_at("readings.{i}.is_struck") == "true",
-    ),
-  )
-
-  newest_first.reversed()
-}
-
 fn struck_readings() -> List<Bool> { listed_readings().map(((_, is_struck)) => is_struck) }
-
-// The mill reports these levels at these times on Monday. Returns the times that are listed.
-fn Valley.mill_reports_all(edit self, readings: [(Int, Duration)]) -> List<Moment> {
-  for (level_mm, time_of_day) in readings { @mill_reports(level_mm, monday(time_of_day)) }
-  listed_readings().map(((at, _)) => at)
-}
-
-fn are_calm(names: [Str]) -> Bool { names.all(name => shown(name).text_at("urgency") == "calm") }
 
 const one_bad_zero: List<(Int, Duration)> = [(1_000, 9h), (0, 10h), (1_000, 11h)]
 
@@ -1210,39 +1006,6 @@ test "an unknown battery doesn't count as low" {
     expect radios[1].client.post("/check-ins", body).status() == 200
     expect shown("town").int_at("radio.wanted_pace") == 4
   })
-}
-
-fn free_slots() -> Int { forecaster().get("/channel").int_at("free_slots") }
-
-fn swap_path(name: Str, id: Str, is_off: Bool) -> Text {
-  "/gauges/{name}/radio/{id}/swap" + if is_off { "?is_off=true" } else { "" }
-}
-
-fn swap_radio(name: Str, id: Str, is_off: Bool) -> Reply {
-  hydrologist().post(swap_path(name, id, is_off), "")
-}
-
-fn confirm_off(name: Str, id: Str) -> Reply {
-  hydrologist().delete("/gauges/{name}/radio/{id}?is_off=true")
-}
-
-fn swapped_out(name: Str) -> List<Text> {
-  view = shown(name)
-  List.filled_by(view.int_at("swapped_out.size"), i => view.text_at("swapped_out.{i}"))
-}
-
-// Swaps the mill's radio, and returns the old one.
-fn Valley.swap_mill(edit self, is_off: Bool) -> FieldRadio {
-  spare = FieldRadio.loaded("mill", swap_radio("mill", @mill.id, is_off))
-  expect spare.id != @mill.id and spare.instruction.number == 1
-  replace(edit @mill, spare)
-}
-
-// The mill reports this level, and follows the reply.
-fn Valley.mill_calls(edit self, level_mm: Int) -> Instruction {
-  @mill.level_mm = level_mm
-  _ = @mill.call()
-  @mill.instruction
 }
 
 test "a swap gives a gauge a new radio in the same slot, and revokes the old token" {

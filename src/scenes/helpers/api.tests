@@ -1,0 +1,128 @@
+// The requests that people make in a scene, and what they read back.
+import json
+import time
+import server/scenarios { Reply, TestClient, as_user }
+import /src/main { forecaster_token, hydrologist_token }
+import ./week { second_of }
+
+// Callers
+
+pub fn with_token(name: Str, token: Str) -> TestClient {
+  as_user(name).with_header("authorization", "Bearer {token}")
+}
+
+pub fn hydrologist() -> TestClient { with_token("hana", hydrologist_token) }
+pub fn forecaster() -> TestClient { with_token("finn", forecaster_token) }
+
+// Gauges and reaches
+
+pub fn add_gauges(names: [Str]) {
+  for name in names {
+    expect hydrologist().put("/gauges/{name}", `{}`).status() == 201
+  }
+}
+
+pub fn link(from: Str, to: Str, minutes: Int) -> Int {
+  body = json.object().put("travel_minutes", minutes).finish()
+  hydrologist().put("/reaches/{from}/{to}", body).status()
+}
+
+pub fn shown(name: Str) -> Reply { forecaster().get("/gauges/{name}") }
+
+// The channel and its radios
+
+pub fn set_channel(slot_count: Int, slot_seconds: Int) -> Int {
+  body = json.object().put("slot_count", slot_count).put("slot_seconds", slot_seconds).finish()
+  hydrologist().put("/channel", body).status()
+}
+
+pub fn free_slots() -> Int { forecaster().get("/channel").int_at("free_slots") }
+
+pub fn install(name: Str) -> Reply { hydrologist().post("/gauges/{name}/radio", "") }
+
+// The request by which a hydrologist says that the gauge's present radio is off.
+pub fn word_that_radio_is_off(name: Str) -> Text {
+  "/gauges/{name}/radio/{shown(name).text_at("radio.id")}?is_off=true"
+}
+
+pub fn switch_off(name: Str) -> Int { hydrologist().delete(word_that_radio_is_off(name)).status() }
+
+pub fn confirm_off(name: Str, id: Str) -> Reply {
+  hydrologist().delete("/gauges/{name}/radio/{id}?is_off=true")
+}
+
+pub fn swap_path(name: Str, id: Str, is_off: Bool) -> Text {
+  "/gauges/{name}/radio/{id}/swap" + if is_off { "?is_off=true" } else { "" }
+}
+
+pub fn swap_radio(name: Str, id: Str, is_off: Bool) -> Reply {
+  hydrologist().post(swap_path(name, id, is_off), "")
+}
+
+pub fn swapped_out(name: Str) -> List<Text> {
+  view = shown(name)
+  List.filled_by(view.int_at("swapped_out.size"), i => view.text_at("swapped_out.{i}"))
+}
+
+// Readings, rises and floods
+
+// The mill's readings as they're listed, oldest first.
+pub fn listed_readings() -> List<(Moment, Bool)> {
+  reply = forecaster().get("/gauges/mill/readings")
+  newest_first = List.filled_by(
+    reply.int_at("readings.size"),
+    i => (
+      time.parse(reply.text_at("readings.{i}.at")) else panic("that's a time"),
+      reply.json_at("readings.{i}.is_struck") == "true",
+    ),
+  )
+
+  newest_first.reversed()
+}
+
+// Each rise's source, when it began, its `until`, and whether its gauge is lost in it.
+pub fn listed_rises() -> List<(Text, Moment, Moment, Bool)> {
+  reply = forecaster().get("/rises")
+  List.filled_by(
+    reply.int_at("rises.size"),
+    i => (
+      reply.text_at("rises.{i}.source"),
+      second_of(reply.text_at("rises.{i}.began")),
+      second_of(reply.text_at("rises.{i}.until")),
+      reply.json_at("rises.{i}.is_lost") == "true",
+    ),
+  )
+}
+
+pub fn is_in_flood_path(name: Str) -> Bool { shown(name).json_at("flood") != "null" }
+
+pub fn are_calm(names: [Str]) -> Bool {
+  names.all(name => shown(name).text_at("urgency") == "calm")
+}
+
+// When the gauge's flood arrives and when it clears, to the second, since a call in a scene may
+// take a millisecond to reach the store.
+pub fn flood_at(name: Str) -> (Moment, Moment) {
+  view = shown(name)
+  (second_of(view.text_at("flood.arrives")), second_of(view.text_at("flood.clears")))
+}
+
+// Strikes
+
+pub fn strike_body(from: Moment, through: Moment?, reason: Str = "bad sensor") -> Text {
+  body = json.object().put("from", time.format(from)).put("reason", reason)
+  if through is some(end) { body.put("through", time.format(end)).finish() } else { body.finish() }
+}
+
+pub fn strike_mill(label: Str, from: Moment, through: Moment?) -> Int {
+  hydrologist().put("/gauges/mill/strikes/{label}", strike_body(from, through)).status()
+}
+
+pub fn undo_strike(label: Str) -> Int {
+  hydrologist().delete("/gauges/mill/strikes/{label}").status()
+}
+
+pub fn strike_labels() -> List<Text> {
+  reply = forecaster().get("/gauges/mill/strikes")
+  List.filled_by(reply.int_at("strikes.size"), i => reply.text_at("strikes.{i}.label"))
+}
