@@ -1,24 +1,23 @@
 // These tests run the real server on a simulated network, disk and clock.
 import tasks
-import time
 import server/access_test { Customer }
 import server/request_search
 import server/scenarios { Reply, anonymous, kill, power_loss, start, wait }
 import ./pacing { Instruction }
 import ./scenes/helpers/api {
-  add_gauges, are_calm, confirm_off, flood_at, forecaster, free_slots, hydrologist, install,
-  is_in_flood_path, link, listed_readings, listed_rises, set_channel, shown, strike_body,
-  strike_labels, strike_mill, swap_path, swap_radio, swapped_out, switch_off, undo_strike,
-  with_token, word_that_radio_is_off,
+  add_gauges, are_calm, colleague, confirm_off, flood_at, forecaster, free_slots, hydrologist,
+  install, is_in_flood_path, latest_reading_at, link, listed_readings, listed_rises, put_strike,
+  radio_id, set_channel, shown, strike_body, strike_labels, strike_mill, swap_path, swap_radio,
+  swapped_out, switch_off, undo_strike, with_token,
 }
 import ./scenes/helpers/radio { chain, FieldRadio, instruction_in, next_hour }
 import ./scenes/helpers/valley { Valley }
-import ./scenes/helpers/week { monday, set_clock, thursday, tuesday, wednesday }
+import ./scenes/helpers/week { friday, monday, set_clock, thursday, tuesday, wednesday }
 
 with scenarios
 
 pub const hydrologist_token = "hana-0123456789abcdef"
-const colleague_token = "hugo-0123456789abcdef"
+pub const colleague_token = "hugo-0123456789abcdef"
 pub const forecaster_token = "finn-0123456789abcdef"
 
 const tokens: List<Str> = [
@@ -86,11 +85,9 @@ test "a radio's slot is reused only once someone confirms that it's off" {
       expect hydrologist().delete("/gauges/a/radio/{id}{query}").text_at("error") == "unconfirmed"
     }
 
-    expect hydrologist().delete("/gauges/b/radio/{id}?is_off=true").status() == 409
+    expect confirm_off("b", id).status() == 409
     expect install("c").text_at("error") == "channel_full"
-    for status in [204, 404] {
-      expect hydrologist().delete("/gauges/a/radio/{id}?is_off=true").status() == status
-    }
+    for status in [204, 404] { expect confirm_off("a", id).status() == status }
 
     expect install("c").json_at("slots") == "[0]"
   })
@@ -100,7 +97,7 @@ test "the channel can't be changed under a radio" {
   with_server(() => {
     add_gauges(["a"])
     expect install("a").int_at("frame_seconds") == 3600
-    expect forecaster().get("/channel").int_at("free_slots") == 719
+    expect free_slots() == 719
     expect set_channel(720, 6) == 409 and set_channel(720, 5) == 200
     expect switch_off("a") == 204 and set_channel(720, 6) == 200
   })
@@ -153,12 +150,12 @@ test "word that a radio is off doesn't count for the one that replaced it" {
     expect set_channel(1, 60) == 200
     add_gauges(["a", "b"])
     expect install("a").status() == 201
-    word = word_that_radio_is_off("a")
-    expect hydrologist().delete(word).status() == 204
+    dead = radio_id("a")
+    expect confirm_off("a", dead).status() == 204
     replacement = FieldRadio("a")
 
     // The word comes again, from a retry or from a colleague who saw the same dead radio.
-    repeat = hydrologist().delete(word)
+    repeat = confirm_off("a", dead)
     expect install("b").status() == 409 and replacement.send().status() == 200
     expect repeat.status() == 409 and repeat.text_at("error") == "other_radio"
   })
@@ -169,7 +166,7 @@ type Site = Int where 0 <= it < 3
 type Errand = install(Site) | unplug(Site) | deliver_word(age: u8)
 type Errands = List<Errand> where it.size <= 24
 
-data Word { request: Text, site: Site, has_arrived: Bool = false }
+data Word { id: Text, site: Site, has_arrived: Bool = false }
 
 test "however late or often word arrives, it frees the slot of just the radio that it's about" (
   errands: Errands,
@@ -194,11 +191,11 @@ test "however late or often word arrives, it frees the slot of just the radio th
           }
         }
         :unplug(site) => if working[site].take() is not none {
-          words.insert(0, Word { request: word_that_radio_is_off(names[site]), site })
+          words.insert(0, Word { id: radio_id(names[site]), site })
         }
         :deliver_word(age) => if not words.is_empty() {
           edit word = words[Int(age) % words.size]
-          expect (hydrologist().delete(word.request).status() == 204) == (not word.has_arrived)
+          expect (confirm_off(names[word.site], word.id).status() == 204) == (not word.has_arrived)
           word.has_arrived = true
         }
       }
@@ -402,7 +399,7 @@ test "a new radio at a calm gauge can't take a slot that a flood needs" {
     expect link("a", "b", 60) == 201 and link("b", "c", 60) == 201
     var a = FieldRadio("a")
     expect install("b").status() == 201 and a.see_rise() == 8
-    expect forecaster().get("/channel").int_at("free_slots") == 7
+    expect free_slots() == 7
     expect install("calm").text_at("error") == "channel_full" and install("c").status() == 201
   })
 }
@@ -476,7 +473,7 @@ test "silence goes by the pace that a gauge has confirmed, and never frees its s
     wait(20m)
     expect shown("a").json_at("radio.is_silent") == "true"
     wait(72h)
-    expect forecaster().get("/channel").int_at("free_slots") == 712
+    expect free_slots() == 712
   })
 }
 
@@ -650,7 +647,7 @@ test "a strike is added, replaced and undone, and keeps its gauge from being rem
     expect added.body
       == `{"label":"ice","from":"2027-03-08T10:00:00.000Z","through":null,"reason":"iced up","by":"hana"}`
 
-    replaced = with_token("hugo", colleague_token).put(path, strike_body(monday(9h), monday(9h)))
+    replaced = colleague().put(path, strike_body(monday(9h), monday(9h)))
     expect replaced.status() == 200 and replaced.text_at("by") == "hugo"
     expect replaced.text_at("through") == "2027-03-08T09:00:00.000Z"
 
@@ -659,10 +656,10 @@ test "a strike is added, replaced and undone, and keeps its gauge from being rem
     expect forecaster().get("/gauges/mill/strikes").json_at("strikes") == "[{replaced.body}]"
     expect forecaster().get("/gauges/mill-race/strikes").json_at("strikes") == "[]"
     expect hydrologist().delete("/gauges/mill").text_at("error") == "in_use"
-    expect undo_strike("ice") == 204 and undo_strike("ice") == 404
+    expect undo_strike("mill", "ice") == 204 and undo_strike("mill", "ice") == 404
     expect hydrologist().delete("/gauges/mill").status() == 204
 
-    expect strike_mill("ice", monday(9h), none) == 404 and undo_strike("ice") == 404
+    expect strike_mill("ice", monday(9h), none) == 404 and undo_strike("mill", "ice") == 404
     expect forecaster().get("/gauges/mill/strikes").status() == 404
   })
 }
@@ -698,9 +695,8 @@ test "of two strikes at once that would each be a gauge's 1,000th, only one is a
     for number in 0..999 { expect strike_mill("{number}", monday(9h), none) == 201 }
     statuses = tasks.map(["a", "b"], label => strike_mill(label, monday(9h), none))
     expect statuses.sorted() == [201, 409] and strike_mill("0", monday(10h), none) == 200
-    expect hydrologist().put("/gauges/town/strikes/a", strike_body(monday(9h), none)).status()
-      == 201
-    expect undo_strike("0") == 204 and strike_mill("c", monday(9h), none) == 201
+    expect put_strike("town", "a", monday(9h), none).status() == 201
+    expect undo_strike("mill", "0") == 204 and strike_mill("c", monday(9h), none) == 201
   })
 }
 
@@ -725,7 +721,7 @@ test "striking a bad reading calls off its flood, and undoing that brings it bac
     }
 
     valley.wait_until(monday(11h + 30m))
-    expect undo_strike("zero") == 204 and shown("town").json_at("flood") == flood
+    expect undo_strike("mill", "zero") == 204 and shown("town").json_at("flood") == flood
   })
 }
 
@@ -833,9 +829,9 @@ test "a reading is struck for as long as any strike holds it" {
     expect strike_mill("b", ten, ten) == 201
     expect strike_mill("a", monday(9h + 30m), monday(10h + 30m)) == 201
     expect are_calm(["town"]) and strike_labels() == ["a", "b", "c"]
-    expect undo_strike("b") == 204 and are_calm(["town"])
-    expect undo_strike("a") == 204 and shown("town").json_at("flood") == flood
-    expect undo_strike("a") == 404
+    expect undo_strike("mill", "b") == 204 and are_calm(["town"])
+    expect undo_strike("mill", "a") == 204 and shown("town").json_at("flood") == flood
+    expect undo_strike("mill", "a") == 404
 
     // They're listed by their starts, and only then by their labels.
     expect strike_mill("d", monday(1h), ten) == 201 and strike_mill("e", monday(1h), none) == 201
@@ -854,7 +850,7 @@ test "a climb is seen though every other call is lost, unless its baseline is st
 
     flood = shown("town").json_at("flood")
     expect strike_mill("first", times[0], times[0]) == 201 and are_calm(["town"])
-    expect undo_strike("first") == 204 and shown("town").json_at("flood") == flood
+    expect undo_strike("mill", "first") == 204 and shown("town").json_at("flood") == flood
   })
 }
 
@@ -902,9 +898,9 @@ test "high water after a long gap is a rise that began 48 hours before" {
   with_server(() => {
     var valley = Valley(-1h)
     valley.mill_reports(1_000, monday(0h))
-    valley.mill_reports(2_600, thursday(24h))
-    expect listed_rises() == [("mill", wednesday(0h), thursday(24h), false)]
-    expect flood_at("town") == (wednesday(5h), thursday(24h + 11h))
+    valley.mill_reports(2_600, friday(0h))
+    expect listed_rises() == [("mill", wednesday(0h), friday(0h), false)]
+    expect flood_at("town") == (wednesday(5h), friday(11h))
   })
 }
 
@@ -918,9 +914,8 @@ test "whatever fails, a strike and a reading that come at once leave a flood jus
     wait(1s)
     mill.level_mm += 1_000
 
-    body = strike_body(first, first)
     replies = simulate(() => tasks.map_index(2, i => {
-      if i == 0 { hydrologist().put("/gauges/mill/strikes/low", body) } else { mill.send() }
+      if i == 0 { put_strike("mill", "low", first, first) } else { mill.send() }
     }))
 
     struck = struck_readings()
@@ -1246,9 +1241,8 @@ fn calm_with_eight_slots(name: Str) -> FieldRadio {
   expect hydrologist().put("/gauges/{name}", `{"flood_level_mm":2500}`).status() == 201
   var radio = FieldRadio { ..FieldRadio(name), level_mm: 2_600 }
   expect radio.call() == 8
-  spike = time.parse(shown(name).text_at("radio.latest.at")) else panic("that's a time")
-  strike = hydrologist().put("/gauges/{name}/strikes/spike", strike_body(spike, spike))
-  expect strike.status() == 201 and are_calm([name])
+  spike = latest_reading_at(name)
+  expect put_strike(name, "spike", spike, spike).status() == 201 and are_calm([name])
   radio
 }
 
@@ -1285,7 +1279,7 @@ test "whatever fails, of two swaps and a call at once, no two radios that may be
       if i == 2 { mill.send() } else { swap_radio("mill", mill.id, is_off: i == 0) }
     }))
 
-    present = shown("mill").text_at("radio.id")
+    present = radio_id("mill")
     for swap in replies[..2] {
       if swap.end is not :status(201) { continue }
       expect swap.text_at("id") == present
@@ -1316,7 +1310,7 @@ const data_before_swaps = embed "../test/before_swaps/"
 test "a radio that an earlier release saved can be swapped" {
   with_saved_data(data_before_swaps, () => {
     expect swapped_out("mill").is_empty() and swapped_out("town").is_empty()
-    swap = swap_radio("mill", shown("mill").text_at("radio.id"), true)
+    swap = swap_radio("mill", radio_id("mill"), true)
     expect swap.status() == 201 and swap.json_at("slots") == "[0]"
     expect forecaster().get("/gauges/mill/readings").int_at("readings.0.level_mm") == 1_000
   })
@@ -1331,14 +1325,13 @@ const saved_mill_token = "d008dce87a116cb5bee7b2d88dcbfafe"
 test "readings that an earlier release saved are judged again by its rules" {
   with_saved_data(data_before_baselines, () => {
     set_clock(monday(4h + 5m))
-    rises: List<(Text, Moment, Moment, Bool)> = [("weir", monday(4h - 72h), monday(4h), false)]
+    rises: List<(Text, Moment, Moment, Bool)> = [("weir", friday(4h) - 24h * 7, monday(4h), false)]
     expect listed_rises() == rises
     for name in ["mill", "weir"] {
-      latest = time.parse(shown(name).text_at("radio.latest.at")) else panic("that's a time")
-      path = "/gauges/{name}/strikes/latest"
-      expect hydrologist().put(path, strike_body(latest, latest)).status() == 201
+      latest = latest_reading_at(name)
+      expect put_strike(name, "latest", latest, latest).status() == 201
       expect listed_rises().is_empty() == (name == "weir")
-      expect hydrologist().delete(path).status() == 204 and listed_rises() == rises
+      expect undo_strike(name, "latest") == 204 and listed_rises() == rises
     }
   })
 }
@@ -1361,16 +1354,25 @@ test "a spare that an earlier release loaded is silent only once it has missed t
   })
 }
 
-// The server, on data as a release that kept no terms with its readings would have left it.
-fn main_on_old_readings() -> u8 {
-  forget_terms() catch e { panic("the store didn't open: {e}") }
+type OldRelease = before_lost_gauges | before_strikes
+
+// Each time that the server starts, its data is first made to look as if that release had saved it.
+fn with_data_as_from(release: OldRelease, scene: fn()) {
+  scenarios.run(() => main_on_data_from(release), settings: tokens, scene)
+}
+
+fn main_on_data_from(release: OldRelease) -> u8 {
+  forget_what_it_lacked(release) catch e { panic("the store didn't open: {e}") }
   main()
 }
 
-fn forget_terms() {
+fn forget_what_it_lacked(release: OldRelease) {
   with saved_state.Store = saved_state_disk.open(database) {
-    database.change(rules.no_caller(), (state, _) => {
-      for key in state.readings.all().keys() {
+    database.change(rules.no_caller(), (state, _) => match release {
+      :before_lost_gauges => for name in state.gauges.all().keys() {
+        _ = state.gauges.update(name, gauge => { gauge.is_rising = none })
+      }
+      :before_strikes => for key in state.readings.all().keys() {
         _ = state.readings.update(key, reading => { reading.terms = none })
         _ = state.gauges.update(key.0, gauge => { gauge.inherited = none })
       }
@@ -1379,41 +1381,25 @@ fn forget_terms() {
 }
 
 test "a reading that an earlier release saved can't be struck, and its rise stays" {
-  scenarios.run(main_on_old_readings, settings: tokens, () => {
+  with_data_as_from(:before_strikes, () => {
     var valley = Valley()
     valley.mill_reports(2_600, monday(12h))
     start([])
     times = valley.mill_reports_all([(0, 13h)])
     expect flood_at("town") == (monday(17h), monday(23h))
 
-    refusal = hydrologist().put("/gauges/mill/strikes/zero", strike_body(times[0], times[1]))
+    refusal = put_strike("mill", "zero", times[0], times[1])
     expect refusal.status() == 409 and refusal.text_at("error") == "too_old"
     expect strike_labels().is_empty() and flood_at("town") == (monday(17h), monday(23h))
 
     expect strike_mill("zero", times[1], times[1]) == 201
     expect flood_at("town") == (monday(17h), wednesday(23h))
-    expect undo_strike("zero") == 204 and flood_at("town") == (monday(17h), monday(23h))
+    expect undo_strike("mill", "zero") == 204 and flood_at("town") == (monday(17h), monday(23h))
   })
 }
 
-// The server, on data as a release that didn't save `is_rising` would have left it.
-fn main_on_old_data() -> u8 {
-  forget_which_gauges_are_rising() catch e { panic("the store didn't open: {e}") }
-  main()
-}
-
-fn forget_which_gauges_are_rising() {
-  with saved_state.Store = saved_state_disk.open(database) {
-    database.change(rules.no_caller(), (state, _) => {
-      for name in state.gauges.all().keys() {
-        _ = state.gauges.update(name, gauge => { gauge.is_rising = none })
-      }
-    })
-  }
-}
-
 test "a gauge whose last reading was saved by an earlier release can be lost too" {
-  scenarios.run(main_on_old_data, settings: tokens, () => {
+  with_data_as_from(:before_lost_gauges, () => {
     has_fallen = each(false, true)
     radio_is = each("silent", "off", "replaced")
     var valley = Valley()
@@ -1468,10 +1454,7 @@ fn set_up_stretch(name: Str) -> Customer {
   var id = FieldRadio(spare).id
   for is_off in [true, false] { id = swap_radio(spare, id, is_off).text_at("id") }
   _ = radios[0].see_rise()
-  expect hydrologist()
-      .put("/gauges/{upper}/strikes/ice", strike_body(Clock.now() + 1m, none))
-      .status()
-    == 201
+  expect put_strike(upper, "ice", Clock.now() + 1m, none).status() == 201
   Customer {
     people: [hydrologist(), forecaster(), radios[0].client],
     refused: [

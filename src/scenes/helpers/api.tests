@@ -2,8 +2,8 @@
 import json
 import time
 import server/scenarios { Reply, TestClient, as_user }
-import /src/main { forecaster_token, hydrologist_token }
-import ./week { second_of }
+import /src/main { colleague_token, forecaster_token, hydrologist_token }
+import ./week { parse_time }
 
 // Callers
 
@@ -12,6 +12,7 @@ pub fn with_token(name: Str, token: Str) -> TestClient {
 }
 
 pub fn hydrologist() -> TestClient { with_token("hana", hydrologist_token) }
+pub fn colleague() -> TestClient { with_token("hugo", colleague_token) }
 pub fn forecaster() -> TestClient { with_token("finn", forecaster_token) }
 
 // Gauges and reaches
@@ -40,16 +41,14 @@ pub fn free_slots() -> Int { forecaster().get("/channel").int_at("free_slots") }
 
 pub fn install(name: Str) -> Reply { hydrologist().post("/gauges/{name}/radio", "") }
 
-// The request by which a hydrologist says that the gauge's present radio is off.
-pub fn word_that_radio_is_off(name: Str) -> Text {
-  "/gauges/{name}/radio/{shown(name).text_at("radio.id")}?is_off=true"
-}
-
-pub fn switch_off(name: Str) -> Int { hydrologist().delete(word_that_radio_is_off(name)).status() }
+pub fn radio_id(name: Str) -> Text { shown(name).text_at("radio.id") }
 
 pub fn confirm_off(name: Str, id: Str) -> Reply {
   hydrologist().delete("/gauges/{name}/radio/{id}?is_off=true")
 }
+
+// Confirms that the gauge's present radio is off.
+pub fn switch_off(name: Str) -> Int { confirm_off(name, radio_id(name)).status() }
 
 pub fn swap_path(name: Str, id: Str, is_off: Bool) -> Text {
   "/gauges/{name}/radio/{id}/swap" + if is_off { "?is_off=true" } else { "" }
@@ -72,13 +71,19 @@ pub fn listed_readings() -> List<(Moment, Bool)> {
   newest_first = List.filled_by(
     reply.int_at("readings.size"),
     i => (
-      time.parse(reply.text_at("readings.{i}.at")) else panic("that's a time"),
+      parse_time(reply.text_at("readings.{i}.at")),
       reply.json_at("readings.{i}.is_struck") == "true",
     ),
   )
 
   newest_first.reversed()
 }
+
+pub fn latest_reading_at(name: Str) -> Moment { parse_time(shown(name).text_at("radio.latest.at")) }
+
+// Rises and floods are compared to the second, since a call may take a millisecond to reach the
+// store.
+fn second_of(text: Str) -> Moment { parse_time(text).round_down(1s) }
 
 // Each rise's source, when it began, its `until`, and whether its gauge is lost in it.
 pub fn listed_rises() -> List<(Text, Moment, Moment, Bool)> {
@@ -100,8 +105,7 @@ pub fn are_calm(names: [Str]) -> Bool {
   names.all(name => shown(name).text_at("urgency") == "calm")
 }
 
-// When the gauge's flood arrives and when it clears, to the second, since a call in a scene may
-// take a millisecond to reach the store.
+// When the gauge's flood arrives and when it clears.
 pub fn flood_at(name: Str) -> (Moment, Moment) {
   view = shown(name)
   (second_of(view.text_at("flood.arrives")), second_of(view.text_at("flood.clears")))
@@ -114,14 +118,19 @@ pub fn strike_body(from: Moment, through: Moment?, reason: Str = "bad sensor") -
   if through is some(end) { body.put("through", time.format(end)).finish() } else { body.finish() }
 }
 
+pub fn put_strike(name: Str, label: Str, from: Moment, through: Moment?) -> Reply {
+  hydrologist().put("/gauges/{name}/strikes/{label}", strike_body(from, through))
+}
+
 pub fn strike_mill(label: Str, from: Moment, through: Moment?) -> Int {
-  hydrologist().put("/gauges/mill/strikes/{label}", strike_body(from, through)).status()
+  put_strike("mill", label, from, through).status()
 }
 
-pub fn undo_strike(label: Str) -> Int {
-  hydrologist().delete("/gauges/mill/strikes/{label}").status()
+pub fn undo_strike(name: Str, label: Str) -> Int {
+  hydrologist().delete("/gauges/{name}/strikes/{label}").status()
 }
 
+// The mill's strikes, in the order that they're listed.
 pub fn strike_labels() -> List<Text> {
   reply = forecaster().get("/gauges/mill/strikes")
   List.filled_by(reply.int_at("strikes.size"), i => reply.text_at("strikes.{i}.label"))
