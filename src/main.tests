@@ -2,7 +2,7 @@
 import tasks
 import server/access_test { Customer }
 import server/request_search
-import server/scenarios { Reply, anonymous, kill, power_loss, start, wait }
+import server/scenarios { kill, power_loss, start, wait }
 import ./pacing { Instruction }
 import ./scenes/helpers/api {
   add_gauges, are_calm, colleague, confirm_off, flood_at, forecaster, free_slots, hydrologist,
@@ -25,226 +25,7 @@ const tokens: List<Str> = [
   "FORECASTER_TOKENS=finn:{forecaster_token}",
 ]
 
-fn with_server(scene: fn()) { scenarios.run(main, settings: tokens, scene) }
-
-test "a gauge survives a crash" {
-  with_server(() => {
-    added = hydrologist().put("/gauges/mill", `{}`)
-    expect added.status() == 201 and added.int_at("rise_mm") == 300
-    kill()
-    start([])
-    expect hydrologist().put("/gauges/mill", `{"rise_mm":50}`).status() == 200
-  })
-}
-
-test "only a hydrologist adds a gauge, and only a sensible one" {
-  with_server(() => {
-    expect anonymous().put("/gauges/mill", `{}`).status() == 401
-    expect forecaster().put("/gauges/mill", `{}`).status() == 403
-    expect hydrologist().put("/gauges/mill", `{"rise_mm":0}`).status() == 400
-    expect hydrologist().put("/gauges/Mill", `{}`).status() == 404
-  })
-}
-
-test "reaches join gauges, and never in a loop" {
-  with_server(() => {
-    add_gauges(["a", "b", "c"])
-    expect link("a", "b", 60) == 201 and link("b", "c", 60) == 201 and link("a", "b", 90) == 200
-    expect link("c", "a", 60) == 409 and link("a", "a", 60) == 409
-    expect link("a", "nowhere", 60) == 404 and link("a", "c", 0) == 400
-
-    listed = forecaster().get("/reaches")
-    expect listed.int_at("reaches.size") == 2
-    expect listed.json_at("reaches.0") == `{"from":"a","to":"b","travel_minutes":90}`
-
-    expect hydrologist().delete("/reaches/b/c").status() == 204
-    expect hydrologist().delete("/reaches/b/c").status() == 404
-    expect link("c", "a", 60) == 201
-  })
-}
-
-test "two reaches that are added at once can't make a loop" {
-  with_server(() => {
-    names = ["a", "b"]
-    add_gauges(names)
-    statuses = simulate(only: [], () => tasks.map_index(2, i => link(names[i], names[1 - i], 60)))
-    expect statuses.sorted() == [201, 409]
-  })
-}
-
-test "a radio's slot is reused only once someone confirms that it's off" {
-  with_server(() => {
-    expect set_channel(2, 60) == 200
-    add_gauges(["a", "b", "c"])
-    first = install("a")
-    expect first.json_at("slots") == "[0]" and install("b").json_at("slots") == "[1]"
-    expect install("a").text_at("error") == "has_radio" and install("nowhere").status() == 404
-
-    id = first.text_at("id")
-    for query in ["", "?is_off=false"] {
-      expect hydrologist().delete("/gauges/a/radio/{id}{query}").text_at("error") == "unconfirmed"
-    }
-
-    expect confirm_off("b", id).status() == 409
-    expect install("c").text_at("error") == "channel_full"
-    for status in [204, 404] { expect confirm_off("a", id).status() == status }
-
-    expect install("c").json_at("slots") == "[0]"
-  })
-}
-
-test "the channel can't be changed under a radio" {
-  with_server(() => {
-    add_gauges(["a"])
-    expect install("a").int_at("frame_seconds") == 3600
-    expect free_slots() == 719
-    expect set_channel(720, 6) == 409 and set_channel(720, 5) == 200
-    expect switch_off("a") == 204 and set_channel(720, 6) == 200
-  })
-}
-
-test "when two radios want the last slot at once, only one gets it" {
-  with_server(() => {
-    names = ["a", "b"]
-    expect set_channel(1, 60) == 200
-    add_gauges(names)
-    statuses = simulate(only: [], () => tasks.map_index(2, i => install(names[i]).status()))
-    expect statuses.sorted() == [201, 409]
-  })
-}
-
-test "readings outlast a power failure, and are listed newest first" {
-  with_server(() => {
-    add_gauges(["a", "ab"])
-    var a = FieldRadio("a")
-    for level in [-5, 0, 5] {
-      a.level_mm = level
-      expect a.call() == 1
-      wait(1h)
-    }
-
-    expect FieldRadio("ab").send().status() == 200
-    power_loss()
-    start([])
-    first = forecaster().get("/gauges/a/readings?limit=2")
-    expect first.int_at("readings.0.level_mm") == 5 and first.int_at("readings.1.level_mm") == 0
-    second = forecaster().get("/gauges/a/readings?from={first.text_at("next")}")
-    expect second.int_at("readings.size") == 1 and second.int_at("readings.0.battery_percent") == 90
-    expect forecaster().get("/gauges/nowhere/readings").status() == 404
-  })
-}
-
-test "only a gauge's present radio can check in" {
-  with_server(() => {
-    add_gauges(["a"])
-    replaced = FieldRadio("a")
-    expect switch_off("a") == 204
-    present = FieldRadio("a")
-    expect replaced.send().status() == 401 and present.send().status() == 200
-    expect FieldRadio { ..present, client: hydrologist() }.send().status() == 403
-  })
-}
-
-test "word that a radio is off doesn't count for the one that replaced it" {
-  with_server(() => {
-    expect set_channel(1, 60) == 200
-    add_gauges(["a", "b"])
-    expect install("a").status() == 201
-    dead = radio_id("a")
-    expect confirm_off("a", dead).status() == 204
-    replacement = FieldRadio("a")
-
-    // The word comes again, from a retry or from a colleague who saw the same dead radio.
-    repeat = confirm_off("a", dead)
-    expect install("b").status() == 409 and replacement.send().status() == 200
-    expect repeat.status() == 409 and repeat.text_at("error") == "other_radio"
-  })
-}
-
-// A radio is unplugged in the field, and word of that may arrive at any later time, or many times.
-type Site = Int where 0 <= it < 3
-type Errand = install(Site) | unplug(Site) | deliver_word(age: u8)
-type Errands = List<Errand> where it.size <= 24
-
-data Word { id: Text, site: Site, has_arrived: Bool = false }
-
-test "however late or often word arrives, it frees the slot of just the radio that it's about" (
-  errands: Errands,
-) {
-  with_server(() => {
-    names = ["a", "b", "c"]
-    expect set_channel(2, 60) == 200
-    add_gauges(names)
-    var working: List<FieldRadio?> = [FieldRadio("a"), FieldRadio("b"), none], words = List<Word>()
-    for errand in errands {
-      match errand {
-        :install(site) => {
-          has_radio = List.filled_by(
-            3,
-            other => working[other] is not none
-              or words.any(word => word.site == other and not word.has_arrived),
-          )
-          if has_radio[site] or has_radio.count(has => has) == 2 {
-            expect install(names[site]).status() == 409
-          } else {
-            working[site] = FieldRadio(names[site])
-          }
-        }
-        :unplug(site) => if working[site].take() is not none {
-          words.insert(0, Word { id: radio_id(names[site]), site })
-        }
-        :deliver_word(age) => if not words.is_empty() {
-          edit word = words[Int(age) % words.size]
-          expect (confirm_off(names[word.site], word.id).status() == 204) == (not word.has_arrived)
-          word.has_arrived = true
-        }
-      }
-    }
-
-    radios = working.filter_map(radio => radio)
-    for radio in radios { expect radio.send().status() == 200 }
-    expect Set.of(radios.flat_map(radio => radio.instruction.slots)).size == radios.size
-  })
-}
-
-test "a radio that has gone wrong is refused" {
-  with_server(() => {
-    add_gauges(["a"])
-    var a = FieldRadio("a")
-    expect FieldRadio { ..a, level_mm: 10_000_001 }.send().status() == 400
-    for _ in 0..120 { expect a.send().status() == 200 }
-    expect a.send().status() == 429
-
-    wait(2m)
-    a.instruction.number = 2
-    expect a.send().text_at("error") == "unknown_instruction"
-  })
-}
-
-test "a check-in that follows an instruction which was never issued saves nothing" {
-  with_server(() => {
-    var radios = chain(["a", "b"], 10)
-    expect radios[0].call() == 1
-    wait(3h)  // Both are silent by now, so it would show if the call counted as hearing from one.
-    paths = ["/gauges", "/gauges/a/readings", "/channel"]
-    before = paths.map(path => forecaster().get(path).body)
-
-    var mistaken = FieldRadio { ..radios[0], level_mm: 2_000 }
-    mistaken.instruction.number = each(0, 2, 1 << 56)
-    refusal = mistaken.send()
-    expect refusal.status() == 409 and refusal.text_at("error") == "unknown_instruction"
-    expect paths.map(path => forecaster().get(path).body) == before
-
-    kill()
-    start([])
-    expect paths.map(path => forecaster().get(path).body) == before
-
-    // The same reading does start a flood when it's accepted.
-    radios[0].level_mm = 2_000
-    expect radios[0].call() == 8 and is_in_flood_path("b")
-    expect forecaster().get("/gauges/a/readings").int_at("readings.size") == 2
-  })
-}
+pub fn with_server(scene: fn()) { scenarios.run(main, settings: tokens, scene) }
 
 // Whether a gauge sees a rise in the last of these levels, and in none before it.
 fn ends_in_rise(name: Str, levels: [Int], apart: Duration) -> Bool {
@@ -287,20 +68,6 @@ test "a forecast follows the river as it's redrawn, and outlasts the radio that 
     expect shown("below").text_at("flood.clears").starts_with("2027-03-04T03:00")
     wait(48h + 16h)
     expect not is_in_flood_path("below")
-  })
-}
-
-test "only a gauge that isn't in use can be removed" {
-  with_server(() => {
-    add_gauges(["typo", "upper", "lower", "fitted", "retired"])
-    expect link("upper", "lower", 60) == 201 and install("fitted").status() == 201
-    expect FieldRadio("retired").send().status() == 200 and switch_off("retired") == 204
-    for name in ["upper", "lower", "fitted", "retired"] {
-      expect hydrologist().delete("/gauges/{name}").text_at("error") == "in_use"
-    }
-
-    expect hydrologist().delete("/gauges/typo").status() == 204 and shown("typo").status() == 404
-    expect forecaster().get("/gauges").int_at("gauges.size") == 4
   })
 }
 
@@ -922,84 +689,6 @@ test "whatever fails, a strike and a reading that come at once leave a flood jus
     if replies[0].end is :status(201) { expect struck[0] }
     if replies[1].end is :status(200) { expect struck.size == 2 }
     expect is_in_flood_path("mill") == (struck == [false, false])
-  })
-}
-
-// The mill reports high water, with this JSON as its battery figure, or with none.
-fn Valley.mill_sends_battery(self, figure: Str?) -> Reply {
-  member = if figure is some(sent) { "\"battery_percent\":{sent}," } else { "" }
-  @mill.client.post("/check-ins", "\{{member}\"level_mm\":2600,\"following\":1\}")
-}
-
-fn listed_battery() -> Text {
-  forecaster().get("/gauges/mill/readings").json_at("readings.0.battery_percent")
-}
-
-test "high water counts though the battery figure is missing or out of range" {
-  with_server(() => {
-    figure: Str? = each("101", "-1", "null", none)
-    reply = Valley().mill_sends_battery(figure)
-    expect reply.status() == 200 and reply.int_at("slots.size") == 8
-    for is_restarted in [false, true] {
-      if is_restarted { start([]) }
-      expect is_in_flood_path("town") and listed_battery() == "null"
-      expect shown("mill").json_at("radio.latest.battery_percent") == "null"
-    }
-  })
-}
-
-type Digits = Int where 0 <= it <= 40
-
-// A garbled figure may well be too large for 64 bits.
-test "any whole number will do as a battery figure, and only a percentage is kept" (
-  leading: i16,
-  zeros: Digits,
-  has_point: Bool,
-) {
-  with_server(() => {
-    valley = Valley()
-    huge = if leading == 0 { "0" } else { "{leading}{"0".repeat(zeros)}" }
-    for digits in ["{leading % 103}", huge] {
-      reply = valley.mill_sends_battery(digits + if has_point { ".0" } else { "" })
-      expect reply.status() == 200 and reply.int_at("slots.size") == 8 and is_in_flood_path("town")
-      is_percentage = digits.to_int() is some(percent) and 0 <= percent <= 100
-      expect listed_battery() == if is_percentage { digits } else { "null" }
-    }
-  })
-}
-
-test "a battery figure that isn't a whole number is refused, and nothing is saved" {
-  with_server(() => {
-    valley = Valley()
-    for figure in [
-      `"full"`,
-      `"80"`,
-      "80.5",
-      "101.5",
-      "80.00",
-      "1.0e1",
-      "8e1",
-      "true",
-      "[]",
-      "\{\}",
-    ] {
-      refusal = valley.mill_sends_battery(figure)
-      expect refusal.status() == 400 and refusal.text_at("field") == "battery_percent"
-    }
-
-    expect listed_readings().is_empty() and are_calm(["mill", "town"])
-  })
-}
-
-test "an unknown battery doesn't count as low" {
-  with_server(() => {
-    var radios = chain(["mill", "town"], 300)
-    wait(3h)
-    radios[1].battery_percent = 10
-    expect radios[1].call() == 2 and shown("town").int_at("radio.wanted_pace") == 2
-    body = `{"level_mm":1000,"battery_percent":null,"following":2}`
-    expect radios[1].client.post("/check-ins", body).status() == 200
-    expect shown("town").int_at("radio.wanted_pace") == 4
   })
 }
 
