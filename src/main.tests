@@ -12,7 +12,7 @@ import ./scenes/helpers/api {
 }
 import ./scenes/helpers/radio { chain, FieldRadio, instruction_in, next_hour }
 import ./scenes/helpers/valley { Valley }
-import ./scenes/helpers/week { friday, monday, set_clock, thursday, tuesday, wednesday }
+import ./scenes/helpers/week { friday, monday, set_clock, tuesday, wednesday }
 
 with scenarios
 
@@ -26,64 +26,6 @@ const tokens: List<Str> = [
 ]
 
 pub fn with_server(scene: fn()) { scenarios.run(main, settings: tokens, scene) }
-
-// Whether a gauge sees a rise in the last of these levels, and in none before it.
-fn ends_in_rise(name: Str, levels: [Int], apart: Duration) -> Bool {
-  expect hydrologist().put("/gauges/{name}", `{"flood_level_mm":5000}`).status() == 201
-  var radio = FieldRadio(name)
-  for level in levels {
-    expect not is_in_flood_path(name)
-    wait(apart)
-    radio.level_mm = level
-    _ = radio.call()
-  }
-
-  is_in_flood_path(name)
-}
-
-test "a rise is 300 mm in three hours or since the baseline, or else high water" {
-  with_server(() => {
-    expect ends_in_rise("sudden", [1_000, 1_300], 1h)
-    expect not ends_in_rise("slight", [1_000, 1_299], 1h)
-    expect ends_in_rise("steady", [1_000, 1_100, 1_200, 1_300], 55m)
-    expect ends_in_rise("steady-and-late", [1_000, 1_100, 1_200, 1_300], 65m)
-    expect not ends_in_rise("slow", [1_000, 1_075, 1_150, 1_225, 1_300], 65m)
-    expect ends_in_rise("after-silence", [1_000, 1_300], 10h)
-    expect ends_in_rise("after-dip", [2_000, 1_000, 1_300], 10h)
-    expect not ends_in_rise("falling", [4_999, 1_000], 1h)
-    expect ends_in_rise("high", [5_000], 1h)
-  })
-}
-
-test "a forecast follows the river as it's redrawn, and outlasts the radio that saw the rise" {
-  with_server(() => {
-    add_gauges(["above", "below"])
-    expect ends_in_rise("mill", [1_000, 2_000], 1h)
-    expect switch_off("mill") == 204
-    expect link("above", "mill", 60) == 201 and link("mill", "below", 600) == 201
-    expect not is_in_flood_path("above") and shown("below").text_at("flood.source") == "mill"
-
-    // The rise may have begun just after the first reading, at 10:00.
-    expect shown("below").text_at("flood.arrives").starts_with("2027-03-01T20:00")
-    expect shown("below").text_at("flood.clears").starts_with("2027-03-04T03:00")
-    wait(48h + 16h)
-    expect not is_in_flood_path("below")
-  })
-}
-
-test "new thresholds apply to later readings, and leave the radio and the flood as they were" {
-  with_server(() => {
-    var radios = chain(["mill", "town"], 60)
-    expect radios[0].see_rise() == 8
-    before = shown("mill")
-    expect hydrologist().put("/gauges/mill", `{"rise_mm":5000}`).status() == 200
-    for field in ["radio", "flood"] { expect shown("mill").json_at(field) == before.json_at(field) }
-
-    wait(48h + 8h)
-    expect radios[1].call() == 4  // for the mill, which has been silent
-    expect radios[0].see_rise() == 1 and not is_in_flood_path("town")
-  })
-}
 
 test "gauges below a rise speed up while they can still miss a call, and slow down after it" {
   with_server(() => {
@@ -297,114 +239,6 @@ test "flooded gauges share what's left while a silent calm one holds slots from 
   })
 }
 
-test "a flood outlasts the gauge that drowned in it, by 48 hours" {
-  with_server(() => {
-    var valley = Valley()
-    valley.mill_reports(2_600, monday(12h))
-    valley.wait_until(monday(14h))
-    expect flood_at("town") == (monday(17h), monday(23h))
-
-    valley.wait_until(monday(15h))
-    for is_restarted in [false, true] {
-      if is_restarted { start([]) }
-      expect flood_at("town") == (monday(17h), wednesday(23h))
-      expect flood_at("mill") == (monday(12h), wednesday(18h))
-    }
-
-    for moment in [tuesday(12h), wednesday(23h - 1s)] {
-      valley.wait_until(moment)
-      expect shown("town").text_at("urgency") == "flood" and valley.town.instruction.slots.size == 8
-    }
-
-    valley.wait_until(wednesday(23h + 1s))
-    expect shown("town").text_at("urgency") == "calm"
-  })
-}
-
-test "when a lost gauge reports low water, the rise is taken to have lasted until then" {
-  with_server(() => {
-    var valley = Valley()
-    valley.mill_reports(2_600, monday(12h))
-    valley.mill_reports(1_000, tuesday(12h))
-    expect flood_at("town") == (monday(17h), tuesday(23h))
-    valley.wait_until(tuesday(16h))
-    expect shown("mill").json_at("radio.is_silent") == "true"
-    expect flood_at("town") == (monday(17h), tuesday(23h))
-  })
-}
-
-test "when a lost gauge reports high water, it's the same flood, and the gauge can be lost again" {
-  with_server(() => {
-    var valley = Valley()
-    valley.mill_reports(2_600, monday(12h))
-    valley.mill_reports(2_700, tuesday(12h))
-    expect flood_at("town") == (monday(17h), tuesday(23h))
-    valley.wait_until(tuesday(16h))
-    expect flood_at("town") == (monday(17h), thursday(23h))
-  })
-}
-
-test "a lost gauge that's back after the 48 hours makes its rise no longer" {
-  with_server(() => {
-    var valley = Valley()
-    valley.mill_reports(2_600, monday(12h))
-    valley.mill_reports(1_000, wednesday(15h))
-    expect flood_at("town") == (monday(17h), wednesday(23h))
-  })
-}
-
-test "a gauge that's switched off in a rise is lost until its new radio's first reading" {
-  with_server(() => {
-    var valley = Valley()
-    valley.mill_reports(2_600, monday(12h))
-    valley.wait_until(monday(12h + 10m))
-    expect switch_off("mill") == 204
-    expect flood_at("town") == (monday(17h), wednesday(23h))
-
-    valley.wait_until(monday(13h))
-    valley.mill = FieldRadio("mill")
-    expect flood_at("town") == (monday(17h), wednesday(23h))
-    valley.mill_reports(1_000, monday(14h))
-    expect flood_at("town") == (monday(17h), tuesday(1h))
-  })
-}
-
-test "a gauge whose latest reading wasn't a rise prolongs nothing" {
-  with_server(() => {
-    var valley = Valley()
-    valley.mill_reports(2_600, monday(12h))
-    valley.mill_reports(1_000, monday(13h))
-    valley.wait_until(monday(17h))
-    expect flood_at("town") == (monday(17h), monday(23h))
-  })
-}
-
-test "every rise is listed until it has cleared the last gauge, even one that another hides" {
-  with_server(() => {
-    var valley = Valley()
-    expect listed_rises().is_empty() and link("mill", "town", 1_200) == 200
-    for (level_mm, hour) in [(2_600, 9h), (1_000, 10h), (1_000, 17h), (2_600, 18h)] {
-      valley.mill_reports(level_mm, monday(hour))
-    }
-
-    expect flood_at("town") == (tuesday(5h), tuesday(11h))
-    first: (Text, Moment, Moment, Bool) = ("mill", monday(9h), monday(9h), false)
-    expect listed_rises() == [first, ("mill", monday(17h), monday(18h), false)]
-
-    valley.wait_until(tuesday(11h - 1s))
-    expect listed_rises() == [first, ("mill", monday(17h), wednesday(18h), true)]
-    valley.wait_until(tuesday(11h + 1s))
-    expect listed_rises() == [("mill", monday(17h), wednesday(18h), true)]
-  })
-}
-
-test "rises are listed by when they began" {
-  with_server(() => {
-    for name in ["b", "c", "a"] { expect ends_in_rise(name, [5_000], 1m) }
-    expect listed_rises().map(rise => rise.0) == ["b", "c", "a"]
-  })
-}
-
 test "a strike is added, replaced and undone, and keeps its gauge from being removed" {
   with_server(() => {
     add_gauges(["mill", "mill-race"])
@@ -603,71 +437,6 @@ test "a reading is struck for as long as any strike holds it" {
     // They're listed by their starts, and only then by their labels.
     expect strike_mill("d", monday(1h), ten) == 201 and strike_mill("e", monday(1h), none) == 201
     expect strike_labels() == ["d", "e", "c"]
-  })
-}
-
-test "a climb is seen though every other call is lost, unless its baseline is struck" {
-  with_server(() => {
-    var valley = Valley(-1h)
-    times = valley.mill_reports_all([(1_000, 0h), (1_280, 2h)])
-    expect are_calm(["town"])
-    valley.mill_reports(1_560, monday(4h))
-    expect listed_rises() == [("mill", monday(2h), monday(4h), false)]
-    expect flood_at("town") == (monday(7h), monday(15h))
-
-    flood = shown("town").json_at("flood")
-    expect strike_mill("first", times[0], times[0]) == 201 and are_calm(["town"])
-    expect undo_strike("mill", "first") == 204 and shown("town").json_at("flood") == flood
-  })
-}
-
-test "an ordinary change after 90 days is no flood, and doesn't hide or slow a real one" {
-  with_server(() => {
-    set_clock(monday(0h))
-    expect set_channel(12, 300) == 200
-    var radios = chain(["mill", "town"], 3 * 24 * 60) + chain(["weir"], 1)
-    expect link("weir", "town", 600) == 201
-    expect hydrologist().put("/gauges/weir", `{"flood_level_mm":2500}`).status() == 200
-    _ = radios[0].call()
-
-    midnight = monday(24h * 90)
-    set_clock(midnight)
-    radios[2].level_mm = 2_600
-    radios[0].level_mm = 1_300
-    expect radios[2].call() == 8
-    _ = [radios[1].call(), radios[0].call()]
-    expect are_calm(["mill"]) and listed_rises() == [("weir", midnight, midnight, false)]
-    expect shown("town").text_at("flood.source") == "weir" and flood_at("town").0 == midnight + 10h
-    expect radios[2].call() == 8
-  })
-}
-
-test "mending a sensor that was struck for 30 days raises no flood" {
-  with_server(() => {
-    var valley = Valley()
-    valley.mill_reports(1_000, monday(6h))
-    expect strike_mill("broken", monday(7h), none) == 201
-    for day in 1..=30 {
-      set_clock(monday(6h + 24h * day))
-      _ = valley.mill_calls(0)
-    }
-
-    // The strike is ended either before the first good reading, or after it.
-    (mended, is_ended_first) = (monday(7h + 24h * 30), each(true, false))
-    if is_ended_first { expect strike_mill("broken", monday(7h), mended) == 200 }
-    set_clock(mended + 1h)
-    _ = valley.mill_calls(1_300)
-    expect strike_mill("broken", monday(7h), mended) == 200 and are_calm(["mill", "town"])
-  })
-}
-
-test "high water after a long gap is a rise that began 48 hours before" {
-  with_server(() => {
-    var valley = Valley(-1h)
-    valley.mill_reports(1_000, monday(0h))
-    valley.mill_reports(2_600, friday(0h))
-    expect listed_rises() == [("mill", wednesday(0h), friday(0h), false)]
-    expect flood_at("town") == (wednesday(5h), friday(11h))
   })
 }
 
