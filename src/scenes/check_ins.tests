@@ -6,7 +6,8 @@ import ./helpers/api {
   switch_off,
 }
 import ./helpers/radio { chain, FieldRadio }
-import ./helpers/valley { Valley }
+import ./helpers/valley { lone_mill, Valley }
+import ./helpers/week { monday }
 
 with scenarios
 
@@ -18,9 +19,13 @@ fn Valley.mill_sends_battery(self, figure: Str?) -> Reply {
   @mill.client.post("/check-ins", "\{{member}\"level_mm\":2600,\"following\":1\}")
 }
 
-fn listed_battery() -> Text {
-  forecaster().get("/gauges/mill/readings").json_at("readings.0.battery_percent")
+fn mill_readings(query: Str) -> Reply { forecaster().get("/gauges/mill/readings{query}") }
+
+fn levels_in(page: Reply) -> List<Int> {
+  List.filled_by(page.int_at("readings.size"), i => page.int_at("readings.{i}.level_mm"))
 }
+
+fn listed_battery() -> Text { mill_readings("").json_at("readings.0.battery_percent") }
 
 test "readings outlast a power failure, and are listed newest first" {
   with_server(() => {
@@ -40,6 +45,33 @@ test "readings outlast a power failure, and are listed newest first" {
     second = forecaster().get("/gauges/a/readings?from={first.text_at("next")}")
     expect second.int_at("readings.size") == 1 and second.int_at("readings.0.battery_percent") == 90
     expect forecaster().get("/gauges/nowhere/readings").status() == 404
+  })
+}
+
+test "readings are listed 100 at a time, and from the newest unless `from` is that list's own" {
+  with_server(() => {
+    var mill = lone_mill(), town = FieldRadio("town")
+    for _ in 0..2 { _ = town.call() }
+    for step in 0..=100 { mill.reports(1_000 + step, monday(1m * step)) }
+    newest_first = List.filled_by(101, step => 1_100 - step)
+
+    towns_next = forecaster().get("/gauges/town/readings?limit=1").text_at("next")
+    for query in ["", "?from=junk", "?from={towns_next}"] {
+      expect levels_in(mill_readings(query)) == newest_first[..100]
+    }
+
+    rest = mill_readings("?from={mill_readings("").text_at("next")}")
+    expect levels_in(rest) == [1_000] and rest.json_at("next") == "null"
+    expect levels_in(mill_readings("?limit=1000")) == newest_first
+    for limit in [0, 1_001] { expect mill_readings("?limit={limit}").status() == 400 }
+  })
+}
+
+test "a level may be down to a kilometer below the gauge's zero" {
+  with_server(() => {
+    mill = lone_mill()
+    expect FieldRadio { ..mill, level_mm: -1_000_000 }.send().status() == 200
+    expect FieldRadio { ..mill, level_mm: -1_000_001 }.send().status() == 400
   })
 }
 

@@ -1,10 +1,10 @@
 // Scenes about gauges that are lost in a rise.
 import server/scenarios { start }
 import /src/main { with_server }
-import ./helpers/api { flood_at, shown, switch_off }
+import ./helpers/api { are_calm, flood_at, set_channel, shown, switch_off }
 import ./helpers/radio { FieldRadio }
-import ./helpers/valley { Valley }
-import ./helpers/week { monday, thursday, tuesday, wednesday }
+import ./helpers/valley { lone_mill, Valley }
+import ./helpers/week { monday, set_clock, thursday, tuesday, wednesday }
 
 with scenarios
 
@@ -87,5 +87,21 @@ test "a gauge whose latest reading wasn't a rise prolongs nothing" {
     valley.mill_reports(1_000, monday(13h))
     valley.wait_until(monday(17h))
     expect flood_at("town") == (monday(17h), monday(23h))
+  })
+}
+
+test "with a frame of 4 hours, a flood clears before its gauge is missed, and is back once it is" {
+  with_server(() => {
+    expect set_channel(720, 20) == 200
+    var mill = lone_mill()
+    mill.reports(2_600, monday(0h))
+    for moment in [monday(7h), monday(9h + 59m)] {
+      set_clock(moment)
+      expect are_calm(["mill"]) and shown("mill").json_at("radio.is_silent") == "false"
+    }
+
+    set_clock(monday(10h + 1m))
+    expect shown("mill").json_at("radio.is_silent") == "true"
+    expect shown("mill").text_at("urgency") == "flood" and flood_at("mill").1 == wednesday(6h)
   })
 }

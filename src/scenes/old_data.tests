@@ -2,8 +2,9 @@
 import server/scenarios { start }
 import /src/main { with_data_as_from, with_saved_data }
 import ./helpers/api {
-  flood_at, forecaster, install, latest_reading_at, listed_rises, put_strike, radio_id, shown,
-  strike_labels, strike_mill, swap_radio, swapped_out, switch_off, undo_strike, with_token,
+  falls_silent_between, flood_at, forecaster, install, latest_reading_at, listed_rises, put_strike,
+  radio_id, strike_labels, strike_mill, swap_radio, swapped_out, switch_off, undo_strike,
+  with_token,
 }
 import ./helpers/valley { Valley }
 import ./helpers/week { friday, monday, set_clock, wednesday }
@@ -87,9 +88,7 @@ test "a reading from before baselines can be a new one's baseline" {
 
 test "a spare from before baselines is silent only once it has missed two calls" {
   with_saved_data(data_before_baselines, () => {
-    set_clock(monday(6h + 29m))
-    expect swapped_out("ford").size == 1 and shown("ford").json_at("radio.is_silent") == "false"
-    set_clock(monday(6h + 31m))
-    expect shown("ford").json_at("radio.is_silent") == "true"
+    expect falls_silent_between("ford", monday(6h + 29m), monday(6h + 31m))
+    expect swapped_out("ford").size == 1
   })
 }

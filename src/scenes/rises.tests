@@ -3,10 +3,10 @@ import server/scenarios { wait }
 import /src/main { with_server }
 import ./helpers/api {
   add_gauges, are_calm, flood_at, hydrologist, is_in_flood_path, link, listed_rises, set_channel,
-  shown, strike_mill, switch_off, undo_strike,
+  shown, strike_mill, switch_off, undo_strike, with_flood_level,
 }
 import ./helpers/radio { chain, FieldRadio }
-import ./helpers/valley { Valley }
+import ./helpers/valley { lone_mill, Valley }
 import ./helpers/week { friday, monday, set_clock, tuesday, wednesday }
 
 with scenarios
@@ -23,6 +23,10 @@ fn ends_in_rise(name: Str, levels: [Int], apart: Duration) -> Bool {
   }
 
   is_in_flood_path(name)
+}
+
+fn link_through_ford() {
+  expect link("mill", "ford", 600) == 201 and link("ford", "town", 840) == 201
 }
 
 test "a rise is 300 mm in three hours or since the baseline, or else high water" {
@@ -116,7 +120,7 @@ test "an ordinary change after 90 days is no flood, and doesn't hide or slow a r
     expect set_channel(12, 300) == 200
     var radios = chain(["mill", "town"], 3 * 24 * 60) + chain(["weir"], 1)
     expect link("weir", "town", 600) == 201
-    expect hydrologist().put("/gauges/weir", `{"flood_level_mm":2500}`).status() == 200
+    expect hydrologist().put("/gauges/weir", with_flood_level).status() == 200
     _ = radios[0].call()
 
     midnight = monday(24h * 90)
@@ -157,5 +161,39 @@ test "high water after a long gap is a rise that began 48 hours before" {
     valley.mill_reports(2_600, friday(0h))
     expect listed_rises() == [("mill", wednesday(0h), friday(0h), false)]
     expect flood_at("town") == (wednesday(5h), friday(11h))
+  })
+}
+
+test "a flood on its way is forgotten at the next rise only if no reach then leads to the town" {
+  with_server(() => {
+    are_new_reaches_first = each(true, false)
+    var mill = lone_mill(minutes_to_town: 1_440)
+    add_gauges(["ford"], with_flood_level)
+    mill.reports(2_600, monday(0h))
+    for hour in 1..=8 { mill.reports(1_000, monday(1h * hour)) }
+
+    if are_new_reaches_first { link_through_ford() }
+    expect hydrologist().delete("/reaches/mill/town").status() == 204
+    mill.reports(1_300, monday(9h))
+    if are_new_reaches_first {
+      expect flood_at("town").0 == tuesday(0h) and listed_rises().size == 2
+    } else {
+      link_through_ford()
+      expect flood_at("town").0 == tuesday(8h) and listed_rises().size == 1
+    }
+  })
+}
+
+test "high water under a fast clock keeps its flood until that date, unless it's struck" {
+  with_server(() => {
+    var mill = lone_mill()
+    mill.reports(2_600, monday(0h))
+    mill.reports(2_600, monday(24h * 30))
+    mill.reports(1_000, monday(1h))
+    expect listed_rises().map(((_, _, until, _)) => until) == [monday(24h * 30)]
+
+    expect strike_mill("clock", monday(24h * 29), monday(24h * 31)) == 201
+    expect listed_rises() == [("mill", monday(0h), monday(1h), false)]
+    expect flood_at("town") == (monday(5h), monday(12h))
   })
 }

@@ -26,6 +26,26 @@ test "only a hydrologist adds a gauge, and only a sensible one" {
   })
 }
 
+test "a caller with no token may check the server's health, but not see the gauges" {
+  with_server(() => {
+    health = anonymous().get("/healthz")
+    expect health.status() == 200 and health.body == "ok"
+    expect anonymous().get("/gauges").status() == 401
+  })
+}
+
+test "a name, a rise and a travel time are accepted up to their limits" {
+  with_server(() => {
+    expect hydrologist().put("/gauges/{"a".repeat(64)}", `{}`).status() == 201
+    expect hydrologist().put("/gauges/{"a".repeat(65)}", `{}`).status() == 404
+
+    add_gauges(["mill", "town"])
+    expect hydrologist().put("/gauges/mill", `{"rise_mm":100000}`).status() == 200
+    expect hydrologist().put("/gauges/mill", `{"rise_mm":100001}`).status() == 400
+    expect link("mill", "town", 43_200) == 201 and link("mill", "town", 43_201) == 400
+  })
+}
+
 test "reaches join gauges, and never in a loop" {
   with_server(() => {
     add_gauges(["a", "b", "c"])

@@ -4,12 +4,13 @@ import server/scenarios { power_loss, start, wait }
 import /src/main { with_server }
 import /src/pacing { Instruction }
 import ./helpers/api {
-  add_gauges, are_calm, confirm_off, flood_at, forecaster, free_slots, hydrologist, install,
-  latest_reading_at, listed_readings, listed_rises, put_strike, radio_id, set_channel, shown,
-  strike_labels, strike_mill, swap_path, swap_radio, swapped_out, switch_off,
+  add_gauges, are_calm, confirm_off, falls_silent_between, flood_at, forecaster, free_slots,
+  hydrologist, install, latest_reading_at, link, listed_readings, listed_rises, put_strike,
+  radio_id, set_channel, shown, strike_labels, strike_mill, swap_path, swap_radio, swapped_out,
+  switch_off, with_flood_level,
 }
 import ./helpers/radio { chain, FieldRadio, instruction_in }
-import ./helpers/valley { Valley }
+import ./helpers/valley { lone_mill, Valley }
 import ./helpers/week { monday, wednesday }
 
 with scenarios
@@ -29,7 +30,7 @@ fn Valley.releasing() -> Valley {
 
 // Adds a gauge whose radio is left with 8 slots by a flood that was struck.
 fn calm_with_eight_slots(name: Str) -> FieldRadio {
-  expect hydrologist().put("/gauges/{name}", `{"flood_level_mm":2500}`).status() == 201
+  add_gauges([name], with_flood_level)
   var radio = FieldRadio { ..FieldRadio(name), level_mm: 2_600 }
   expect radio.call() == 8
   spike = latest_reading_at(name)
@@ -244,6 +245,43 @@ test "a spare is silent until its first call, so the town goes on covering for t
     _ = valley.mill_calls(1_000)
     expect shown("mill").json_at("radio.is_silent") == "false"
     expect shown("town").int_at("radio.wanted_pace") == 1
+  })
+}
+
+test "a radio that takes over 8 slots is silent once it has missed two of them" {
+  with_server(() => {
+    var mill = lone_mill()
+    mill.reports(2_600, monday(0h))
+    expect swap_radio("mill", mill.id, is_off: true).int_at("slots.size") == 8
+    expect falls_silent_between("mill", monday(18m), monday(19m))
+  })
+}
+
+test "a radio that takes over from a spare isn't a spare itself" {
+  with_server(() => {
+    spare = swap_radio("mill", lone_mill().id, is_off: false)
+    expect shown("mill").json_at("radio.is_silent") == "true"
+    expect swap_radio("mill", spare.text_at("id"), is_off: true).status() == 201
+    expect shown("mill").json_at("radio.is_silent") == "false"
+    expect falls_silent_between("mill", monday(2h + 29m), monday(2h + 31m))
+  })
+}
+
+test "a calm gauge's swapped-out radios slow a flood until they're confirmed off" {
+  with_server(() => {
+    expect set_channel(17, 200) == 200
+    add_gauges(["a", "b", "c"], with_flood_level)
+    expect link("a", "b", 10) == 201
+    var a = FieldRadio { ..FieldRadio("a"), level_mm: 2_600 }, b = FieldRadio("b")
+    expect install("c").status() == 201
+    for _ in 0..2 {
+      expect swap_radio("c", radio_id("c"), is_off: false).status() == 201
+    }
+
+    expect a.call() == 7 and b.call() == 7
+
+    for id in swapped_out("c") { expect confirm_off("c", id).status() == 204 }
+    expect a.call() == 8 and b.call() == 8
   })
 }
 

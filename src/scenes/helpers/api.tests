@@ -3,7 +3,7 @@ import json
 import time
 import server/scenarios { Reply, TestClient, as_user }
 import /src/main { colleague_token, forecaster_token, hydrologist_token }
-import ./week { parse_time }
+import ./week { parse_time, set_clock }
 
 // Callers
 
@@ -17,9 +17,11 @@ pub fn forecaster() -> TestClient { with_token("finn", forecaster_token) }
 
 // Gauges and reaches
 
-pub fn add_gauges(names: [Str]) {
+pub const with_flood_level = `{"flood_level_mm":2500}`
+
+pub fn add_gauges(names: [Str], thresholds: Str = `{}`) {
   for name in names {
-    expect hydrologist().put("/gauges/{name}", `{}`).status() == 201
+    expect hydrologist().put("/gauges/{name}", thresholds).status() == 201
   }
 }
 
@@ -49,6 +51,16 @@ pub fn confirm_off(name: Str, id: Str) -> Reply {
 
 // Confirms that the gauge's present radio is off.
 pub fn switch_off(name: Str) -> Int { confirm_off(name, radio_id(name)).status() }
+
+// Moves the clock to each time in turn. The gauge's radio has to be silent at just the second.
+pub fn falls_silent_between(name: Str, earlier: Moment, later: Moment) -> Bool {
+  shown_as_silent = [earlier, later].map(moment => {
+    set_clock(moment)
+    shown(name).json_at("radio.is_silent")
+  })
+
+  shown_as_silent == ["false", "true"]
+}
 
 pub fn swap_path(name: Str, id: Str, is_off: Bool) -> Text {
   "/gauges/{name}/radio/{id}/swap" + if is_off { "?is_off=true" } else { "" }

@@ -3,6 +3,7 @@ import json
 import server/scenarios { Reply, TestClient, wait }
 import /src/pacing { Instruction }
 import ./api { add_gauges, install, link, with_token }
+import ./week { set_clock }
 
 // A radio in the field, which knows only what it has been told.
 pub data FieldRadio {
@@ -42,6 +43,13 @@ pub fn FieldRadio.send(self) -> Reply {
 pub fn FieldRadio.call(edit self) -> Int {
   @instruction = instruction_in(@send())
   @instruction.slots.size
+}
+
+// Sets the clock, reports this level and follows the reply.
+pub fn FieldRadio.reports(edit self, level_mm: Int, at: Moment) {
+  set_clock(at)
+  @level_mm = level_mm
+  _ = @call()
 }
 
 // Reports a rise of a meter, and returns the pace that the radio is then told.

@@ -1,7 +1,7 @@
 // The small river that most scenes are set on.
 import server/scenarios { wait }
 import /src/pacing { Instruction }
-import ./api { hydrologist, listed_readings, swap_radio }
+import ./api { add_gauges, hydrologist, link, listed_readings, swap_radio, with_flood_level }
 import ./radio { chain, FieldRadio }
 import ./week { monday, set_clock }
 
@@ -11,7 +11,7 @@ pub data Valley { mill: FieldRadio, town: FieldRadio }
 pub fn Valley.new(time_of_day: Duration = 5h) -> Valley {
   set_clock(monday(time_of_day))
   radios = chain(["mill", "town"], 300)
-  expect hydrologist().put("/gauges/mill", `{"flood_level_mm":2500}`).status() == 200
+  expect hydrologist().put("/gauges/mill", with_flood_level).status() == 200
   Valley { mill: radios[0], town: radios[1] }
 }
 
@@ -50,4 +50,12 @@ pub fn Valley.swap_mill(edit self, is_off: Bool) -> FieldRadio {
   spare = FieldRadio.loaded("mill", swap_radio("mill", @mill.id, is_off))
   expect spare.id != @mill.id and spare.instruction.number == 1
   replace(edit @mill, spare)
+}
+
+// The same two gauges at the start of Monday, with no radio at the town. Returns the mill's.
+pub fn lone_mill(minutes_to_town: Int = 300) -> FieldRadio {
+  set_clock(monday(0h))
+  add_gauges(["mill", "town"], with_flood_level)
+  expect link("mill", "town", minutes_to_town) == 201
+  FieldRadio("mill")
 }
