@@ -1,4 +1,5 @@
-// A place on the river where the water is measured.
+// A place on the river where the water is measured. Some of these fields are missing from data that
+// was saved before lost gauges, strikes or baselines, and old_data/ has a module for each.
 import ./channel { Channel, Slot }
 import ./forecast { Rise }
 import ./schedule { Schedule }
@@ -19,7 +20,7 @@ pub data Reading {
   level_mm: Level,
   battery_percent: Percent?,  // It's none if the radio sent no figure, or an impossible one.
 
-  // `levels.record` adds these as it saves the reading. Earlier releases kept none.
+  // `levels.record` adds these as it saves the reading. One from before strikes has none.
   terms: Terms? = none,
 }
 
@@ -82,7 +83,7 @@ pub data Gauge {
   confirmed_off: Text? = none,  // the id of the last radio that a hydrologist said was off
 
   // Whether its latest standing reading counted as a rise, which is then the last of `rises`. It's
-  // none if that reading is older than this field, and `main` fills it in where it could be true.
+  // none if there's no such reading, or if that's from before lost gauges and `rises` is empty.
   is_rising: Bool? = none,
 
   is_latest_struck: Bool = false,
@@ -90,8 +91,7 @@ pub data Gauge {
   swapped_out: List<SwappedOut> = [],  // oldest first
 }
 
-// What the readings that have no terms came to. They can't be judged again, so a replay starts from
-// here.
+// What a gauge's readings from before strikes came to. A replay starts from here.
 pub data Inherited { rises: List<Rise>, is_rising: Bool? }
 
 // Whether the radio that sent its latest reading is silent or off. One that has yet to call didn't

@@ -1,7 +1,8 @@
 // Saves readings, and notices when they show a rise.
 import ./channel { Channel }
 import ./forecast { Rise }
-import ./gauge { Gauge, Inherited, Name, Reading, Terms }
+import ./gauge { Gauge, Name, Reading, Terms }
+import ./old_data/before_strikes
 import ./river { Travel }
 import ./state { State }
 import ./strike { is_in_any, Struck }
@@ -47,9 +48,7 @@ pub fn record(edit state: State, name: Name, reading: Reading, id: Str) {
   }
 
   var gauge = state.gauges.get(name) else panic("the caller's gauge exists")
-  if gauge.inherited is none {
-    gauge.inherited = Inherited { rises: gauge.rises, is_rising: gauge.is_rising }
-  }
+  before_strikes.keep_rises(edit gauge)
 
   baseline_by = reading.at - rise_window + state.channel.slot_time()
   terms = Terms {
@@ -162,28 +161,4 @@ fn window_start(channel: Channel, now: Moment) -> Moment {
   }
 
   now - rise_window - channel.slot_time()
-}
-
-// The gauges that saw a rise under a release which didn't save `is_rising`.
-pub fn unjudged_gauges(state: State) -> List<Name> {
-  rows = state.gauges.all().to_list()
-  rows.filter_map(((name, gauge)) => {
-    if gauge.is_rising is none and not gauge.rises.is_empty() { name } else { none }
-  })
-}
-
-// Such a release prolonged nothing, so each of its rises ends at the last reading that showed it.
-pub fn judge_old_readings(edit state: State) {
-  // It leaves every radio, and so every slot, as it was.
-  claim every name: Name {
-    state.gauges.row(name)?.radio == (old state).gauges.row(name)?.radio
-      and state.gauges.row(name)?.swapped_out == (old state).gauges.row(name)?.swapped_out
-  }
-
-  for name in unjudged_gauges(state) {
-    latest = state.readings.all().under(name).reversed().limit(1).values()
-    _ = state.gauges.update(name, gauge => {
-      gauge.is_rising = gauge.rises.last()?.last_seen == latest.first()?.at
-    })
-  }
 }

@@ -9,7 +9,7 @@ import server/rules
 import server/saved_state
 import server/saved_state_disk
 import ./access
-import ./levels
+import ./old_data/before_lost_gauges
 import ./routes/gauges
 import ./routes/radios
 import ./routes/reaches
@@ -38,8 +38,8 @@ fn main() {
   // Check the settings first, since opening the data may upgrade it, and that can't be undone.
   http_config.validate(host)
   with saved_state.Store = saved_state_disk.open(database) {
-    if not levels.unjudged_gauges(database.state()).is_empty() {
-      database.change(rules.no_caller(), (state, _) => levels.judge_old_readings(edit state))
+    if before_lost_gauges.needs_upgrade(database.state()) {
+      database.change(rules.no_caller(), (state, _) => before_lost_gauges.upgrade(edit state))
     }
 
     cores.each(config.core_count(port), _ => {

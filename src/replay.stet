@@ -1,6 +1,7 @@
 // Works out a gauge's rises afresh, by going through its readings again.
 import ./gauge { Name, Reading, Terms }
 import ./levels
+import ./old_data/before_strikes
 import ./state { State }
 import ./strike { is_in_any }
 
@@ -11,11 +12,8 @@ pub fn judge_again(edit state: State, name: Name) {
     levels.all_stand(old state, name, judged, compared)
   }
 
-  var gauge = state.gauges.get(name) else panic("the gauge exists")
-  inherited = gauge.inherited else return  // None of its readings can be judged again.
-  gauge.rises = inherited.rises
-  gauge.is_rising = inherited.is_rising
-  gauge.is_latest_struck = false
+  present = state.gauges.get(name) else panic("the gauge exists")
+  var gauge = before_strikes.rewound(present) else return
   struck = state.struck_at(name)
 
   // Only the slowest way decides when a rise is forgotten.
@@ -30,7 +28,7 @@ pub fn judge_again(edit state: State, name: Name) {
     invariant every low in lows.kept { not is_in_any(struck.spans, low.reading.at) }
 
     (id, reading) = rows[position]
-    terms = reading.terms else continue
+    terms = reading.terms else continue  // It's from before strikes, so it's only compared with.
     if struck.holds(reading.at) {
       gauge.is_latest_struck = true
       continue

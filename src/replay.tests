@@ -81,7 +81,7 @@ fn Valley.run(edit self, step: Step) {
   }
 }
 
-// Makes the readings so far look as a release that kept no terms would have saved them.
+// Makes the readings so far look as if they were from before strikes.
 fn Valley.make_readings_old(edit self) {
   for key in @state.readings.all().keys() {
     expect @state.readings.update(key, reading => { reading.terms = none })
@@ -107,7 +107,7 @@ fn busy_steps(edit rng: random.Rng, count: Int) -> List<Step> {
 
 fn Step.is_about_strikes(self) -> Bool { self is :strike(_, _, _) | :undo(_) }
 
-// The valley as an earlier release would have left it after these steps.
+// The valley as the release before strikes would have left it after these steps.
 fn upgraded_valley(old_steps: [Step]) -> Valley {
   var valley = Valley()
   for step in old_steps {

@@ -1,6 +1,7 @@
 // The changes that strike readings out, and let them stand again.
 import error
 import ./gauge { Name, Reading }
+import ./old_data/before_strikes
 import ./replay
 import ./state { State }
 import ./strike { Span, Strike }
@@ -8,7 +9,7 @@ import ./strike { Span, Strike }
 // Adds a strike, or replaces the one with that label.
 pub fn put(edit state: State, name: Name, label: Name, strike: Strike) {
   if not state.gauges.has(name) { fail error.not_found() }
-  if has_reading(state, name, strike.span, reading => reading.terms is none) {
+  if has_reading(state, name, strike.span, before_strikes.saved) {
     fail error.conflict("The span holds a reading that's too old to be struck.", code: "too_old")
   }
 
