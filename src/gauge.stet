@@ -2,6 +2,7 @@
 // was saved before lost gauges, strikes or baselines, and old_data/ has a module for each.
 import ./channel { Channel, Slot }
 import ./forecast { Rise }
+import ./river { Travel }
 import ./schedule { Schedule }
 
 const name_characters = ascii_set_where(c => c is 'a'..='z' | '0'..='9' | '-')
@@ -30,21 +31,25 @@ pub data Terms {
   window_start: Moment,
   was_unheard: Bool,  // whether the radio had been silent or off since the reading before
 
-  // Its baseline is the last standing reading from this time or before. A release that kept none
-  // had no baselines, and no limit on how old a reading it compared with.
+  // Its baseline is the last standing reading from this time or before. A reading from before
+  // baselines has none.
   baseline_by: Moment? = none,
+}
+
+pub fn Terms.is_old_enough_for_baseline(self, at: Moment) -> Bool {
+  @baseline_by is some(by) and at <= by
 }
 
 // What counts as a rise at one gauge.
 pub data Thresholds { rise_mm: RiseSize, flood_level_mm: Level? }
 
 // High water counts even once it has stopped rising, since a crest can last for days.
-pub fn Thresholds.is_rise(self, reading: Reading, recent: [Reading], age_limit: Duration) -> Bool {
-  level = reading.level_mm
-  if @flood_level_mm is some(flood_level) and level >= flood_level { return true }
-  recent.any(
-    earlier => level - earlier.level_mm >= @rise_mm and reading.at - earlier.at <= age_limit
-  )
+pub fn Thresholds.is_high_water(self, reading: Reading) -> Bool {
+  @flood_level_mm is some(flood_level) and reading.level_mm >= flood_level
+}
+
+pub fn Thresholds.is_climb(self, from: Reading, to: Reading) -> Bool {
+  to.level_mm - from.level_mm >= @rise_mm
 }
 
 // A gauge's transmitter. It signs in by its own id and not by the gauge's name, so that nothing
@@ -104,6 +109,32 @@ pub fn Gauge.is_unheard(self, channel: Channel, now: Moment) -> Bool {
 // Whether it's lost in a rise. A flood can break its sensor, as well as its radio.
 pub fn Gauge.is_lost(self, channel: Channel, now: Moment) -> Bool {
   @is_rising == true and (@is_latest_struck or @is_unheard(channel, now))
+}
+
+// Brings the rises up to date with the next standing reading, given the rise that it shows, if any.
+// `travel` is from this gauge.
+pub fn Gauge.note_standing_reading(
+  edit self,
+  at: Moment,
+  was_unheard: Bool,
+  rise: Rise?,
+  travel: fn() -> List<Travel?>,
+) {
+  claim identical(self, Gauge {
+    ..old self,
+    rises: @rises,
+    is_rising: rise is not none,
+    is_latest_struck: false,
+  })
+
+  // Water that passed unseen is still on its way down, whatever this reading shows.
+  if @is_rising == true and (was_unheard or @is_latest_struck) {
+    forecast.prolong_last(edit @rises, at)
+  }
+
+  @is_rising = rise is not none
+  @is_latest_struck = false
+  if rise is some(seen) { forecast.add_rise(edit @rises, seen, travel()) }
 }
 
 // The rises that a forecast goes by. Floods are what wash gauges away, so silence doesn't end one.

@@ -1,7 +1,7 @@
-// Saves readings, and notices when they show a rise.
+// Saves readings, and judges by today's rule whether each shows a rise.
 import ./channel { Channel }
 import ./forecast { Rise }
-import ./gauge { Gauge, Name, Reading, Terms }
+import ./gauge { Gauge, Name, Reading, Terms, Thresholds }
 import ./old_data/before_strikes
 import ./river { Travel }
 import ./state { State }
@@ -11,6 +11,17 @@ const rise_window = 3h
 
 // Over a longer time than this, a change of level says nothing about a flood.
 const max_age = 48h
+
+// The standing readings that a reading is judged against, all of which came before it.
+pub data Earlier {
+  window: List<Reading> = [],  // those from its `window_start` on, or at least their lowest
+  baseline: Reading? = none,   // the last from its `baseline_by` or before
+  last: Reading? = none,       // the one just before it, however old
+}
+
+pub spec fn Earlier.has(self, reading: Reading) -> Bool {
+  @window.has(reading) or @baseline == reading or @last == reading
+}
 
 // `id` has to sort after those of earlier readings. It keeps apart two that have the same time, and
 // tells a replay the order in which they arrived.
@@ -36,9 +47,9 @@ pub fn record(edit state: State, name: Name, reading: Reading, id: Str) {
       and state.gauges.row(name)?.is_rising == (old state).gauges.row(name)?.is_rising
   }
 
-  claim before judge(_, judged, _, compared, _) { all_stand(old state, name, judged, compared) }
+  claim before judge(_, judged, _, earlier, _) { all_stand(old state, name, judged, earlier) }
 
-  // No reading that arrives now is judged by an earlier release's rules.
+  // No reading that arrives now can be taken for one from before baselines.
   claim before judge(_, _, judged_by, _, _) { judged_by.baseline_by is not none }
 
   // It leaves every radio, and so every slot, as it was.
@@ -50,105 +61,97 @@ pub fn record(edit state: State, name: Name, reading: Reading, id: Str) {
   var gauge = state.gauges.get(name) else panic("the caller's gauge exists")
   before_strikes.keep_rises(edit gauge)
 
-  baseline_by = reading.at - rise_window + state.channel.slot_time()
   terms = Terms {
     thresholds: gauge.thresholds,
     window_start: window_start(state.channel, reading.at),
     was_unheard: gauge.is_unheard(state.channel, reading.at),
-    baseline_by,
+    baseline_by: reading.at - rise_window + state.channel.slot_time(),
   }
 
   struck = state.struck_at(name)
   if struck.holds(reading.at) {
     gauge.is_latest_struck = true
   } else {
-    recent = recent_readings(state, name, struck, terms.window_start, baseline_by, reading.at)
-    judge(edit gauge, reading, terms, recent, () => state.travel_from(name))
+    earlier = find_earlier(state, name, struck, terms, reading.at)
+    judge(edit gauge, reading, terms, earlier, () => state.travel_from(name))
   }
 
   state.readings.insert((name, reading.at, id), Reading { ..reading, terms })
   state.gauges.put(name, gauge)
 }
 
-pub spec fn all_stand(state: State, name: Name, judged: Reading, compared: [Reading]) -> Bool {
-  not state.is_struck(name, judged.at)
-    and every each in compared { not state.is_struck(name, each.at) }
+pub spec fn all_stand(state: State, name: Name, judged: Reading, earlier: Earlier) -> Bool {
+  not state.is_struck(name, judged.at) and every other: Reading {
+    if earlier.has(other) { not state.is_struck(name, other.at) }
+  }
 }
 
-// Brings the gauge's rises up to date with its next standing reading. `recent` has to have the
-// lowest reading that it's compared with, and end with the last, however old. `travel` is from this
-// gauge.
+// Brings the gauge's rises up to date with its next standing reading. `travel` is from this gauge.
 pub fn judge(
   edit gauge: Gauge,
   reading: Reading,
   terms: Terms,
-  recent: [Reading],
+  earlier: Earlier,
   travel: fn() -> List<Travel?>,
 ) {
-  claim identical(gauge, Gauge {
-    ..old gauge,
-    rises: gauge.rises,
-    is_rising: gauge.is_rising,
-    is_latest_struck: false,
-  })
+  spec compared = earlier.window + if earlier.baseline is some(baseline) { [baseline] } else { [] }
 
-  // Unless an earlier release saved the reading, it's a rise just when it's high water, or is
-  // `rise_mm` above one that's at most 48 hours old. That rise begins no further back.
-  claim if terms.baseline_by is not none {
-    gauge.is_rising
-      == ((terms.thresholds.flood_level_mm is some(level) and reading.level_mm >= level)
-        or any earlier in recent {
-          reading.at - earlier.at <= 48h
-            and reading.level_mm - earlier.level_mm >= terms.thresholds.rise_mm
-        })
-  }
+  // It's a rise just when it's high water, or is `rise_mm` above its baseline or a reading in its
+  // window that's at most 48 hours old. That rise begins no further back.
+  claim gauge.is_rising
+    == ((terms.thresholds.flood_level_mm is some(level) and reading.level_mm >= level)
+      or any other in compared {
+        reading.at - other.at <= 48h
+          and reading.level_mm - other.level_mm >= terms.thresholds.rise_mm
+      })
 
-  claim before forecast.add_rise(_, rise, _) {
-    terms.baseline_by is none or reading.at - rise.began <= 48h
-  }
+  claim before forecast.add_rise(_, added, _) { reading.at - added.began <= 48h }
 
-  // Water that passed unseen is still on its way down, whatever this reading shows.
-  if gauge.is_rising == true and (terms.was_unheard or gauge.is_latest_struck) {
-    forecast.prolong_last(edit gauge.rises, reading.at)
-  }
-
-  age_limit = if terms.baseline_by is none { forever } else { max_age }
-  is_rise = terms.thresholds.is_rise(reading, recent, age_limit)
-  gauge.is_rising = is_rise
-  gauge.is_latest_struck = false
-  if is_rise {
-    // The water rose at some time since the last reading, and a warning is better early than late.
-    gap = reading.at - (recent.last()?.at else reading.at)
-    rise = Rise { began: reading.at - min(gap, age_limit), last_seen: reading.at }
-    forecast.add_rise(edit gauge.rises, rise, travel())
-  }
+  rise = rise_shown_by(reading, terms.thresholds, earlier)
+  gauge.note_standing_reading(reading.at, terms.was_unheard, rise, travel)
 }
 
-// The standing readings that a new one is compared with, oldest first. Lost calls can leave the
-// window with only its newest, so these go back as far as the baseline. If none is recent enough to
-// be compared with, it's just the last, which may date a rise.
-fn recent_readings(
-  state: State,
-  name: Name,
-  struck: Struck,
-  start: Moment,
-  baseline_by: Moment,
-  now: Moment,
-) -> List<Reading> {
-  claim every reading in result { not is_in_any(struck.spans, reading.at) }
+fn rise_shown_by(reading: Reading, thresholds: Thresholds, earlier: Earlier) -> Rise? {
+  is_rise = thresholds.is_high_water(reading)
+    or earlier.window.any(other => is_recent_climb(thresholds, other, reading))
+    or (earlier.baseline is some(baseline) and is_recent_climb(thresholds, baseline, reading))
 
-  var recent = List<Reading>()
-  for row in state.readings.all().under(name).through((name, now)).reversed() {
-    reading = row.value()
-    if reading.at < start and recent.last() is some(oldest) {
-      if oldest.at <= baseline_by or now - reading.at > max_age { break }
-    }
+  if not is_rise { return none }
 
-    if not struck.holds(reading.at) { recent.push(reading) }
+  // The water rose at some time since the last reading, and a warning is better early than late.
+  gap = reading.at - (earlier.last?.at else reading.at)
+  Rise { began: reading.at - min(gap, max_age), last_seen: reading.at }
+}
+
+fn is_recent_climb(thresholds: Thresholds, from: Reading, to: Reading) -> Bool {
+  thresholds.is_climb(from, to) and to.at - from.at <= max_age
+}
+
+// Finds what a reading that arrives `now` is judged against. It leaves out a baseline that's too
+// old to count.
+fn find_earlier(state: State, name: Name, struck: Struck, terms: Terms, now: Moment) -> Earlier {
+  claim every reading: Reading {
+    if result.has(reading) { not is_in_any(struck.spans, reading.at) }
   }
 
-  recent.reverse()
-  recent
+  var earlier = Earlier {}
+  for row in state.readings.all().under(name).through((name, now)).reversed() {
+    reading = row.value()
+    is_in_window = reading.at >= terms.window_start
+    wants_baseline = earlier.baseline is none and now - reading.at <= max_age
+    wants_last = earlier.last is none
+    if not (is_in_window or wants_baseline or wants_last) { break }
+    if struck.holds(reading.at) { continue }
+
+    if is_in_window { earlier.window.push(reading) }
+    if wants_baseline and terms.is_old_enough_for_baseline(reading.at) {
+      earlier.baseline = reading
+    }
+
+    if wants_last { earlier.last = reading }
+  }
+
+  earlier
 }
 
 fn window_start(channel: Channel, now: Moment) -> Moment {

@@ -1,15 +1,21 @@
 // Works out a gauge's rises afresh, by going through its readings again.
 import ./gauge { Name, Reading, Terms }
-import ./levels
+import ./levels { all_stand, Earlier }
+import ./old_data/before_baselines
 import ./old_data/before_strikes
 import ./state { State }
 import ./strike { is_in_any }
 
 // Leaves the gauge as `levels.record` would have, with the present strikes and reaches.
 pub fn judge_again(edit state: State, name: Name) {
-  // A struck reading is never judged, and never compared with.
-  claim before levels.judge(_, judged, _, compared, _) {
-    levels.all_stand(old state, name, judged, compared)
+  // A struck reading is never judged, and never compared with. Each of the others is judged by the
+  // rule that it was saved under.
+  claim before levels.judge(_, judged, judged_by, against, _) {
+    all_stand(old state, name, judged, against) and judged_by.baseline_by is not none
+  }
+
+  claim before before_baselines.judge(_, judged, judged_by, against, _) {
+    all_stand(old state, name, judged, against) and judged_by.baseline_by is none
   }
 
   present = state.gauges.get(name) else panic("the gauge exists")
@@ -44,7 +50,12 @@ pub fn judge_again(edit state: State, name: Name) {
     }
 
     passed = position
-    levels.judge(edit gauge, reading, terms, lows.recent(terms), () => [slowest])
+    earlier = lows.earlier(terms)
+    if before_baselines.saved(terms) {
+      before_baselines.judge(edit gauge, reading, terms, earlier, () => [slowest])
+    } else {
+      levels.judge(edit gauge, reading, terms, earlier, () => [slowest])
+    }
   }
 
   state.gauges.put(name, gauge)
@@ -67,25 +78,25 @@ fn Lows.add(edit self, reading: Reading) {
   @kept.push(Low { reading })
 }
 
-// The lowest reading in the window, and the last, after the baseline if that's lower still. If the
-// window has none, it's just the last.
-fn Lows.recent(self, terms: Terms) -> List<Reading> {
-  claim every reading in result {
-    any low in @kept { low.reading == reading }
+// What the next reading is judged against. A climb from any reading is also one from a later
+// reading that's as low, so this leaves out all of the window but its lowest.
+fn Lows.earlier(self, terms: Terms) -> Earlier {
+  claim every reading: Reading {
+    if result.has(reading) {
+      any low in @kept { low.reading == reading }
+    }
   }
 
-  last = @kept.last()?.reading else return []
+  var earlier = Earlier { last: @kept.last()?.reading }
   first = @kept.partition_point(low => low.reading.at < terms.window_start)
-  lowest = @kept.get(first)?.reading else return [last]
+  if @kept.get(first) is some(lowest) { earlier.window = [lowest.reading] }
 
-  // One from before the window is the baseline if the next is too new to be. A baseline that isn't
-  // kept doesn't matter, since the window then has one as low.
-  if terms.baseline_by is some(by)
-      and @kept.get(first - 1) is some(before)
-      and before.next_at is some(next)
-      and next > by {
-    return [before.reading, lowest, last]
+  // A reading from before the window is the baseline, unless the next is old enough too. If it is,
+  // the baseline doesn't matter, since the window has a reading that's as low.
+  if @kept.get(first - 1) is some(before)
+      and not (before.next_at is some(next) and terms.is_old_enough_for_baseline(next)) {
+    earlier.baseline = before.reading
   }
 
-  [lowest, last]
+  earlier
 }
