@@ -1,6 +1,6 @@
-const hourly = Channel { slot_count: 60, slot_seconds: 60 }
+import ./fixtures { at }
 
-fn at(time: Duration) -> Moment { Moment.epoch() + time }
+const hourly = Channel { slot_count: 60, slot_seconds: 60 }
 
 expect hourly.next_start([40, 10], at(5h + 9m)) == at(5h + 10m)
 expect hourly.next_start([40, 10], at(5h + 10m)) == at(5h + 40m)

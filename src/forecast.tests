@@ -1,6 +1,5 @@
+import ./fixtures { at }
 import ./river { Reach }
-
-fn at(time: Duration) -> Moment { Moment.epoch() + time }
 
 fn rise(began: Duration, last_seen: Duration) -> Rise {
   Rise { began: at(began), last_seen: at(last_seen) }

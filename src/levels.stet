@@ -23,8 +23,8 @@ pub spec fn Earlier.has(self, reading: Reading) -> Bool {
   @window.has(reading) or @baseline == reading or @last == reading
 }
 
-// `id` has to sort after those of earlier readings. It keeps apart two that have the same time, and
-// tells a replay the order in which they arrived.
+// This is the first step of `calls.answer`. `id` has to sort after those of earlier readings. It
+// keeps apart two that have the same time, and tells a replay the order in which they arrived.
 pub fn record(edit state: State, name: Name, reading: Reading, id: Str) {
   spec stands = not (old state).is_struck(name, reading.at)
 

@@ -1,33 +1,28 @@
 // These go to the millisecond, which a scene can't.
 import random
 import ./channel { SlotSeconds }
+import ./fixtures { at, mill_and_town, mill_in, take_call }
 import ./forecast { Flood, Rise }
-import ./gauge { Gauge, Level, Thresholds }
+import ./gauge { Level }
 import ./outlook { survey }
 import ./pacing
 import ./replay
 
-fn at(time: Duration) -> Moment { Moment.epoch() + time }
-
-// A mill, and a town 5 hours below it. A survey lists them in that order.
+// The mill and the town, each with a radio.
 fn valley(channel: Channel = State {}.channel) -> State {
-  var state = State { channel }
-  thresholds = Thresholds { rise_mm: 300, flood_level_mm: 2_500 }
+  var state = mill_and_town(flood_level_mm: 2_500)
+  state.channel = channel
   for name in ["mill", "town"] {
-    state.gauges.put(name, Gauge { thresholds })
     _ = pacing.install_radio(edit state, name, name, name, at(0h))
   }
 
-  state.reaches.put(("mill", "town"), 300)
   state
 }
 
 // Returns whether the mill is then in a flood's path.
 fn mill_reports(edit state: State, level_mm: Level, time: Duration) -> Bool {
-  reading = Reading { at: at(time), level_mm, battery_percent: 90 }
-  record(edit state, "mill", reading, state.readings.size().zero_pad(9))
-  _ = pacing.check_in(edit state, "mill", reading, 1)
-  survey(state, reading.at)[0].flood is not none
+  _ = take_call(edit state, "mill", at(time), level_mm)
+  survey(state, at(time))[0].flood is not none
 }
 
 test "a steady climb is seen at the fourth hourly call, whether calls drift later or earlier" {
@@ -58,10 +53,6 @@ test "a slow climb is never a rise, even if every other call comes late in its s
   }
 }
 
-fn mill_rises(state: State) -> List<Rise> {
-  state.gauges.get("mill")?.rises else panic("there's a mill")
-}
-
 test "a reading's baseline is the last that's at least 3 hours less one slot old" {
   late = each(0ms, 1ms, 1s)
   var state = valley()
@@ -69,7 +60,7 @@ test "a reading's baseline is the last that's at least 3 hours less one slot old
   expect not mill_reports(edit state, 1_100, 1h + 5s + late)
   expect mill_reports(edit state, 1_300, 4h) == (late > 0ms)
   if late > 0ms {
-    expect mill_rises(state) == [Rise { began: at(1h + 5s + late), last_seen: at(4h) }]
+    expect mill_in(state).rises == [Rise { began: at(1h + 5s + late), last_seen: at(4h) }]
   }
 }
 
@@ -79,7 +70,7 @@ test "a reading is compared with one that's 48 hours old, and with none that's o
   expect not mill_reports(edit state, 1_000, 0h)
   expect mill_reports(edit state, 1_300, 48h + beyond) == (beyond == 0ms)
   if beyond == 0ms {
-    expect mill_rises(state) == [Rise { began: at(0h), last_seen: at(48h) }]
+    expect mill_in(state).rises == [Rise { began: at(0h), last_seen: at(48h) }]
   }
 }
 
@@ -124,7 +115,7 @@ fn patchy_calls(slot_time: Duration, seed: u64) -> List<Call> {
 // Returns whether the reading counted as a rise.
 fn mill_sees_rise(edit state: State, call: Call) -> Bool {
   _ = mill_reports(edit state, call.level_mm, call.time)
-  state.gauges.get("mill")?.is_rising == true
+  mill_in(state).is_rising == true
 }
 
 test "however many calls are lost, 300 mm above a baseline of up to 48 hours ago is a rise" (
@@ -161,6 +152,6 @@ test "judging patchy calls again gives what they gave as they came" (
     _ = mill_sees_rise(edit state, call)
     var replayed = copy state
     replay.judge_again(edit replayed, "mill")
-    expect replayed.gauges.get("mill") == state.gauges.get("mill")
+    expect mill_in(replayed) == mill_in(state)
   }
 }

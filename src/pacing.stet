@@ -180,7 +180,8 @@ pub fn swap_radio(
   Instruction.of(schedule, state.channel)
 }
 
-// Takes in a radio's call, and returns the reply.
+// Notes that the radio has called, and returns the reply. This is the second step of
+// `calls.answer`.
 pub fn check_in(edit state: State, name: Name, reading: Reading, following: Int) -> Instruction {
   claim if (old state).shares_no_slot() { state.shares_no_slot() }
   claim if succeeds {

@@ -5,8 +5,8 @@ import random
 import ./field {
   Field, FieldRadio, flood_level_mm, Link, rise_mm, Site, site_count, Spot, Standing,
 }
+import ./fixtures { take_call }
 import ./gauge { Thresholds }
-import ./levels
 import ./strike { Span, Strike }
 import ./striking
 
@@ -23,7 +23,7 @@ const usual_reaches: List<(Spot, Spot, Int)> = [
 // These may join the two rivers, make an island or shorten a reach.
 type MoreReaches = List<(Spot, Spot, u8)> where it.size <= 3
 
-type World { state: State, field: Field, calls: Int = 0, ids: Int = 0 }
+type World { state: State, field: Field, ids: Int = 0 }
 
 fn World.new(slot_count: Int, slot_time: Duration, more_reaches: MoreReaches) -> World {
   var state = State { channel: Channel { slot_count, slot_seconds: slot_time.seconds() } }
@@ -185,11 +185,9 @@ fn World.call(edit self, spot: Spot, water: Water, battery_percent: Int, hears_r
   @field.measure(spot, water.level_mm)
   radio.report(@field.now, battery_percent)
   @field.sites[spot].radio = radio
-  @calls += 1
 
-  reading = Reading { at: @field.now, level_mm: water.level_mm, battery_percent }
-  levels.record(edit @state, "{spot}", reading, @calls.zero_pad(9))
-  reply = check_in(edit @state, "{spot}", reading, radio.heard.number)
+  following = radio.heard.number
+  reply = take_call(edit @state, "{spot}", @field.now, water.level_mm, battery_percent, following)
   expect not reply.slots.is_empty()
   expect reply == radio.last_sent() or reply.number == radio.last_sent().number + 1
   @check_pace(spot, reply.slots.size)
@@ -434,9 +432,7 @@ test "a flooded gauge's calls are spread over the hour, even among 600 radios" {
     _ = install_radio(edit state, "{number}", "{number}", "{number}", now)
   }
 
-  reading = Reading { at: now, level_mm: flood_level_mm, battery_percent: 90 }
-  levels.record(edit state, "1", reading, "1")
-  slots = check_in(edit state, "1", reading, 1).slots
+  slots = take_call(edit state, "1", now, flood_level_mm).slots
   expect slots.size == 8 and state.channel.longest_gap(slots) <= 10m
 }
 

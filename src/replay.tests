@@ -3,8 +3,9 @@
 import error
 import random
 import ./channel { Channel }
+import ./fixtures { at, mill_and_town, mill_in, take_call }
 import ./forecast { Rise }
-import ./gauge { Gauge, Level, Thresholds }
+import ./gauge { Level, Thresholds }
 import ./pacing
 import ./strike { Span, Strike }
 import ./striking
@@ -24,26 +25,16 @@ type Step =
   | strike(label: Label, from_now: Minutes, hours: Depth?)
   | undo(Label)
 
-// A mill, and a town 5 hours below it.
-type Valley { state: State = State {}, now: Moment = Moment.epoch(), calls: Int = 0 }
+// The mill and the town, with a radio at the mill.
+type Valley { state: State, now: Moment = at(0h) }
 
 fn Valley.new() -> Valley {
-  var valley = Valley {}
-  thresholds = Thresholds { rise_mm: 300, flood_level_mm: 500 }
-  for name in ["mill", "town"] { valley.state.gauges.put(name, Gauge { thresholds }) }
-  valley.state.reaches.put(("mill", "town"), 300)
+  var valley = Valley { state: mill_and_town(flood_level_mm: 500) }
   valley.run(:replace_radio(false))
   valley
 }
 
-fn Valley.mill(self) -> Gauge { @state.gauges.get("mill") else panic("there's a mill") }
-
-fn Valley.report(edit self, level_mm: Level) {
-  @calls += 1
-  reading = Reading { at: @now, level_mm, battery_percent: 90 }
-  levels.record(edit @state, "mill", reading, @calls.zero_pad(9))
-  _ = pacing.check_in(edit @state, "mill", reading, 1)
-}
+fn Valley.report(edit self, level_mm: Level) { _ = take_call(edit @state, "mill", @now, level_mm) }
 
 fn Valley.run(edit self, step: Step) {
   match step {
@@ -124,7 +115,7 @@ fn check_replays(old_steps: [Step], steps: [Step]) {
     valley.run(step)
     var replayed = copy valley
     judge_again(edit replayed.state, "mill")
-    expect replayed.mill() == valley.mill()
+    expect mill_in(replayed.state) == mill_in(valley.state)
   }
 }
 
@@ -137,7 +128,7 @@ test "judging a busy gauge's readings again changes nothing" (old_count: Depth, 
   check_replays(busy_steps(edit rng, old_count * 3), busy_steps(edit rng, 80))
 }
 
-fn Valley.rises(self) -> List<Rise> { @mill().presumed_rises(@state.channel, @now) }
+fn Valley.rises(self) -> List<Rise> { mill_in(@state).presumed_rises(@state.channel, @now) }
 
 test "once its strikes are undone, a gauge has the rises of one that never had any" (
   old_count: Depth,
@@ -191,7 +182,7 @@ fn valley_with_two_rises() -> Valley {
 test "a rise isn't forgotten on account of one that's struck" {
   var valley = valley_with_two_rises()
   valley.run(:strike(0, 0, 0))
-  expect valley.rises() == [Rise { began: Moment.epoch(), last_seen: Moment.epoch() }]
+  expect valley.rises() == [Rise { began: at(0h), last_seen: at(0h) }]
 }
 
 test "a strike that holds a reading goes by the present reaches, and any other changes nothing" {
@@ -202,5 +193,5 @@ test "a strike that holds a reading goes by the present reaches, and any other c
   valley.run(:strike(0, 1, none))
   expect valley.rises().size == 1
   valley.run(:strike(0, 0, none))
-  expect valley.rises().map(rise => rise.began) == [Moment.epoch(), Moment.epoch() + 12h]
+  expect valley.rises().map(rise => rise.began) == [at(0h), at(12h)]
 }

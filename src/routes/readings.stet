@@ -5,9 +5,8 @@ import server/http { Request, Response }
 import server/rate
 import server/verbs { Verbs }
 import /src/access { Forecaster, RadioCaller }
+import /src/calls
 import /src/gauge { Level, Name, Percent, Reading }
-import /src/levels
-import /src/pacing
 import /src/state { database }
 
 pub fn add_routes(edit router: http.Router<Text>) {
@@ -39,8 +38,7 @@ fn check_in(by: RadioCaller, request: Request, sent: CheckIn) -> Response {
     name = by.gauge_name(state)
     battery_percent = percent_in(sent.battery_percent)
     reading = Reading { at: tx.now, level_mm: sent.level_mm, battery_percent }
-    levels.record(edit state, name, reading, tx.new_id())
-    http.json_of(200, pacing.check_in(edit state, name, reading, sent.following))
+    http.json_of(200, calls.answer(edit state, name, reading, tx.new_id(), sent.following))
   })
 }
 
