@@ -13,8 +13,6 @@ pub fn answer(
   id: Str,
   following: Int,
 ) -> Instruction {
-  claim if (old state).shares_no_slot() { state.shares_no_slot() }
-
   // The order matters twice over. `record` asks whether the radio had been silent, which it no
   // longer is once it has checked in. And `check_in` sets the pace by any rise that `record` has
   // just seen.
