@@ -21,6 +21,11 @@ fn Instruction.of(schedule: Schedule, channel: Channel) -> Instruction {
   }
 }
 
+// Whether it names at least one slot, and only those that the gauge's radio holds.
+spec fn Instruction.names_held_slots(self, state: State, name: Name) -> Bool {
+  @slots.size >= 1 and every slot in @slots { state.radio_holds(name, slot) }
+}
+
 // Returns one gauge's outlook, and what every other radio asks for.
 fn survey_from(state: State, name: Name, now: Moment) -> (Outlook, List<Demand>) {
   var outlooks = survey(state, now)
@@ -38,7 +43,7 @@ pub fn install_radio(
 ) -> Instruction {
   claim if (old state).shares_no_slot() { state.shares_no_slot() }
   claim if succeeds {
-    result.slots.size == 1 and every slot in result.slots { state.radio_holds(name, slot) }
+    result.slots.size == 1 and result.names_held_slots(state, name)
   }
 
   var gauge = error.found(state.gauges.get(name))
@@ -92,64 +97,33 @@ pub fn remove_radio(edit state: State, name: Name, id: Str) {
   state.gauges.put(name, gauge)
 }
 
-// Gives the gauge a new radio in place of its present one, and returns its first instruction.
-pub fn swap_radio(
+// Swaps a radio that may still be on for a spare, and returns the spare's first instruction.
+pub fn swap_for_spare(
   edit state: State,
   name: Name,
   old_id: Str,
-  is_off: Bool,
   id: Str,
   token_hash: Str,
   now: Moment,
 ) -> Instruction {
-  spec was = (old state).gauges.row(name)?.radio
-
   claim if (old state).shares_no_slot() { state.shares_no_slot() }
-  claim if succeeds {
-    result.slots.size >= 1 and every slot in result.slots { state.radio_holds(name, slot) }
-  }
-
-  // It replaces only the radio that's named, and by one that has yet to call.
-  claim if succeeds {
-    was?.id == old_id
-      and state.gauges.row(name)?.radio is some(saved)
-      and saved.token_hash == token_hash
-      and saved.latest is none
-  }
+  claim if succeeds { result.names_held_slots(state, name) }
+  claim if succeeds { is_swapped(old state, state, name, old_id, token_hash) }
 
   // A spare is silent for as long as it's left as it's saved here, which is until its first call.
-  claim if succeeds and not is_off {
+  claim if succeeds {
     state.gauges.row(name)?.radio is some(spare)
       and every time: Moment { spare.is_silent(state.channel, time) }
   }
 
-  // A radio that's off can always be swapped, and the new one takes over some or all of its slots.
-  claim if is_off and was is some(radio) and radio.id == old_id {
-    succeeds
-      and result.number == 1
-      and result.slots.size <= radio.schedule.pace
-      and is_permutation(result.slots, radio.schedule.slots()[..result.slots.size])
-  }
-
-  // It takes over all of them if the survey finds the gauge in a flood's path, and never more than
-  // the sharing rules allow.
-  claim if succeeds and is_off and was is some(radio) {
-    last survey_from returned (here, _)
-      and (here.urgency is :calm or result.slots.size == radio.schedule.pace)
-  }
-
-  claim if succeeds and is_off {
-    last sharing.pace_to_take_over returned allowed and result.slots.size == allowed
-  }
-
-  // One that may still be on loses no slot, and the new one has none that anybody was using.
-  claim if succeeds and not is_off {
+  // The old radio loses no slot, and the spare has none that anybody was using.
+  claim if succeeds {
     every slot: Slot {
       if (old state).holds(name, slot) { state.swapped_out_holds(name, slot) }
     }
   }
 
-  claim if succeeds and not is_off {
+  claim if succeeds {
     every anyone: Name {
       every slot in result.slots { not (old state).holds(anyone, slot) }
     }
@@ -158,16 +132,51 @@ pub fn swap_radio(
   var gauge = error.found(state.gauges.get(name))
   replaced = present_radio(gauge, old_id)
   gauge.radio = none
+  gauge.swapped_out.push(replaced.swapped_out())
+  state.gauges.put(name, gauge)
+  install_radio(edit state, name, id, token_hash, now, is_spare: true)
+}
 
-  // A radio that's still on may send in any slot that it holds, so the new one can have none of
-  // them.
-  if not is_off {
-    gauge.swapped_out.push(replaced.swapped_out())
-    state.gauges.put(name, gauge)
-    return install_radio(edit state, name, id, token_hash, now, is_spare: true)
+// Swaps a radio that's off for one that takes over its slots, and returns that one's first
+// instruction.
+pub fn swap_and_hand_over(
+  edit state: State,
+  name: Name,
+  old_id: Str,
+  id: Str,
+  token_hash: Str,
+  now: Moment,
+) -> Instruction {
+  spec was = (old state).gauges.row(name)?.radio
+
+  claim if (old state).shares_no_slot() { state.shares_no_slot() }
+  claim if succeeds { result.names_held_slots(state, name) }
+  claim if succeeds { is_swapped(old state, state, name, old_id, token_hash) }
+
+  // The present radio can always be swapped, and the new one takes over some or all of its slots.
+  claim if was is some(radio) and radio.id == old_id {
+    succeeds
+      and result.number == 1
+      and result.slots.size <= radio.schedule.pace
+      and is_permutation(result.slots, radio.schedule.slots()[..result.slots.size])
   }
 
+  // It takes over all of them if the survey finds the gauge in a flood's path, and never more than
+  // the sharing rules allow.
+  claim if succeeds and was is some(radio) {
+    last survey_from returned (here, _)
+      and (here.urgency is :calm or result.slots.size == radio.schedule.pace)
+  }
+
+  claim if succeeds {
+    last sharing.pace_to_take_over returned allowed and result.slots.size == allowed
+  }
+
+  var gauge = error.found(state.gauges.get(name))
+  replaced = present_radio(gauge, old_id)
+
   // Save that it's gone first, since that can leave the gauge lost in a rise.
+  gauge.radio = none
   gauge.confirmed_off = old_id
   state.gauges.put(name, gauge)
 
@@ -180,13 +189,19 @@ pub fn swap_radio(
   Instruction.of(schedule, state.channel)
 }
 
+// Whether the radio that was replaced is the one that's named, and the new one has yet to call.
+spec fn is_swapped(before: State, after: State, name: Name, old_id: Str, token_hash: Str) -> Bool {
+  before.gauges.row(name)?.radio?.id == old_id
+    and after.gauges.row(name)?.radio is some(saved)
+    and saved.token_hash == token_hash
+    and saved.latest is none
+}
+
 // Notes that the radio has called, and returns the reply. This is the second step of
 // `calls.answer`.
 pub fn check_in(edit state: State, name: Name, reading: Reading, following: Int) -> Instruction {
   claim if (old state).shares_no_slot() { state.shares_no_slot() }
-  claim if succeeds {
-    result.slots.size >= 1 and every slot in result.slots { state.radio_holds(name, slot) }
-  }
+  claim if succeeds { result.names_held_slots(state, name) }
 
   // The reply is the instruction that was saved, so its number means the same at both ends.
   claim if succeeds {

@@ -110,17 +110,26 @@ fn World.switch_off(edit self, spot: Spot) {
   remove_radio(edit @state, "{spot}", radio.id)
 }
 
-fn World.swap(edit self, spot: Spot, is_off: Bool) {
+fn World.swap_and_hand_over(edit self, spot: Spot) {
+  replaced = @field.retire(spot) else return
+  id = @new_id()
+  first = swap_and_hand_over(edit @state, "{spot}", replaced.id, id, id, @field.now)
+  offered = replaced.last_sent().slots
+  expect first.number == 1 and first.slots.all(slot => offered.has(slot))
+  expect first.slots.size == min(offered.size, @field.most_to_take_over(spot))
+  @field.sites[spot].radio = FieldRadio(id, first, @field.now)
+}
+
+fn World.swap_for_spare(edit self, spot: Spot) {
   var field = @field, state = copy @state  // A request that's refused saves nothing.
   replaced = field.retire(spot) else return
-  if not is_off { field.sites[spot].swapped_out.push(replaced) }
-  is_allowed = is_off or field.has_room_at(spot)
+  field.sites[spot].swapped_out.push(replaced)
+  is_allowed = field.has_room_at(spot)
   id = @new_id()
-  first = swap_radio(
+  first = swap_for_spare(
     edit state,
     "{spot}",
     replaced.id,
-    is_off,
     id,
     id,
     field.now,
@@ -129,20 +138,8 @@ fn World.swap(edit self, spot: Spot, is_off: Bool) {
     return
   }
 
-  expect is_allowed and first.number == 1
-  if is_off {
-    offered = replaced.last_sent().slots
-    expect first.slots.all(slot => offered.has(slot))
-    expect first.slots.size == min(offered.size, field.most_to_take_over(spot))
-  } else {
-    expect first.slots.size == 1
-  }
-
-  field.sites[spot].radio = FieldRadio {
-    ..FieldRadio(id, first, field.now),
-    is_on_the_road: not is_off,
-  }
-
+  expect is_allowed and first.number == 1 and first.slots.size == 1
+  field.sites[spot].radio = FieldRadio { ..FieldRadio(id, first, field.now), is_on_the_road: true }
   @field = field
   @state = state
 }
@@ -304,7 +301,8 @@ fn run_steps(slot_count: FewSlots, more_reaches: MoreReaches, steps: [Step]) {
       :pass_hours(hours) => world.field.now += 1h * hours
       :install(spot) => world.install(spot)
       :switch_off(spot) => world.switch_off(spot)
-      :swap(spot, is_off) => world.swap(spot, is_off)
+      :swap(spot, true) => world.swap_and_hand_over(spot)
+      :swap(spot, false) => world.swap_for_spare(spot)
       :switch_off_swapped(spot, choice) => world.switch_off_swapped(spot, choice)
       :strike(spot, label, age, minutes) => world.strike(spot, label, age, minutes)
       :undo(spot, label) => world.undo(spot, label)

@@ -70,16 +70,20 @@ fn install(by: Hydrologist, request: Request, name: Name) -> Response {
 }
 
 // A radio that's off can't confirm that it has released its slots, so the hydrologist has to.
-data Removal is http.Query { is_off: Bool = false }
+data Confirmation is http.Query { is_off: Bool = false }
 
-fn swap(by: Hydrologist, request: Request, name: Name, id: Str, removal: Removal) -> Response {
+fn swap(by: Hydrologist, request: Request, name: Name, id: Str, said: Confirmation) -> Response {
   issue_radio(by, request, (state, new_id, token_hash, now) => {
-    pacing.swap_radio(edit state, name, id, removal.is_off, new_id, token_hash, now)
+    if said.is_off {
+      pacing.swap_and_hand_over(edit state, name, id, new_id, token_hash, now)
+    } else {
+      pacing.swap_for_spare(edit state, name, id, new_id, token_hash, now)
+    }
   })
 }
 
-fn remove(by: Hydrologist, request: Request, name: Name, id: Str, removal: Removal) -> Response {
-  if not removal.is_off {
+fn remove(by: Hydrologist, request: Request, name: Name, id: Str, said: Confirmation) -> Response {
+  if not said.is_off {
     fail error.bad_request("Confirm that the radio is off, with ?is_off=true.", code: "unconfirmed")
   }
 
