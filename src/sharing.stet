@@ -37,6 +37,13 @@ fn Demand.comes_before(self, urgency: Urgency, pace: Pace) -> Int {
   min(@asked(), if @pace >= pace { pace } else { pace - 1 })
 }
 
+// How many slots a calm gauge's swap has to leave for this radio. Another calm one can be told to
+// give back all but one at its next call, unless it's silent.
+fn Demand.owed_by_calm_swap(self) -> Int {
+  if @is_owed_full_pace(:calm) { return max_pace }
+  if @is_silent { @held } else { 1 }
+}
+
 // How many free slots are kept for this radio, from a radio with this urgency.
 fn Demand.reserved_from(self, urgency: Urgency) -> Int {
   if @is_owed_full_pace(urgency) { return max_pace - @held }
@@ -112,12 +119,13 @@ pub fn pace_for(caller: Demand, others: [Demand], free: Size) -> Pace {
     result >= min(caller.wanted, caller.held + free)
   }
 
-  slot_count = free + caller.held + others.sum(other => Int(other.held))
+  // These are all of the channel's slots but those that swapped-out radios hold.
+  to_share = free + caller.held + others.sum(other => Int(other.held))
   most = min(caller.asked(), caller.held + spare_slots(caller.urgency, others, free))
   var pace: Pace = 1
   while pace < most {
     ahead = others.sum(other => other.comes_before(caller.urgency, pace + 1))
-    if ahead + pace + 1 > slot_count { break }
+    if ahead + pace + 1 > to_share { break }
     pace += 1
   }
 
@@ -139,7 +147,7 @@ pub fn pace_to_take_over(urgency: Urgency, offered: Pace, others: [Demand], free
   claim if result < offered { result + 1 + for_crest > total }
 
   if urgency is not :calm { return offered }
-  left = free + others.sum(other => other.held - other.comes_before(:calm, 1))
+  left = free + others.sum(other => other.held - other.owed_by_calm_swap())
   left.clamp(1, offered)
 }
 
@@ -171,8 +179,8 @@ spec fn at_crest(demand: Demand) -> Int {
 // One radio's call, with all the radios as they stood, and the pace that it was told.
 pub data Call { radios: List<Demand>, free: Size, caller: Size, told: Pace }
 
-spec fn Call.is_on(self, slot_count: Int) -> Bool {
-  @caller < @radios.size and @free + @radios.sum(radio => Int(radio.held)) == slot_count
+spec fn Call.shares(self, to_share: Int) -> Bool {
+  @caller < @radios.size and @free + @radios.sum(radio => Int(radio.held)) == to_share
 }
 
 spec fn Call.crest(self) -> Int { @radios.sum(radio => at_crest(radio)) }
@@ -190,11 +198,11 @@ spec fn Call.can_follow(self, last: Call) -> Bool {
 
 // Once there's room for every gauge in a flood's path to go at full pace, as there is when a calm
 // one has just been given a radio, none of them is slowed or left short at any later call.
-pub proof fn room_for_floods_lasts(calls: [Call], slot_count: Int, at: Size) {
-  require at < calls.size and calls[0].crest() <= slot_count
+pub proof fn room_for_floods_lasts(calls: [Call], to_share: Int, at: Size) {
+  require at < calls.size and calls[0].crest() <= to_share
   require every i in 1..calls.size { calls[i].can_follow(calls[i - 1]) }
   require every each in calls {
-    each.is_on(slot_count)
+    each.shares(to_share)
       and each.told
         == pace_for(each.radios[each.caller], each.radios.without(each.caller), each.free)
   }
@@ -202,20 +210,20 @@ pub proof fn room_for_floods_lasts(calls: [Call], slot_count: Int, at: Size) {
   spec call = calls[at]
   spec caller = call.radios[call.caller]
 
-  claim call.crest() <= slot_count
+  claim call.crest() <= to_share
   claim if caller.urgency is not :calm { call.told >= max(caller.wanted, caller.held) }
 
   if at > 0 {
-    room_for_floods_lasts(calls, slot_count, at - 1)
-    room_outlasts_call(calls[at - 1], call, slot_count)
+    room_for_floods_lasts(calls, to_share, at - 1)
+    room_outlasts_call(calls[at - 1], call, to_share)
   }
 }
 
-proof fn room_outlasts_call(last: Call, next: Call, slot_count: Int) {
-  require last.is_on(slot_count) and last.crest() <= slot_count and next.can_follow(last)
+proof fn room_outlasts_call(last: Call, next: Call, to_share: Int) {
+  require last.shares(to_share) and last.crest() <= to_share and next.can_follow(last)
   require last.told
     == pace_for(last.radios[last.caller], last.radios.without(last.caller), last.free)
-  claim next.crest() <= slot_count
+  claim next.crest() <= to_share
 
   // Only the caller can have come to need more, and `pace_for` left room for that.
   before = last.radios.without(last.caller)
