@@ -1,11 +1,13 @@
 // How things stand at every gauge at one moment, and how often that means it should report. This is
 // worked out afresh each time, so it follows the clock and any change to the river.
-import ./forecast { Flood, is_founded, is_warned }
-import ./river { is_above, is_below, leads }
+import ./forecast { Flood, is_founded, is_warned, Rise }
+import ./river { is_above, is_below, leads, River }
 import ./gauge { Gauge, Name }
 import ./schedule { max_pace, Pace }
 import ./sharing { Demand, Urgency }
 import ./state { State }
+
+part proofs/outlook
 
 // Forecasters get frequent readings for at least this long before a flood arrives.
 const lead_time = 1h
@@ -71,78 +73,29 @@ pub fn Outlook.demand(self) -> Demand? {
 
 // The result is in the order of the gauges' names, as the river's positions are.
 pub fn survey(state: State, now: Moment) -> List<Outlook> {
-  spec saved = state.gauges.entries()
-  spec rises = saved.map(((_, gauge)) => gauge.presumed_rises(state.channel, now))
-  spec are_silent =
-    saved.map(((_, gauge)) => gauge.radio is some(radio) and radio.is_silent(state.channel, now))
-  spec need_cover = saved.map(
-    ((_, gauge)) => gauge.radio is some(radio)
-      and (radio.is_silent(state.channel, now)
-        or (radio.latest is not none and gauge.is_latest_struck))
-  )
-  spec have_no_radio = saved.map(((_, gauge)) => gauge.radio is none)
-
-  // Each outlook is about the gauge that it names.
-  claim result.size == saved.size
-  claim every position, here in result {
-    here.name == saved[position].0
-      and here.gauge == saved[position].1
-      and here.is_silent == are_silent[position]
-      and here.urgency == urgency_of(here.flood, state.channel.frame(), now)
-  }
-
-  // Its flood and its neighbors are those on the river that hydrologists have described.
+  claim match_gauges(result, state, now)
   claim state.river() is some(described)
     and state.describes(described)
-    and every position, here in result {
-      is_warned(position, here.flood, described, rises, now)
-        and is_founded(position, here.flood, described, rises, now)
-        and here.is_covering
-          == (is_below(described.reaches, need_cover, have_no_radio, position)
-            or is_above(described.reaches, need_cover, have_no_radio, position))
-    }
-
-  // For 48 hours after a lost gauge's last standing reading, neither it nor any below it is calm.
-  claim state.river() is some(described) and every source, (_, gauge) in saved {
-    if gauge.is_rising == true
-        and (gauge.radio?.latest is none or are_silent[source] or gauge.is_latest_struck)
-        and gauge.rises.last() is some(rise)
-        and now < rise.last_seen + 48h {
-      every position, here in result {
-        if leads(described.reaches, source, position) { here.urgency is not :calm }
-      }
-    }
-  }
-
-  // Every flood comes from a gauge that's there or upstream, and that saved a rise.
-  claim state.river() is some(described) and every position, here in result {
-    if here.flood is some(flood) {
-      leads(described.reaches, flood.source, position)
-        and saved.get(flood.source) is some((_, gauge))
-        and not gauge.rises.is_empty()
-    }
-  }
+    and show_first_floods(result, state, described, now)
+    and cover_neighbors(result, state, described, now)
+    and heed_lost_gauges(result, state, described, now)
+    and invent_no_flood(result, state, described)
 
   river = state.river() else panic("the saved river has no loop")
-  prove every reach in river.reaches { reach.time >= 0s }
   rows = state.gauges.all().to_list()
-  floods = forecast.next_floods(
-    river,
-    rows.map(((_, gauge)) => gauge.presumed_rises(state.channel, now)),
-    now,
-  )
-  silent =
-    rows.map(((_, gauge)) => gauge.radio is some(radio) and radio.is_silent(state.channel, now))
-  covered = rows.map(((_, gauge)) => gauge.needs_cover(state.channel, now))
-  covering = river.neighbors_of(covered, rows.map(((_, gauge)) => gauge.radio is none))
-
-  prove every source, (_, gauge) in saved {
-    if gauge.is_rising == true
-        and (gauge.radio?.latest is none or are_silent[source] or gauge.is_latest_struck)
-        and gauge.rises.last() is some(rise) {
+  rises = rows.map(((_, gauge)) => gauge.presumed_rises(state.channel, now))
+  prove every reach in river.reaches { reach.time >= 0s }
+  prove every source, (_, gauge) in rows {
+    if rise_lost_in(gauge, state, now) is some(rise) {
       rises[source].last() is some(presumed) and presumed.last_seen == rise.last_seen + 48h
     }
   }
+
+  floods = forecast.next_floods(river, rises, now)
+  silent =
+    rows.map(((_, gauge)) => gauge.radio is some(radio) and radio.is_silent(state.channel, now))
+  need_cover = rows.map(((_, gauge)) => gauge.needs_cover(state.channel, now))
+  covering = river.neighbors_of(need_cover, rows.map(((_, gauge)) => gauge.radio is none))
 
   var outlooks = List<Outlook>()
   for position, (name, gauge) in take rows {
