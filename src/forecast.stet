@@ -1,5 +1,5 @@
 // Projects the rises that gauges have seen down the river.
-import ./river { leads, River, Travel, travel_between }
+import ./river { River, Travel, travel_between }
 
 // How long a flood is taken to last after the water was last seen rising.
 const aftermath = 6h
@@ -82,7 +82,6 @@ pub data Flood { source: Size, arrives: Moment, clears: Moment }
 pub fn next_floods(river: River, rises: [List<Rise>], now: Moment) -> List<Flood?> {
   require rises.size == river.gauge_count
   claim result.size == rises.size
-  claim only_downstream(result, river, rises)
   claim every gauge in 0..result.size { is_warned(gauge, result[gauge], river, rises, now) }
   claim every gauge in 0..result.size { is_founded(gauge, result[gauge], river, rises, now) }
 
@@ -115,17 +114,6 @@ fn first_to_come(rises: [Rise], travel: Travel, now: Moment) -> Rise? {
   first
 }
 
-// Each flood comes from a gauge that saw a rise, and from which the river leads there.
-spec fn only_downstream(floods: [Flood?], river: River, rises: [List<Rise>]) -> Bool {
-  every gauge in 0..floods.size {
-    if floods[gauge] is some(flood) {
-      rises.get(flood.source) is some(seen)
-        and seen.size > 0
-        and leads(river.reaches, flood.source, gauge)
-    }
-  }
-}
-
 // If any rise at this gauge or upstream has yet to clear it, it has a flood, which is due no later
 // than that water could get there.
 pub spec fn is_warned(
@@ -146,7 +134,8 @@ pub spec fn is_warned(
   }
 }
 
-// If the gauge has a flood, that has yet to clear, and its times are those of a rise at its source.
+// If the gauge has a flood, that has yet to clear, and its times are those of a rise at its source,
+// which is there or upstream.
 pub spec fn is_founded(
   gauge: Int,
   predicted: Flood?,

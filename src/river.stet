@@ -129,10 +129,6 @@ spec fn carries_on(travel: [Travel?], reach: Reach) -> Bool {
 pub fn River.travel_from(self, source: Size) -> List<Travel?> {
   require source < @gauge_count
   claim result.size == @gauge_count
-  claim every gauge in 0..result.size {
-    (result[gauge] is not none) == leads(@reaches, source, gauge)
-  }
-
   claim every gauge in 0..result.size { result[gauge] == travel_between(@reaches, source, gauge) }
   claim every reach in @reaches { carries_on(result, reach) }
 
