@@ -320,106 +320,131 @@ test "the rules hold through floods, silences and lost replies" (
   run_steps(slot_count, more_reaches, steps)
 }
 
-// Generated lists are mostly too short for radios to run out of slots and hand them over.
-test "the rules hold through a long and busy day" (more_reaches: MoreReaches, seed: u64) {
-  var rng = random.new(seed), steps = List<Step>()
-  for _ in 0..150 {
-    spot = rng.below(site_count)
-    water = if rng.below(8) == 0 { Water.all[rng.below(Water.all.size)] } else { :low }
-    steps.push(match rng.below(20) {
-      0 => :switch_off(spot)
-      1..=3 => :install(spot)
-      4..=5 => :all_call_but(spot)
-      6..=8 => :pass_minutes(u8(rng.below(120)))
-      else => :call(spot, water, 19 + rng.below(2), rng.below(4) > 0)
-    })
-  }
+// Generated lists are mostly too short for radios to run out of slots and hand them over. So the
+// next five tests draw long ones, each with its own mix of steps.
+type Dice { rng: random.Rng }
 
-  run_steps(8 + rng.below(25), more_reaches, steps)
+fn Dice.below(edit self, limit: Int) -> Int { @rng.below(limit) }
+fn Dice.between(edit self, least: Int, most: Int) -> Int { least + @below(most - least + 1) }
+fn Dice.one_in(edit self, count: Int) -> Bool { @below(count) == 0 }
+fn Dice.any_water(edit self) -> Water { Water.all[@below(Water.all.size)] }
+
+fn Dice.mostly_low_water(edit self) -> Water {
+  if @one_in(8) { @any_water() } else { :low }
 }
 
-// Whole hours often land on the very moment that a flood clears, or that the 48 hours end.
+// Picks a step, with odds in proportion to the number beside it.
+fn Dice.pick(edit self, choices: [(Size, Step)]) -> Step {
+  tickets = choices.flat_map(((weight, step)) => List.filled(weight, step))
+  tickets[@below(tickets.size)]
+}
+
+// Each round is about one of the first `busy_sites` gauges. The channel has up to 32 slots.
+data Plan { rounds: Int, busy_sites: Int = site_count, fewest_slots: FewSlots = 8 }
+
+fn Plan.run(
+  self,
+  more_reaches: MoreReaches,
+  seed: u64,
+  draw_round: fn(edit Dice, Spot) -> List<Step>,
+) {
+  var dice = Dice { rng: random.new(seed) }, steps = List<Step>()
+  for _ in 0..@rounds {
+    spot = dice.below(@busy_sites)
+    steps.append(draw_round(edit dice, spot))
+  }
+
+  run_steps(dice.between(@fewest_slots, 32), more_reaches, steps)
+}
+
+test "the rules hold through a long and busy day" (more_reaches: MoreReaches, seed: u64) {
+  Plan { rounds: 150 }.run(more_reaches, seed, (dice, spot) => {
+    (battery, hears_reply) = (dice.between(19, 20), not dice.one_in(4))
+    step = dice.pick([
+      (1, :switch_off(spot)),
+      (3, :install(spot)),
+      (2, :all_call_but(spot)),
+      (3, :pass_minutes(u8(dice.below(120)))),
+      (11, :call(spot, dice.mostly_low_water(), battery, hears_reply)),
+    ])
+
+    [step]
+  })
+}
+
+// Whole hours often land on the very moment that a flood clears, or that the 48 hours end. The busy
+// sites call often, and the rest of their river is below them.
 test "the rules hold through weeks in which gauges are lost and come back" (
   more_reaches: MoreReaches,
   seed: u64,
 ) {
-  var rng = random.new(seed), steps = List<Step>()
-  for _ in 0..100 {
-    spot = rng.below(3)  // These few call often, and the rest of their river is below them.
-    steps.push(match rng.below(12) {
-      0 => :switch_off(spot)
-      1..=2 => :install(spot)
-      3 => :pass_hours(rng.below(73))
-      4..=6 => :pass_hours(rng.below(7))
-      else => :call(spot, Water.all[rng.below(Water.all.size)], 20, rng.below(2) > 0)
-    })
-  }
+  Plan { rounds: 100, busy_sites: 3 }.run(more_reaches, seed, (dice, spot) => {
+    step = dice.pick([
+      (1, :switch_off(spot)),
+      (2, :install(spot)),
+      (1, :pass_hours(dice.between(0, 72))),
+      (3, :pass_hours(dice.between(0, 6))),
+      (5, :call(spot, dice.any_water(), battery: 20, hears_reply: dice.one_in(2))),
+    ])
 
-  run_steps(8 + rng.below(25), more_reaches, steps)
+    [step]
+  })
 }
 
 test "the rules hold through days in which strikes are made, replaced and undone" (
   more_reaches: MoreReaches,
   seed: u64,
 ) {
-  var rng = random.new(seed), steps = List<Step>()
-  for _ in 0..100 {
-    (spot, label) = (rng.below(3), rng.below(3))
-    minutes: u8? = if rng.below(5) == 0 { none } else { u8(60 * rng.below(3)) }
-    steps.push(match rng.below(30) {
-      0 => :switch_off(spot)
-      1..=2 => :install(spot)
-      3 => :pass_hours(rng.below(50))
-      4..=10 => :pass_hours(1 + rng.below(2))
-      11..=13 => :strike(spot, label, u8(rng.below(6)), minutes)
-      14..=16 => :undo(spot, label)
-      else => :call(spot, Water.all[rng.below(Water.all.size)], 20, rng.below(2) > 0)
-    })
-  }
+  Plan { rounds: 100, busy_sites: 3 }.run(more_reaches, seed, (dice, spot) => {
+    label = dice.below(3)
+    minutes: u8? = if dice.one_in(5) { none } else { u8(60 * dice.below(3)) }
+    step = dice.pick([
+      (1, :switch_off(spot)),
+      (2, :install(spot)),
+      (1, :pass_hours(dice.below(50))),
+      (7, :pass_hours(dice.between(1, 2))),
+      (3, :strike(spot, label, age: u8(dice.below(6)), minutes: minutes)),
+      (3, :undo(spot, label)),
+      (13, :call(spot, dice.any_water(), battery: 20, hears_reply: dice.one_in(2))),
+    ])
 
-  run_steps(8 + rng.below(25), more_reaches, steps)
+    [step]
+  })
 }
 
 test "the rules hold through days in which radios are swapped, and switched off later" (
   more_reaches: MoreReaches,
   seed: u64,
 ) {
-  var rng = random.new(seed), steps = List<Step>()
-  for _ in 0..120 {
-    spot = rng.below(4)
-    water = if rng.below(8) == 0 { Water.all[rng.below(Water.all.size)] } else { :low }
-    steps.push(match rng.below(30) {
-      0 => :switch_off(spot)
-      1..=2 => :install(spot)
-      3..=8 => :swap(spot, rng.below(2) == 0)
-      9..=11 => :switch_off_swapped(spot, u8(rng.below(4)))
-      12 => :pass_hours(rng.below(60))
-      13..=15 => :pass_minutes(u8(rng.below(120)))
-      16 => :all_call_but(spot)
-      else => :call(spot, water, 20, rng.below(4) > 0)
-    })
-  }
+  Plan { rounds: 120, busy_sites: 4 }.run(more_reaches, seed, (dice, spot) => {
+    step = dice.pick([
+      (1, :switch_off(spot)),
+      (2, :install(spot)),
+      (6, :swap(spot, is_off: dice.one_in(2))),
+      (3, :switch_off_swapped(spot, choice: u8(dice.below(4)))),
+      (1, :pass_hours(dice.below(60))),
+      (3, :pass_minutes(u8(dice.below(120)))),
+      (1, :all_call_but(spot)),
+      (13, :call(spot, dice.mostly_low_water(), battery: 20, hears_reply: not dice.one_in(4))),
+    ])
 
-  run_steps(8 + rng.below(25), more_reaches, steps)
+    [step]
+  })
 }
 
 // Floods that are struck or have cleared leave calm gauges with extra slots, for a swap to pass on.
 test "the rules hold as radios with slots left over are swapped amid floods" (seed: u64) {
-  var rng = random.new(seed), steps = List<Step>()
-  for _ in 0..25 {
-    spot = rng.below(site_count)
-    steps.push(:call(spot, :high, 20, true))
-    match rng.below(6) {
-      0 => steps.push(:pass_hours(rng.below(60)))
-      1 => steps.push(:pass_minutes(u8(rng.below(120))))
-      2..=4 => steps.push(:strike(spot, rng.below(3), 0, 0))
-      else => steps.push(:all_call_but(spot))
-    }
+  Plan { rounds: 25, fewest_slots: 12 }.run([], seed, (dice, spot) => {
+    flood: Step = :call(spot, :high, battery: 20, hears_reply: true)
+    sequel = dice.pick([
+      (1, :pass_hours(dice.below(60))),
+      (1, :pass_minutes(u8(dice.below(120)))),
+      (3, :strike(spot, label: dice.below(3), age: 0, minutes: 0)),
+      (1, :all_call_but(spot)),
+    ])
 
-    steps.push(:swap(rng.below(site_count), rng.below(8) > 0))
-  }
-
-  run_steps(12 + rng.below(21), [], steps)
+    [flood, sequel, :swap(dice.below(site_count), is_off: not dice.one_in(8))]
+  })
 }
 
 test "a flooded gauge's calls are spread over the hour, even among 600 radios" {
