@@ -224,7 +224,7 @@ pub fn Field.is_covering(self, spot: Spot) -> Bool {
 }
 
 // How things stand with one radio.
-pub data Standing {
+pub data RadioStatus {
   spot: Spot,
   urgency: Urgency,
   wanted: Int,
@@ -233,8 +233,8 @@ pub data Standing {
   is_silent: Bool,
 }
 
-pub fn Field.standings(self) -> List<Standing> {
-  var standings = List<Standing>()
+pub fn Field.radio_statuses(self) -> List<RadioStatus> {
+  var statuses = List<RadioStatus>()
   for spot, site in @sites {
     radio = site.radio else continue
     urgency = @urgency(spot)
@@ -254,7 +254,7 @@ pub fn Field.standings(self) -> List<Standing> {
       covering
     }
 
-    standings.push(Standing {
+    statuses.push(RadioStatus {
       spot,
       urgency,
       wanted,
@@ -264,5 +264,5 @@ pub fn Field.standings(self) -> List<Standing> {
     })
   }
 
-  standings
+  statuses
 }

@@ -3,7 +3,7 @@
 // using.
 import random
 import ./field {
-  Field, FieldRadio, flood_level_mm, Link, rise_mm, Site, site_count, Spot, Standing,
+  Field, FieldRadio, flood_level_mm, Link, RadioStatus, rise_mm, Site, site_count, Spot,
 }
 import ./fixtures { take_call }
 import ./gauge { Thresholds }
@@ -50,7 +50,7 @@ fn World.new(slot_count: Int, slot_time: Duration, more_reaches: MoreReaches) ->
 }
 
 fn Field.has_room_at(self, spot: Spot) -> Bool {
-  others = @standings()
+  others = @radio_statuses()
   for_floods = others.sum(other => if other.urgency is :calm { 0 } else { 8 - other.held })
   awaited = others.sum(other => if other.urgency is :flood and not other.is_silent {
     8 - other.held
@@ -71,7 +71,7 @@ fn Field.has_room_at(self, spot: Spot) -> Bool {
 fn Field.most_to_take_over(self, spot: Spot) -> Int {
   if @urgency(spot) is not :calm { return 8 }
   var left = @free()
-  for other in @standings() {
+  for other in @radio_statuses() {
     if other.urgency is not :calm {
       left -= 8 - other.held
     } else if not other.is_silent {
@@ -194,7 +194,7 @@ fn World.call(edit self, spot: Spot, water: Water, battery_percent: Int, hears_r
 }
 
 fn World.check_pace(self, spot: Spot, pace: Int) {
-  all = @field.standings()
+  all = @field.radio_statuses()
   caller = all.first_where(each => each.spot == spot) else panic("the caller has a radio")
   others = all.filter(each => each.spot != spot)
   free = @field.free()
@@ -259,7 +259,7 @@ fn World.check_rules(self) {
 
   // The slots are shared out on the same facts that the field has.
   demands = survey(@state, @field.now).filter_map(outlook => outlook.demand())
-  expect demands == @field.standings().map(each => Demand {
+  expect demands == @field.radio_statuses().map(each => Demand {
     urgency: each.urgency,
     wanted: each.wanted,
     pace: each.pace,
