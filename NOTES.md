@@ -52,4 +52,4 @@
 - A check-in that follows an instruction which was never issued, such as 0, gets 409 `unknown_instruction`, and saves nothing.
 - A battery figure is written as the other whole numbers are, with at most `.0` after its digits, though it may be of any size. So `1e3` and `101.00` get 400.
 - A list of readings starts again from the newest if `from` isn't a `next` from that gauge's list.
-- A name or a label is 1 to 64 lower-case letters, digits or hyphens, and a path with any other gets 404. There may be 1,000 gauges, 2,000 reaches of up to 30 days each, and 3,600 slots of up to an hour each. A radio may check in 120 times a minute.
+- A name or a label is 1 to 64 lower-case letters, digits or hyphens, and a path with any other gets 404. There may be 1,000 gauges, 2,000 reaches of up to 30 days each, and 3,600 slots of up to an hour each. A `rise_mm` is from 1 to 100,000, and a level is from -1,000,000 to 10,000,000. A radio may check in 120 times a minute.

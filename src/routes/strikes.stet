@@ -12,7 +12,7 @@ import /src/striking
 pub fn add_routes(edit router: http.Router<Text>) {
   router.read("GET /gauges/:name/strikes", list)
 
-  // These hold all of a gauge's readings at once, and this is enough for 2 million.
+  // These hold all of a gauge's readings at once, and this is enough for about 2 million.
   router.with(http.Options { memory: 320 << 20 }, group => {
     group.write("PUT /gauges/:name/strikes/:label", put)
     group.write("DELETE /gauges/:name/strikes/:label", undo)
